@@ -1,6 +1,6 @@
 // Makes the ground that a game starts with.
 import random
-import ./ground { Ground, Soil, Stack, width }
+import ./ground { Column, Ground, Soil, Stack, width }
 
 // The shape of a typical hill, in tenths of a cell, at evenly spaced columns. The clay is a bowl,
 // which is deepest under the middle of the slope.
@@ -18,6 +18,8 @@ pub fn generate(edit rng: random.Rng) -> Ground {
     layered(level_at(clay_top, column), level_at(surface, column))
   }))
 }
+
+pub fn typical_height(column: Column) -> Int { level_at(typical_surface, column) }
 
 // Interpolates between two knots, and rounds to a whole cell.
 fn level_at(knots: [Int], column: Int) -> Int {

@@ -1,0 +1,122 @@
+// Weighs the slab above a slip surface against its grip, by the ordinary method of slices. Forces
+// are in kilograms, for a slice of the hill that is a metre thick.
+import ./ground { Column, Ground, Soil, cell_mm, width }
+import ./surfaces { Slice, Surface }
+import ./water { Water }
+
+const cell_kg = 450
+
+// Each millimetre of water above a slice's base lifts it by half a kilogram.
+const water_mm_per_kg = 2
+
+data Strength { friction_percent: Size, cohesion_kg: Size }
+
+table strength(soil: Soil) -> Strength {
+  :topsoil => Strength { friction_percent: 58, cohesion_kg: 90 }
+  :sand    => Strength { friction_percent: 62, cohesion_kg: 50 }
+  :clay    => Strength { friction_percent: 38, cohesion_kg: 60 }
+}
+
+// `friction` is what the slab would have if it were dry, and `water` is how much of that is lost.
+pub data Forces { drive: Int = 0, friction: Int = 0, cohesion: Int = 0, water: Int = 0 }
+
+pub fn Forces.grip(self) -> Int { @friction + @cohesion - @water }
+
+fn Forces.add(edit self, other: Forces) {
+  @drive += other.drive
+  @friction += other.friction
+  @cohesion += other.cohesion
+  @water += other.water
+}
+
+// The earth above `surfaces.all[surface]`, from the column `head` to the column `toe`, inclusive.
+pub data Slab { surface: Size, head: Column, toe: Column, forces: Forces } where forces.drive > 0
+
+pub fn Slab.is_overloaded(self) -> Bool { @forces.drive > @forces.grip() }
+
+// The factor of safety in thousandths, rounded down.
+pub fn Slab.safety(self) -> Int {
+  claim (result < 1000) == (@forces.drive > @forces.grip())
+
+  @forces.grip() * 1000 / @forces.drive
+}
+
+pub fn Slab.covers(self, column: Int) -> Bool { @head <= column <= @toe }
+
+// Returns the level of the slab's underside in each of its columns.
+pub fn Slab.bases(self) -> List<Int> {
+  arc = surfaces.all[@surface]
+  arc.slices[@head - arc.first..@toe + 1 - arc.first].map(slice => slice.base)
+}
+
+// What the method needs to know about one column, gathered once for all the surfaces.
+data Borehole { height: Int, water_mm: Int }
+
+pub type Survey { ground: Ground, boreholes: List<Borehole> }
+
+pub fn Survey.new(ground: Ground, water: Water) -> Survey {
+  boreholes = List.filled_by(width, column => Borehole {
+    height: ground.height(column),
+    water_mm: if water.pool_mm(column) > 0 { water.table_mm(ground, column) } else { 0 },
+  })
+
+  Survey { ground, boreholes }
+}
+
+// Returns none if nothing could slide downhill on this surface: it's in the air, meets the bedrock,
+// never comes back out of the ground, or has no weight driving it.
+pub fn Survey.weigh(self, surface: Size) -> Slab? {
+  claim if result is some(slab) { slab.surface == surface }
+
+  arc = surfaces.all[surface]
+  if not @is_buried(arc, arc.middle) { return none }
+  var head: Int = arc.middle, toe: Int = arc.middle
+  while @is_buried(arc, head - 1) { head -= 1 }
+  while @is_buried(arc, toe + 1) { toe += 1 }
+  if arc.slice(toe + 1) is none { return none }
+
+  var forces = Forces {}
+  for column in head..=toe {
+    slice = arc.slices[column - arc.first]
+    bed = try @ground.stacks[column].soil_at(slice.base - 1)
+    forces.add(slice_forces(slice, bed, @boreholes[column]))
+  }
+
+  if forces.drive > 0 { Slab { surface, head, toe, forces } } else { none }
+}
+
+fn Survey.is_buried(self, arc: Surface, column: Int) -> Bool {
+  arc.slice(column) is some(slice) and slice.base < @boreholes[column].height
+}
+
+// `bed` is the soil that the slice would slide over.
+fn slice_forces(slice: Slice, bed: Soil, borehole: Borehole) -> Forces {
+  require slice.base < borehole.height
+
+  // Water only takes friction away, and no more than there is.
+  claim 0 <= result.water <= result.friction
+
+  weight = (borehole.height - slice.base) * cell_kg
+  uplift = min(max(borehole.water_mm - slice.base * cell_mm, 0) / water_mm_per_kg, weight)
+  friction_per_100_000 = slice.cosine * strength(bed).friction_percent
+  Forces {
+    drive: weight * slice.sine / 1000,
+    friction: weight * friction_per_100_000 / 100_000,
+    cohesion: strength(bed).cohesion_kg * 1000 / slice.cosine,
+    water: uplift * friction_per_100_000 / 100_000,
+  }
+}
+
+pub fn Survey.slabs(self) -> List<Slab> {
+  List.filled_by(surfaces.all.size, surface => surface).filter_map(surface => @weigh(surface))
+}
+
+// Returns the slab that is closest to slipping.
+pub fn Survey.weakest(self) -> Slab? {
+  claim if result is some(slab) { @weigh(slab.surface) == slab }
+  claim every surface in 0..surfaces.all.size {
+    if @weigh(surface) is some(other) { result is some(slab) and slab.safety() <= other.safety() }
+  }
+
+  @slabs().min_by(slab => slab.safety())
+}

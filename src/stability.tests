@@ -1,0 +1,78 @@
+import random
+import ./hillside
+
+fn sample_ground(seed: Int) -> Ground {
+  var rng = random.new(seed)
+  hillside.generate(edit rng)
+}
+
+test "a slice's forces match a calculation by hand" {
+  // Four cells weigh 1,800 kg, on a dip whose sine is 0.6, and a metre of water lifts 500 kg.
+  slice = Slice { base: 10, sine: 600, cosine: 800 }
+  forces = slice_forces(slice, :clay, Borehole { height: 14, water_mm: 6000 })
+  expect forces == Forces { drive: 1080, friction: 547, cohesion: 75, water: 152 }
+  expect forces.grip() == 470
+}
+
+test "a dry hill stands" (seed: u32) {
+  expect Survey.new(sample_ground(seed), Water.new()).weakest() is some(slab)
+    and slab.safety() > 1150
+}
+
+test "a slab is all the earth above its arc, from where that goes in to where it comes out" {
+  slope = sample_ground(each(1..4))
+  for slab in Survey.new(slope, Water.new()).slabs() {
+    arc = surfaces.all[slab.surface]
+    expect arc.slice(slab.toe + 1) is some(slice) and slice.base >= slope.height(slab.toe + 1)
+    if arc.slice(slab.head - 1) is some(slice) { expect slice.base >= slope.height(slab.head - 1) }
+    for offset, base in slab.bases() {
+      expect slope.stacks[slab.head + offset].rock < base < slope.height(slab.head + offset)
+    }
+  }
+}
+
+test "a storm is most dangerous about a week after the sky clears" {
+  slope = sample_ground(each(1..4))
+  var wet = Water.new(), safeties = List<Int>()
+  for mm in [60, 120, 60] { wet.pass_day(slope, mm) }
+  for _ in 0..30 {
+    wet.pass_day(slope, 0)
+    safeties.push(Survey.new(slope, wet).weakest()?.safety() else panic("there are slabs"))
+  }
+
+  expect safeties[0] > 1100 and safeties[29] > 1100
+  expect safeties.find_min_by(safety => safety) is some(day)
+    and 5 <= day <= 9
+    and safeties[day] < 1000
+}
+
+test "water never strengthens a slab, or changes what drives it" (seed: u32, rain: [u8; 10]) {
+  slope = sample_ground(seed)
+  var wet = Water.new()
+  for mm in rain { wet.pass_day(slope, mm) }
+  soaked = Survey.new(slope, wet)
+  for dry in Survey.new(slope, Water.new()).slabs() {
+    expect soaked.weigh(dry.surface) is some(slab)
+      and slab.forces.grip() <= dry.forces.grip()
+      and slab.forces.drive == dry.forces.drive
+  }
+}
+
+test "weight on a slab's toe steadies it, and weight on its head doesn't" {
+  slope = sample_ground(1)
+  before = Survey.new(slope, Water.new()).weakest() else panic("there are slabs")
+  (from, to) = (before.head + 6, before.toe - 6)
+  var buttressed = copy slope, top_heavy = copy slope
+  for offset in 0..4 {
+    buttressed.dig(from + offset)
+    buttressed.fill(to + offset)
+    top_heavy.dig(to + offset)
+    top_heavy.fill(from + offset)
+  }
+
+  safety_of = [buttressed, top_heavy].map(changed => {
+    Survey.new(changed, Water.new()).weigh(before.surface)?.safety() else panic("it's still a slab")
+  })
+
+  expect safety_of[1] < before.safety() < safety_of[0]
+}
