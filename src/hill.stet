@@ -1,0 +1,85 @@
+// The hill as a whole, and the one place where the ground moves by itself.
+import ./ground { Column, Ground, cell_mm, has_same_soil, width }
+import ./stability { Slab, Survey }
+import ./surfaces
+import ./water { Water }
+
+pub type Hill {
+  pub readonly ground: Ground,
+  pub readonly water: Water = Water.new(),
+  // How far each column has crept since its cells last shifted.
+  creep_mm: List<Size> = List.filled(width, 0),
+}
+  claim every method { has_same_soil(old @ground, @ground) }
+
+// What one slab did in one day. It has slid if its cells moved over by a column.
+pub data Movement { slab: Slab, mm: Size, has_slid: Bool }
+
+pub fn Hill.new(take ground: Ground) -> Hill { Hill { ground } }
+
+pub fn Hill.survey(self) -> Survey { Survey.new(@ground, @water) }
+
+pub fn Hill.pass_day(edit self, rain_mm: Size) -> List<Movement> {
+  @water.pass_day(@ground, rain_mm)
+  @settle()
+}
+
+spec fn every_slab_holds(survey: Survey) -> Bool {
+  every surface in 0..surfaces.all.size {
+    if survey.weigh(surface) is some(slab) { slab.forces.drive <= slab.forces.grip() }
+  }
+}
+
+// Moves the overloaded slabs, weakest first. No column moves twice in a day.
+fn Hill.settle(edit self) -> List<Movement> {
+  claim result.is_empty() == every_slab_holds((old self).survey())
+  claim if result.is_empty() { identical(self, old self) }
+  claim every movement in result { movement.slab.forces.drive > movement.slab.forces.grip() }
+
+  var movements = List<Movement>()
+  while @next_to_move(movements) is some(slab) { movements.push(@give_way(slab)) }
+  movements
+}
+
+fn Hill.next_to_move(self, earlier: [Movement]) -> Slab? {
+  claim if earlier.is_empty() { (result is none) == every_slab_holds(@survey()) }
+
+  @survey()
+    .slabs()
+    .filter(slab => slab.is_overloaded() and earlier.all(other => are_apart(slab, other.slab)))
+    .min_by(slab => slab.safety())
+}
+
+// A slab also takes up the column that its toe spills onto.
+fn are_apart(a: Slab, b: Slab) -> Bool { a.toe + 1 < b.head or b.toe + 1 < a.head }
+
+// The slab creeps, and its cells shift once it has crept by a cell's width on average.
+fn Hill.give_way(edit self, slab: Slab) -> Movement {
+  // These are its forces as the hill is now, and its driving weight exceeds its grip.
+  proved require slab.surface < surfaces.all.size and @survey().weigh(slab.surface) == slab
+  proved require slab.forces.drive > slab.forces.grip()
+  claim result.slab == slab
+  claim every column in 0..width {
+    if column < slab.head or column > slab.toe + 1 {
+      @ground.stacks[column] == (old @ground).stacks[column]
+    }
+  }
+
+  mm = daily_creep_mm(slab)
+  edit crept = @creep_mm[slab.head..slab.toe + 1]
+  for edit each in crept { each += mm }
+  has_slid = crept.sum() >= cell_mm * crept.size
+  if has_slid {
+    for edit each in crept { each = 0 }
+    @ground.slide(slab.head, slab.bases())
+    @water.overflow(@ground)
+  }
+
+  Movement { slab, mm, has_slid }
+}
+
+// A slab that is 1% short of grip creeps about 2 cm a day, and one that is 10% short a whole cell.
+fn daily_creep_mm(slab: Slab) -> Size {
+  shortfall = 1000 - slab.safety()
+  min(10 + shortfall + shortfall * shortfall / 25, cell_mm)
+}

@@ -1,0 +1,51 @@
+import random
+import ./hillside
+
+fn sample_hill(seed: Int) -> Hill {
+  var rng = random.new(seed)
+  Hill.new(hillside.generate(edit rng))
+}
+
+// Returns each movement, with the number of its day.
+fn Hill.weather(edit self, rain: [Size], dry_days: Size) -> List<(Int, Movement)> {
+  var log = List<(Int, Movement)>()
+  for day in 0..rain.size + dry_days {
+    for movement in @pass_day(rain.get(day) else 0) { log.push((day, movement)) }
+  }
+
+  log
+}
+
+test "a hill doesn't move in ordinary weather" {
+  var hill = sample_hill(each(1..4))
+  expect hill.weather([8, 0, 0, 30, 20, 0, 5], 20).is_empty()
+}
+
+test "after a storm the hill creeps under a clear sky, and stops as it dries" {
+  var hill = sample_hill(1)
+  log = hill.weather([60, 100, 60], 40)
+  expect log.size >= 2 and log.all(((day, movement)) => 7 <= day < 20 and not movement.has_slid)
+  expect hill.ground == sample_hill(1).ground
+}
+
+test "a flood sets off a slide, which carries soil downhill and loses none" {
+  before = sample_hill(each(1..4))
+  var hill = copy before
+  log = hill.weather([150, 150, 150], 40)
+  expect log.any(((_, movement)) => movement.has_slid)
+  expect hill.ground.cells_in_hill() == before.ground.cells_in_hill()
+  expect hill.ground.stacks[..30].sum(stack => stack.height())
+    < before.ground.stacks[..30].sum(stack => stack.height())
+}
+
+test "slabs that move on the same day share no column" {
+  var hill = sample_hill(1)
+  log = hill.weather(List.filled(30, 200), 0)
+  for index, (day, movement) in log {
+    for (other_day, other) in log[..index] {
+      expect other_day != day
+        or other.slab.toe < movement.slab.head
+        or movement.slab.toe < other.slab.head
+    }
+  }
+}
