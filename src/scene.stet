@@ -1,9 +1,17 @@
 // Paints the cross section.
-import ./ground { Ground, Soil }
+import ./calendar { Season, season_of }
+import ./camp { Camp }
+import ./ground { Ground, Soil, cell_mm, width }
 import ./picture { Picture, Rgb, rgb }
+import ./water { Water, ml_per_rain_mm }
 
+pub const rock_color = rgb(0x3a3a42)
+pub const water_color = rgb(0x2f7fe0)
 const black = rgb(0x000000)
-const rock_color = rgb(0x3a3a42)
+const white = rgb(0xffffff)
+
+// The sky and the soil look no wetter after this much rain in a day.
+const downpour_mm = 30
 
 table soil_color(soil: Soil) -> Rgb {
   :topsoil => rgb(0x7a5533)
@@ -11,17 +19,77 @@ table soil_color(soil: Soil) -> Rgb {
   :clay    => rgb(0xa5604f)
 }
 
-pub fn paint(ground: Ground, levels: Size) -> Picture {
-  var canvas = Picture.new(levels, rgb(0x6fb1e8), rgb(0xd3e9f7))
-  paint_ground(edit canvas, ground)
+table grass_color(season: Season) -> Rgb {
+  :spring => rgb(0x6cbf4a)
+  :summer => rgb(0x8fb53c)
+  :autumn => rgb(0xa89a3e)
+  :winter => rgb(0x86a08a)
+}
+
+pub fn paint(camp: Camp, levels: Size, beat: Size) -> Picture {
+  var canvas = sky(camp.rain_mm(), levels, beat)
+  paint_ground(edit canvas, camp.hill.ground, season_of(camp.day))
+  paint_water(edit canvas, camp.hill.ground, camp.hill.water, beat)
   canvas
 }
 
-fn paint_ground(edit canvas: Picture, ground: Ground) {
+fn wetness_percent(rain_mm: Int) -> Int { min(rain_mm, downpour_mm) * 100 / downpour_mm }
+
+fn sky(rain_mm: Size, levels: Size, beat: Size) -> Picture {
+  gloom = wetness_percent(rain_mm)
+  var canvas = Picture.new(
+    levels,
+    rgb(0x5fa4e0).mix(rgb(0x39424f), gloom),
+    rgb(0xc9e4f5).mix(rgb(0x7c8896), gloom),
+  )
+
+  // These are two clouds on a dry day, and an overcast in a storm.
+  for cloud in 0..2 + gloom / 16 {
+    left = (cloud * 37 + beat / 4) % (width + 16) - 16
+    paint_cloud(edit canvas, left, levels - 3 - cloud * 2 % 3, white.mix(rgb(0x59616d), gloom))
+  }
+
+  for drop in 0..min(2 * rain_mm, 80) {
+    level = (noise(drop, 1) - 2 * beat).floor_mod(levels - 4)
+    column = (noise(drop, 2) - level / 3).floor_mod(width)
+    for streak in level..level + 2 { canvas.paint(column, streak, rgb(0x6b8db8)) }
+  }
+
+  canvas
+}
+
+fn paint_cloud(edit canvas: Picture, left: Int, level: Int, color: Rgb) {
+  for column in 0..14 { canvas.paint(left + column, level, color) }
+  for column in 3..10 { canvas.paint(left + column, level + 1, color) }
+}
+
+fn paint_ground(edit canvas: Picture, ground: Ground, season: Season) {
   for column, stack in ground.stacks {
-    for level in 0..stack.height() {
-      color = if stack.soil_at(level) is some(soil) { soil_color(soil) } else { rock_color }
-      canvas.paint(column, level, color.mix(black, noise(column, level) % 3 * 3))
+    for level in 0..stack.rock { canvas.paint(column, level, rock_color) }
+    for index, soil in stack.soil {
+      // Grass only grows on topsoil, so cuts and scarps show up bare.
+      has_grass = soil == :topsoil and index + 1 == stack.soil.size
+      color = if has_grass { grass_color(season) } else { soil_color(soil) }
+      canvas.paint(column, stack.rock + index, color.mix(black, noise(column, index) % 3 * 3))
+    }
+  }
+}
+
+fn paint_water(edit canvas: Picture, ground: Ground, water: Water, beat: Size) {
+  for column, moisture in water.columns {
+    height = ground.height(column)
+    for depth, ml in moisture.sinking {
+      canvas.tint(column, height - 1 - depth, water_color, wetness_percent(ml / ml_per_rain_mm) / 2)
+    }
+
+    table_mm = water.table_mm(ground, column)
+    for level in ground.stacks[column].clay_top()..table_mm.ceil_div(cell_mm) {
+      filled_mm = min(table_mm - level * cell_mm, cell_mm)
+      canvas.tint(column, level, water_color, 70 * filled_mm / cell_mm)
+    }
+
+    if water.is_spring(ground, column) and (column - beat).floor_mod(3) == 0 {
+      canvas.paint(column, height - 1, water_color.mix(white, 55))
     }
   }
 }

@@ -108,7 +108,10 @@ fn slice_forces(slice: Slice, bed: Soil, borehole: Borehole) -> Forces {
 }
 
 pub fn Survey.slabs(self) -> List<Slab> {
-  claim every slab in result { slab.surface < surfaces.all.size and @weigh(slab.surface) == slab }
+  claim every slab in result {
+    slab.surface < surfaces.all.size and @weigh(slab.surface) == slab
+  }
+
   claim every surface in 0..surfaces.all.size {
     if @weigh(surface) is some(slab) { result.has(slab) }
   }

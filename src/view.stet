@@ -1,7 +1,11 @@
 // What the screen shows, and what each key does.
 import extra/term_ui as ui
+import extra/tui { Frame, Style }
 import ./app { App }
-import ./ground { width }
+import ./calendar
+import ./camp { Camp }
+import ./ground { Ground, width }
+import ./picture { Rgb, rgb }
 import ./scene
 
 // The rows that aren't part of the cross section.
@@ -9,6 +13,10 @@ const text_rows = 8
 const min_levels = 32
 const max_levels = 44
 const min_rows = text_rows + min_levels / 2
+
+const beat_length = 100ms
+const news_rows = 3
+const news_days = 6
 
 // This runs again after every key or timer, so it changes the state only inside a handler.
 pub fn show(edit app: App) {
@@ -30,8 +38,51 @@ pub fn show(edit app: App) {
 }
 
 fn campsite(edit app: App, levels: Size, zoom: Int) {
-  ui.label("Hill {app.seed}")
+  header(app)
   ui.canvas(height: :fixed(levels * zoom / 2), (edit frame) => {
-    scene.paint(app.ground, levels).draw(edit frame, zoom)
+    scene.paint(app.camp, levels, app.beat).draw(edit frame, zoom)
+    draw_news(edit frame, app.camp)
+    draw_soil_count(edit frame, app.camp.hill.ground)
   })
+
+  ui.label("Space play/pause  n next day  f speed  q quit", style: Style { dim: true })
+  run_clock(edit app)
+}
+
+fn run_clock(edit app: App) {
+  if ui.is_pressed(:char(' ')) { app.is_paused = not app.is_paused }
+  if ui.is_pressed(:char('f')) { app.is_fast = not app.is_fast }
+  if ui.is_pressed(:char('n')) { app.step_one_day() }
+  if app.is_running() and ui.every("day", app.day_length()) { app.camp.pass_day() }
+  if app.is_running() and ui.every("beat", beat_length) { app.beat += 1 }
+}
+
+fn header(app: App) {
+  clock = if not app.is_running() { "paused" } else if app.is_fast { ">>>" } else { ">" }
+  ui.row(gap: 2, () => {
+    ui.label(calendar.date(app.camp.day).pad_end(17), style: Style { bold: true })
+    ui.label(clock.pad_end(6), style: Style { color: :yellow })
+    ui.spacer()
+    ui.label("Hill {app.seed}", style: Style { dim: true })
+  })
+}
+
+// The latest news goes in the sky, which is empty above the foot of the hill.
+fn draw_news(edit frame: Frame, camp: Camp) {
+  recent = camp.news.last_items(news_rows).filter(item => camp.day - item.day < news_days)
+  for row, item in recent {
+    text = " {item.text} "
+    background = if item.is_alarming { rgb(0xa82020) } else { rgb(0x20242c) }
+    frame.put(frame.columns - text.char_count(), row, text, caption_style(background))
+  }
+}
+
+fn draw_soil_count(edit frame: Frame, ground: Ground) {
+  (in_hill, carted) = (ground.cells_in_hill(), ground.carted.size)
+  text = "Soil cells: {in_hill} here + {carted} carted away = {in_hill + carted}"
+  frame.put(1, frame.rows - 1, text, caption_style(scene.rock_color))
+}
+
+fn caption_style(background: Rgb) -> Style {
+  Style { color: rgb(0xe4e4e4).color(), background: background.color() }
 }

@@ -12,14 +12,35 @@ fn Player.press(edit self, keys: Str) -> Text {
   @session.render((edit provider) => with ui.View = edit provider { show(edit @app) }).text()
 }
 
+// Lets time pass, drawing the screen as often as a terminal would.
+fn Player.wait(edit self, time: Duration) -> Text {
+  for _ in 0..time.ms() / 20 {
+    @session.advance(20ms)
+    _ = @press("")
+  }
+
+  @press("")
+}
+
 test "the hill fills the width of a standard terminal, and of one twice as large" {
   (columns, rows, last_row) = each((80, 24, 16), (160, 40, 32))
   var player = Player((columns, rows))
   bedrock = copy player.press("").lines()[last_row]
-  expect bedrock.char_count() == columns and not bedrock.has(' ')
+  expect bedrock.char_count() == columns and bedrock.starts_with("█") and not bedrock.ends_with(" ")
 }
 
 test "a terminal that is too small says so, and q still quits" {
   var player = Player(each((79, 24), (80, 23)))
   expect player.press("q").contains("at least 80 by 24") and player.session.has_quit()
+}
+
+test "the game starts paused, and runs, speeds up and steps by its keys" {
+  var player = Player()
+  expect player.wait(1s).contains("Year 1, spring 1   paused")
+  _ = player.press(" ")
+  expect player.wait(800ms).contains("spring 3 ")
+  _ = player.press(" f ")
+  expect player.wait(400ms).contains("spring 8 ")
+  _ = player.press("n")
+  expect player.wait(1s).contains("spring 9   paused")
 }

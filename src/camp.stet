@@ -1,0 +1,45 @@
+// One game: the hill, its weather and the days that have passed.
+import random
+import ./calendar { days_per_game }
+import ./ground { has_same_soil }
+import ./hill { Hill, Movement }
+import ./hillside
+import ./weather { Weather }
+
+pub data News { day: Size, text: Text, is_alarming: Bool }
+
+pub type Camp {
+  pub readonly weather: Weather,
+  pub readonly hill: Hill,
+  pub readonly day: Size = 0,
+  pub readonly news: List<News> = [],
+}
+  claim every method { has_same_soil((old @hill).ground, @hill.ground) }
+
+pub fn Camp.new(seed: u32) -> Camp {
+  var rng = random.new(seed)
+  hill = Hill.new(hillside.generate(edit rng))
+  Camp { weather: Weather.new(edit rng), hill }
+}
+
+pub fn Camp.is_over(self) -> Bool { @day + 1 >= days_per_game }
+
+pub fn Camp.rain_mm(self) -> Size { @weather.rain_mm(@day) }
+
+pub fn Camp.pass_day(edit self) {
+  if @is_over() { return }
+  @day += 1
+  for movement in @hill.pass_day(@rain_mm()) { @report_movement(movement) }
+}
+
+fn Camp.report_movement(edit self, movement: Movement) {
+  if movement.has_slid {
+    @report("The ground slides half a metre!", is_alarming: true)
+  } else {
+    @report("The ground creeps {movement.mm / 10} cm.")
+  }
+}
+
+fn Camp.report(edit self, text: Str, is_alarming: Bool = false) {
+  @news.push(News { day: @day, text, is_alarming })
+}
