@@ -73,6 +73,27 @@ pub fn Ground.slide(edit self, head: Column, bases: [Int]) {
   }
 
   for offset, base in reverse bases { @shift(head + offset, base) }
+
+  // Whole cells can't follow a curve, so shifting them leaves spikes and holes that are one column
+  // wide. The slab's top cells tumble downhill to even those out.
+  for offset in 1..bases.size {
+    column = head + offset
+    if @height(column) > max(@height(column - 1), @height(column + 1)) {
+      @tumble(column, bases[offset])
+    }
+  }
+
+  for offset in reverse 1..bases.size {
+    column = head + offset
+    if @height(column) < min(@height(column - 1), @height(column + 1)) {
+      @tumble(column - 1, bases[offset - 1])
+    }
+  }
+}
+
+// Moves the top cell onto the next column, unless it's below `base` and so isn't part of the slab.
+fn Ground.tumble(edit self, column: Column, base: Int) {
+  if @height(column) > base { @shift(column, @height(column) - 1) }
 }
 
 // Moves the cells from `base` up onto the next column.

@@ -28,3 +28,11 @@ test "water pools on the lowest clay, or on bare rock" {
   expect Stack { rock: 2, soil: [:clay] }.clay_top() == 3
   expect Stack { rock: 2, soil: [] }.clay_top() == 2
 }
+
+test "a slab that rides over a step doesn't leave a spike or a hole" {
+  var rising = level_ground(), falling = level_ground()
+  rising.slide(10, [3, 3, 4, 4, 4])
+  falling.slide(10, [4, 4, 3, 3, 3])
+  expect rising.stacks[10..16].map(stack => stack.height()) == [3, 5, 5, 5, 6, 6]
+  expect falling.stacks[10..16].map(stack => stack.height()) == [4, 4, 5, 5, 5, 7]
+}

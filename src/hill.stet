@@ -1,14 +1,19 @@
 // The hill as a whole, and the one place where the ground moves by itself.
 import ./ground { Column, Ground, cell_mm, has_same_soil, width }
-import ./stability { Slab, Survey }
+import ./stability { Slab, Slickness, Survey, never_slid }
 import ./surfaces
 import ./water { Water }
+
+// A slide polishes the surface that it runs on, so one that has started tends to run for days. The
+// surface gets a percent of its friction back each day.
+const slickness_after_slide = 20
 
 pub type Hill {
   pub readonly ground: Ground,
   pub readonly water: Water = Water.new(),
   // How far each column has crept since its cells last shifted.
   creep_mm: List<Size> = List.filled(width, 0),
+  pub readonly slickness: List<Slickness> = never_slid,
 }
   claim every method { has_same_soil(old @ground, @ground) }
 
@@ -17,10 +22,11 @@ pub data Movement { slab: Slab, mm: Size, has_slid: Bool }
 
 pub fn Hill.new(take ground: Ground) -> Hill { Hill { ground } }
 
-pub fn Hill.survey(self) -> Survey { Survey.new(@ground, @water) }
+pub fn Hill.survey(self) -> Survey { Survey.new(@ground, @water, @slickness) }
 
 pub fn Hill.pass_day(edit self, rain_mm: Size) -> List<Movement> {
   @water.pass_day(@ground, rain_mm)
+  for edit percent in @slickness { percent = max(percent - 1, 0) }
   @settle()
 }
 
@@ -71,6 +77,7 @@ fn Hill.give_way(edit self, slab: Slab) -> Movement {
   has_slid = crept.sum() >= cell_mm * crept.size
   if has_slid {
     for edit each in crept { each = 0 }
+    @slickness[slab.surface] = slickness_after_slide
     @ground.slide(slab.head, slab.bases())
     @water.overflow(@ground)
   }

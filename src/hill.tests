@@ -49,3 +49,11 @@ test "slabs that move on the same day share no column" {
     }
   }
 }
+
+test "a slide runs for days on the surface that it has polished, which then heals" {
+  var hill = sample_hill(each(1..4))
+  log = hill.weather([100, 140, 100], 20)
+  expect log.count(((_, movement)) => movement.has_slid) >= 3
+  _ = hill.weather([], 40)
+  expect hill.slickness == never_slid
+}

@@ -49,18 +49,22 @@ pub fn Slab.bases(self) -> List<Int> {
   arc.slices[@head - arc.first..@toe + 1 - arc.first].map(slice => slice.base)
 }
 
+// The percent of its friction that a surface lacks because a slab has slid on it lately.
+pub type Slickness = Int where 0 <= it <= 100
+pub const never_slid: List<Slickness> = List.filled(surfaces.all.size, 0)
+
 // What the method needs to know about one column, gathered once for all the surfaces.
 data Borehole { height: Int, water_mm: Int }
 
-pub type Survey { ground: Ground, boreholes: List<Borehole> }
+pub type Survey { ground: Ground, boreholes: List<Borehole>, slickness: List<Slickness> }
 
-pub fn Survey.new(ground: Ground, water: Water) -> Survey {
+pub fn Survey.new(ground: Ground, water: Water, slickness: [Slickness] = never_slid) -> Survey {
   boreholes = List.filled_by(width, column => Borehole {
     height: ground.height(column),
     water_mm: if water.pool_mm(column) > 0 { water.table_mm(ground, column) } else { 0 },
   })
 
-  Survey { ground, boreholes }
+  Survey { ground, boreholes, slickness: copy slickness }
 }
 
 // Returns none if nothing could slide downhill on this surface: it's in the air, meets the bedrock,
@@ -79,7 +83,7 @@ pub fn Survey.weigh(self, surface: Size) -> Slab? {
   for column in head..=toe {
     slice = arc.slices[column - arc.first]
     bed = try @ground.stacks[column].soil_at(slice.base - 1)
-    forces.add(slice_forces(slice, bed, @boreholes[column]))
+    forces.add(slice_forces(slice, bed, @boreholes[column], @slickness[surface]))
   }
 
   if forces.drive > 0 { Slab { surface, head, toe, forces } } else { none }
@@ -90,7 +94,7 @@ fn Survey.is_buried(self, arc: Surface, column: Int) -> Bool {
 }
 
 // `bed` is the soil that the slice would slide over.
-fn slice_forces(slice: Slice, bed: Soil, borehole: Borehole) -> Forces {
+fn slice_forces(slice: Slice, bed: Soil, borehole: Borehole, slickness: Slickness) -> Forces {
   require slice.base < borehole.height
 
   // Water only takes friction away, and no more than there is.
@@ -98,7 +102,7 @@ fn slice_forces(slice: Slice, bed: Soil, borehole: Borehole) -> Forces {
 
   weight = (borehole.height - slice.base) * cell_kg
   uplift = min(max(borehole.water_mm - slice.base * cell_mm, 0) / water_mm_per_kg, weight)
-  friction_per_100_000 = slice.cosine * strength(bed).friction_percent
+  friction_per_100_000 = slice.cosine * strength(bed).friction_percent * (100 - slickness) / 100
   Forces {
     drive: weight * slice.sine / 1000,
     friction: weight * friction_per_100_000 / 100_000,

@@ -9,7 +9,7 @@ fn sample_ground(seed: Int) -> Ground {
 test "a slice's forces match a calculation by hand" {
   // Four cells weigh 1,800 kg, on a dip whose sine is 0.6, and a metre of water lifts 500 kg.
   slice = Slice { base: 10, sine: 600, cosine: 800 }
-  forces = slice_forces(slice, :clay, Borehole { height: 14, water_mm: 6000 })
+  forces = slice_forces(slice, :clay, Borehole { height: 14, water_mm: 6000 }, 0)
   expect forces == Forces { drive: 1080, friction: 547, cohesion: 75, water: 152 }
   expect forces.grip() == 470
 }
