@@ -1,9 +1,15 @@
 // The state of the interface. This module knows nothing about the screen.
 import ./camp { Camp }
+import ./ground { Column, width }
+import ./stability { Slab }
+
+pub type Overlay = weakest | at_cursor | hidden
 
 pub data App {
   seed: u32,
   camp: Camp,
+  cursor: Column = width / 2,
+  overlay: Overlay = :weakest,
   is_paused: Bool = true,
   is_fast: Bool = false,
   // Counts the frames of the rain and the other animations.
@@ -22,4 +28,18 @@ pub fn App.step_one_day(edit self) {
   @is_paused = true
   @camp.pass_day()
   @beat += 1
+}
+
+pub fn App.move_cursor(edit self, columns: Int) {
+  @cursor = (@cursor + columns).clamp(0, width - 1)
+}
+
+pub fn App.next_overlay(edit self) {
+  @overlay = Overlay.all[(Int(@overlay) + 1) % Overlay.all.size]
+}
+
+// Returns the slab to explain. It's still explained while the overlay is hidden.
+pub fn App.slab(self) -> Slab? {
+  survey = @camp.hill.survey()
+  if @overlay == :at_cursor { survey.weakest_around(@cursor) } else { survey.weakest() }
 }

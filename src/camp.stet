@@ -1,18 +1,22 @@
 // One game: the hill, its weather and the days that have passed.
 import random
 import ./calendar { days_per_game }
-import ./ground { has_same_soil }
+import ./ground { has_same_soil, width }
 import ./hill { Hill, Movement }
 import ./hillside
 import ./weather { Weather }
 
 pub data News { day: Size, text: Text, is_alarming: Bool }
 
+// A day's average depth of water on the clay, and the safety of its weakest slab.
+pub data Reading { pool_mm: Int, safety: Int? }
+
 pub type Camp {
   pub readonly weather: Weather,
   pub readonly hill: Hill,
   pub readonly day: Size = 0,
   pub readonly news: List<News> = [],
+  pub readonly readings: List<Reading> = [],
 }
   claim every method { has_same_soil((old @hill).ground, @hill.ground) }
 
@@ -30,6 +34,10 @@ pub fn Camp.pass_day(edit self) {
   if @is_over() { return }
   @day += 1
   for movement in @hill.pass_day(@rain_mm()) { @report_movement(movement) }
+  @readings.push(Reading {
+    pool_mm: List.filled_by(width, column => @hill.water.pool_mm(column)).sum() / width,
+    safety: @hill.survey().weakest()?.safety(),
+  })
 }
 
 fn Camp.report_movement(edit self, movement: Movement) {

@@ -1,12 +1,14 @@
 // Paints the cross section.
 import ./calendar { Season, season_of }
 import ./camp { Camp }
-import ./ground { Ground, Soil, cell_mm, width }
+import ./ground { Column, Ground, Soil, cell_mm, width }
 import ./picture { Picture, Rgb, rgb }
+import ./stability { Slab }
 import ./water { Water, ml_per_rain_mm }
 
 pub const rock_color = rgb(0x3a3a42)
 pub const water_color = rgb(0x2f7fe0)
+const cursor_color = rgb(0xff2fa0)
 const black = rgb(0x000000)
 const white = rgb(0xffffff)
 
@@ -31,6 +33,42 @@ pub fn paint(camp: Camp, levels: Size, beat: Size) -> Picture {
   paint_ground(edit canvas, camp.hill.ground, season_of(camp.day))
   paint_water(edit canvas, camp.hill.ground, camp.hill.water, beat)
   canvas
+}
+
+// A slab with less safety than this is called close to slipping.
+pub const close_safety = 1100
+
+pub fn danger_color(safety: Int) -> Rgb {
+  if safety < 1000 {
+    rgb(0xff4040)
+  } else if safety < close_safety {
+    rgb(0xffc020)
+  } else {
+    rgb(0x7df0b0)
+  }
+}
+
+// Washes the slab with its color, and traces its underside.
+pub fn paint_slab(edit canvas: Picture, ground: Ground, slab: Slab) {
+  color = danger_color(slab.safety())
+  bases = slab.bases()
+  for offset, base in bases {
+    column = slab.head + offset
+
+    // Where the arc is steep, the line has to climb to meet the columns on either side.
+    left = if offset > 0 { bases[offset - 1] } else { ground.height(column) }
+    right = bases.get(offset + 1) else ground.height(column)
+    line_top = max(base + 1, max(left, right))
+    for level in base..ground.height(column) {
+      canvas.tint(column, level, color, if level < line_top { 85 } else { 14 })
+    }
+  }
+}
+
+pub fn paint_cursor(edit canvas: Picture, ground: Ground, column: Column) {
+  tip = min(ground.height(column) + 4, canvas.levels - 2)
+  canvas.paint(column, tip, cursor_color)
+  for offset in -1..=1 { canvas.paint(column + offset, tip + 1, cursor_color) }
 }
 
 fn wetness_percent(rain_mm: Int) -> Int { min(rain_mm, downpour_mm) * 100 / downpour_mm }

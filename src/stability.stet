@@ -123,6 +123,13 @@ pub fn Survey.slabs(self) -> List<Slab> {
   List.filled_by(surfaces.all.size, surface => surface).filter_map(surface => @weigh(surface))
 }
 
+// Returns the weakest of the slabs that are centered on this column, or nearly so.
+pub fn Survey.weakest_around(self, column: Column) -> Slab? {
+  @slabs()
+    .filter(slab => ((slab.head + slab.toe) / 2 - column).abs() <= 2)
+    .min_by(slab => slab.safety())
+}
+
 // Returns the slab that is closest to slipping.
 pub fn Survey.weakest(self) -> Slab? {
   claim if result is some(slab) { @weigh(slab.surface) == slab }

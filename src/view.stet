@@ -6,6 +6,7 @@ import ./calendar
 import ./camp { Camp }
 import ./ground { Ground, width }
 import ./picture { Rgb, rgb }
+import ./report
 import ./scene
 
 // The rows that aren't part of the cross section.
@@ -14,6 +15,8 @@ const min_levels = 32
 const max_levels = 44
 const min_rows = text_rows + min_levels / 2
 
+const key_summary = "←→ move  Space play/pause  n next day  f speed  o overlay  q quit"
+const stride = 6
 const beat_length = 100ms
 const news_rows = 3
 const news_days = 6
@@ -38,15 +41,36 @@ pub fn show(edit app: App) {
 }
 
 fn campsite(edit app: App, levels: Size, zoom: Int) {
+  slab = app.slab()
   header(app)
   ui.canvas(height: :fixed(levels * zoom / 2), (edit frame) => {
-    scene.paint(app.camp, levels, app.beat).draw(edit frame, zoom)
+    var canvas = scene.paint(app.camp, levels, app.beat)
+    if app.overlay != :hidden and slab is some(shown) {
+      scene.paint_slab(edit canvas, app.camp.hill.ground, shown)
+    }
+
+    scene.paint_cursor(edit canvas, app.camp.hill.ground, app.cursor)
+    canvas.draw(edit frame, zoom)
     draw_news(edit frame, app.camp)
     draw_soil_count(edit frame, app.camp.hill.ground)
   })
 
-  ui.label("Space play/pause  n next day  f speed  q quit", style: Style { dim: true })
+  report.show(
+    app.camp,
+    if app.overlay == :at_cursor { "Slab at the cursor" } else { "Weakest slab" },
+    slab,
+  )
+  ui.label(key_summary, style: Style { dim: true })
+  handle_keys(edit app)
   run_clock(edit app)
+}
+
+fn handle_keys(edit app: App) {
+  if ui.is_pressed(:left) or ui.is_pressed(:char('h')) { app.move_cursor(-1) }
+  if ui.is_pressed(:right) or ui.is_pressed(:char('l')) { app.move_cursor(1) }
+  if ui.is_pressed(:left, mods: :shift) or ui.is_pressed(:char('H')) { app.move_cursor(-stride) }
+  if ui.is_pressed(:right, mods: :shift) or ui.is_pressed(:char('L')) { app.move_cursor(stride) }
+  if ui.is_pressed(:char('o')) { app.next_overlay() }
 }
 
 fn run_clock(edit app: App) {

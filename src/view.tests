@@ -44,3 +44,22 @@ test "the game starts paused, and runs, speeds up and steps by its keys" {
   _ = player.press("n")
   expect player.wait(1s).contains("spring 9   paused")
 }
+
+test "the overlay explains the weakest slab, or the one at the cursor" {
+  var player = Player()
+  weakest = player.app.camp.hill.survey().weakest() else panic("there are slabs")
+  screen = player.press("")
+  expect screen.contains("Weakest slab: safety {report.safety_text(weakest.safety())}, holding.")
+  expect screen.contains("Drive {weakest.forces.drive / 1000}.")
+
+  expect player.press("oHHH").contains("Slab at the cursor: safety")
+  expect player.app.slab() is some(slab) and slab.covers(22) and slab != weakest
+  expect player.press("H".repeat(9)).contains("Slab at the cursor: none.")
+  expect player.app.cursor == 0
+}
+
+test "the overlay blames the water when the hill first moves" {
+  var player = Player()
+  while player.app.camp.news.is_empty() { player.app.step_one_day() }
+  expect player.press("").contains("MOVING. Pooled water took")
+}

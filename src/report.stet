@@ -1,0 +1,125 @@
+// The text under the cross section: why a slab holds or slips, and charts of the last few weeks.
+import extra/term_ui as ui
+import extra/tui { Run, Style }
+import ./camp { Camp }
+import ./picture { Rgb, rgb }
+import ./scene
+import ./stability { Forces, Slab }
+
+const bar_columns = 30
+const past_days = 21
+const forecast_days = 7
+
+// The values at which the charts are full.
+const full_rain_mm = 50
+const full_pool_mm = 2400
+const no_risk_safety = 1320
+const full_risk_safety = 1000
+
+const friction_color = rgb(0xc4a06a)
+
+pub fn show(camp: Camp, title: Str, slab: Slab?) {
+  if slab is some(shown) { verdict(title, shown, camp) } else { ui.label("{title}: none.") }
+  ui.row(height: :fixed(3), () => {
+    ui.column(width: :fill, () => if slab is some(shown) { balance(shown.forces) })
+    ui.column(() => charts(camp))
+  })
+}
+
+fn verdict(title: Str, slab: Slab, camp: Camp) {
+  safety = slab.safety()
+  style = Style { color: scene.danger_color(safety).color(), bold: true }
+  line([
+    Run { text: "{title}: " },
+    Run { text: "safety {safety_text(safety)}, {outlook(safety)}. ", style },
+    Run { text: reason(slab, camp) },
+  ])
+}
+
+// This rounds down, so a slab that is moving never reads 1.00.
+pub fn safety_text(safety: Int) -> Text { "{safety / 1000}.{(safety % 1000 / 10).zero_pad(2)}" }
+
+fn outlook(safety: Int) -> Str {
+  if safety < 1000 { "MOVING" } else if safety < scene.close_safety { "close" } else { "holding" }
+}
+
+fn reason(slab: Slab, camp: Camp) -> Text {
+  forces = slab.forces
+  water_percent = 100 * forces.water / (forces.grip() + forces.water)
+  slickness = camp.hill.slickness[slab.surface]
+  if slickness >= 5 { return "Sliding took {slickness}% of its friction." }
+  if water_percent >= 5 { return "Pooled water took {water_percent}% of its grip." }
+  if slab.safety() < scene.close_safety { return "It's too steep, even when dry." }
+  "Its base is nearly dry."
+}
+
+fn balance(forces: Forces) {
+  full = max(forces.drive, forces.grip() + forces.water)
+  dry = forces.friction + forces.cohesion
+  weight_bar = [Share { kg: forces.drive, glyph: "█", color: rgb(0xd8d8d8) }]
+  grip_bar = [
+    Share { kg: dry - forces.water, glyph: "█", color: friction_color },
+    Share { kg: forces.water, glyph: "░", color: scene.water_color },
+  ]
+  bar("Drive", forces.drive, weight_bar, full)
+  bar("Grip", forces.grip(), grip_bar, full)
+  line([
+    colored("soil {tonnes(dry)}", friction_color),
+    colored(" -water {tonnes(forces.water)}", scene.water_color),
+  ])
+}
+
+data Share { kg: Int, glyph: Str, color: Rgb }
+
+fn bar(name: Str, kg: Int, shares: [Share], full_kg: Int) {
+  var runs: List<Run> = [Run { text: "{name.pad_end(5)}{tonnes(kg).pad_start(5)} t " }], start = 0
+  for share in shares {
+    end = start + share.kg
+    length = end * bar_columns / full_kg - start * bar_columns / full_kg
+    runs.push(colored(share.glyph.repeat(length), share.color))
+    start = end
+  }
+
+  line(runs)
+}
+
+fn tonnes(kg: Int) -> Text { "{kg / 1000}.{kg % 1000 / 100}" }
+
+// The three charts share their days, which shows how far the danger lags behind the rain.
+fn charts(camp: Camp) {
+  readings = camp.readings.last_items(past_days)
+  rain = List.filled_by(past_days + forecast_days, index => {
+    spark(camp.weather.rain_mm(camp.day + 1 - past_days + index), full_rain_mm)
+  })
+
+  line([
+    Run { text: "Rain " },
+    colored(rain[..past_days].join(""), rgb(0x9cc4f0)),
+    Run { text: "│" },
+    colored(rain[past_days..].join(""), rgb(0x9cc4f0)),
+  ])
+
+  padding = " ".repeat(past_days - readings.size)
+  var pool: List<Run> = [Run { text: "Pool {padding}" }]
+  var risk: List<Run> = [Run { text: "Risk {padding}" }]
+  for reading in readings {
+    safety = reading.safety else no_risk_safety
+    pool.push(colored(spark(reading.pool_mm, full_pool_mm), scene.water_color))
+    risk_spark = spark(no_risk_safety - safety, no_risk_safety - full_risk_safety)
+    risk.push(colored(risk_spark, scene.danger_color(safety)))
+  }
+
+  line(pool + [Run { text: "│to come", style: Style { dim: true } }])
+  line(risk + [Run { text: "│", style: Style { dim: true } }])
+}
+
+fn spark(value: Int, full: Int) -> Str {
+  [" ", "▁", "▂", "▃", "▄", "▅", "▆", "▇", "█"][(value * 8).ceil_div(full).clamp(0, 8)]
+}
+
+fn line(take runs: List<Run>) { ui.styled_text(runs, wraps: false) }
+
+fn colored(text: Str, color: Rgb) -> Run { Run { text, style: Style { color: color.color() } } }
+
+expect safety_text(999) == "0.99" and safety_text(1000) == "1.00" and safety_text(1059) == "1.05"
+expect spark(0, 50) == " " and spark(1, 50) == "▁" and spark(900, 50) == "█"
