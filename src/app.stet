@@ -2,6 +2,7 @@
 import ./camp { Camp }
 import ./ground { Column, width }
 import ./stability { Slab }
+import ./tools { Tool }
 
 pub type Overlay = weakest | at_cursor | hidden
 
@@ -9,6 +10,7 @@ pub data App {
   seed: u32,
   camp: Camp,
   cursor: Column = width / 2,
+  tool: Tool = Tool.all[0],
   overlay: Overlay = :weakest,
   is_paused: Bool = true,
   is_fast: Bool = false,
@@ -42,4 +44,21 @@ pub fn App.next_overlay(edit self) {
 pub fn App.slab(self) -> Slab? {
   survey = @camp.hill.survey()
   if @overlay == :at_cursor { survey.weakest_around(@cursor) } else { survey.weakest() }
+}
+
+pub fn App.cycle_tool(edit self, step: Int) {
+  @tool = Tool.all[(Int(@tool) + step).floor_mod(Tool.all.size)]
+}
+
+pub fn App.use_tool(edit self) {
+  // The preview is already showing the reason for a refusal.
+  @camp.use_tool(@tool, @cursor) catch _ {}
+}
+
+// Returns the camp as it would be if the tool were used now, or fails with the reason why it can't
+// be.
+pub fn App.preview(self) -> Camp {
+  var trial = copy @camp
+  trial.use_tool(@tool, @cursor)
+  trial
 }

@@ -1,10 +1,13 @@
-// One game: the hill, its weather and the days that have passed.
+// One game: the hill, its weather, the money and the days that have passed.
 import random
 import ./calendar { days_per_game }
-import ./ground { has_same_soil, width }
+import ./ground { Column, has_same_soil, width }
 import ./hill { Hill, Movement }
 import ./hillside
+import ./tools { Refusal, Tool }
 import ./weather { Weather }
+
+const starting_cash = 400
 
 pub data News { day: Size, text: Text, is_alarming: Bool }
 
@@ -15,9 +18,11 @@ pub type Camp {
   pub readonly weather: Weather,
   pub readonly hill: Hill,
   pub readonly day: Size = 0,
+  pub readonly cash: Int = starting_cash,
   pub readonly news: List<News> = [],
   pub readonly readings: List<Reading> = [],
 }
+  claim @cash >= 0
   claim every method { has_same_soil((old @hill).ground, @hill.ground) }
 
 pub fn Camp.new(seed: u32) -> Camp {
@@ -29,6 +34,19 @@ pub fn Camp.new(seed: u32) -> Camp {
 pub fn Camp.is_over(self) -> Bool { @day + 1 >= days_per_game }
 
 pub fn Camp.rain_mm(self) -> Size { @weather.rain_mm(@day) }
+
+pub fn Camp.use_tool(edit self, tool: Tool, column: Column) {
+  claim if fails { identical(self, old self) } else { @cash == old @cash - tool.price }
+  claim succeeds
+    == (not (old self).is_over()
+      and tool.price <= old @cash
+      and (old @hill).refusal(tool, column) is none)
+
+  if @is_over() { fail Refusal.game_over }
+  if tool.price > @cash { fail Refusal.too_costly }
+  @hill.apply(tool, column)
+  @cash -= tool.price
+}
 
 pub fn Camp.pass_day(edit self) {
   if @is_over() { return }

@@ -2,11 +2,16 @@
 import ./ground { Column, Ground, cell_mm, has_same_soil, width }
 import ./stability { Slab, Slickness, Survey, never_slid }
 import ./surfaces
+import ./tools { Refusal, Tool }
 import ./water { Water }
 
 // A slide polishes the surface that it runs on, so one that has started tends to run for days. The
 // surface gets a percent of its friction back each day.
 const slickness_after_slide = 20
+
+// Digging and filling stop at a step of this many cells, and filling also at this level.
+const max_step = 2
+const max_fill_level = 27
 
 pub type Hill {
   pub readonly ground: Ground,
@@ -23,6 +28,32 @@ pub data Movement { slab: Slab, mm: Size, has_slid: Bool }
 pub fn Hill.new(take ground: Ground) -> Hill { Hill { ground } }
 
 pub fn Hill.survey(self) -> Survey { Survey.new(@ground, @water, @slickness) }
+
+pub fn Hill.refusal(self, tool: Tool, column: Column) -> Refusal? {
+  height = @ground.height(column)
+  neighbors =
+    @ground.stacks[max(column - 1, 0)..min(column + 2, width)].map(stack => stack.height())
+  match tool {
+    :dig if @ground.stacks[column].soil.is_empty() => :bedrock
+    :dig if neighbors.any(other => other - height >= max_step) => :too_steep
+    :fill if @ground.carted.is_empty() => :cart_empty
+    :fill if height >= max_fill_level => :too_high
+    :fill if neighbors.any(other => height - other >= max_step) => :too_steep
+    :dig | :fill => none
+  }
+}
+
+pub fn Hill.apply(edit self, tool: Tool, column: Column) {
+  claim if fails { identical(self, old self) }
+
+  if @refusal(tool, column) is some(reason) { fail reason }
+  match tool {
+    :dig => @ground.dig(column)
+    :fill => @ground.fill(column)
+  }
+
+  @water.overflow(@ground)
+}
 
 pub fn Hill.pass_day(edit self, rain_mm: Size) -> List<Movement> {
   @water.pass_day(@ground, rain_mm)

@@ -57,3 +57,24 @@ test "a slide runs for days on the surface that it has polished, which then heal
   _ = hill.weather([], 40)
   expect hill.slickness == never_slid
 }
+
+test "digging stops at the bedrock, and filling at the top of the picture" {
+  var hill = sample_hill(1)
+  for _ in 0..12 {
+    for column in 0..width {
+      hill.apply(:dig, column) catch _ {}
+    }
+  }
+
+  expect hill.ground.cells_in_hill() == 0 and hill.refusal(:dig, 40) == :bedrock
+  expect hill.survey().weakest() is none and hill.weather([200], 3).is_empty()
+
+  for _ in 0..40 {
+    for column in 0..20 {
+      hill.apply(:fill, column) catch _ {}
+    }
+  }
+
+  expect hill.ground.height(0) == max_fill_level and hill.refusal(:fill, 0) == :too_high
+  expect hill.refusal(:fill, 19) == :too_steep
+}

@@ -1,6 +1,6 @@
 // What the screen shows, and what each key does.
 import extra/term_ui as ui
-import extra/tui { Frame, Style }
+import extra/tui { Frame, Run, Style }
 import ./app { App }
 import ./calendar
 import ./camp { Camp }
@@ -8,6 +8,7 @@ import ./ground { Ground, width }
 import ./picture { Rgb, rgb }
 import ./report
 import ./scene
+import ./tools { Tool }
 
 // The rows that aren't part of the cross section.
 const text_rows = 8
@@ -15,7 +16,7 @@ const min_levels = 32
 const max_levels = 44
 const min_rows = text_rows + min_levels / 2
 
-const key_summary = "←→ move  Space play/pause  n next day  f speed  o overlay  q quit"
+const key_summary = "←→ move  ↑↓ tool  Enter use  Space play  n day  f fast  o overlay  q quit"
 const stride = 6
 const beat_length = 100ms
 const news_rows = 3
@@ -60,6 +61,8 @@ fn campsite(edit app: App, levels: Size, zoom: Int) {
     if app.overlay == :at_cursor { "Slab at the cursor" } else { "Weakest slab" },
     slab,
   )
+  toolbar(app.tool)
+  advice(app)
   ui.label(key_summary, style: Style { dim: true })
   handle_keys(edit app)
   run_clock(edit app)
@@ -71,6 +74,12 @@ fn handle_keys(edit app: App) {
   if ui.is_pressed(:left, mods: :shift) or ui.is_pressed(:char('H')) { app.move_cursor(-stride) }
   if ui.is_pressed(:right, mods: :shift) or ui.is_pressed(:char('L')) { app.move_cursor(stride) }
   if ui.is_pressed(:char('o')) { app.next_overlay() }
+  if ui.is_pressed(:up) or ui.is_pressed(:char('k')) { app.cycle_tool(-1) }
+  if ui.is_pressed(:down) or ui.is_pressed(:char('j')) { app.cycle_tool(1) }
+  if ui.is_pressed(:enter) { app.use_tool() }
+  for tool in Tool.all {
+    if ui.is_pressed(:char(tool_key(tool))) { app.tool = tool }
+  }
 }
 
 fn run_clock(edit app: App) {
@@ -86,9 +95,42 @@ fn header(app: App) {
   ui.row(gap: 2, () => {
     ui.label(calendar.date(app.camp.day).pad_end(17), style: Style { bold: true })
     ui.label(clock.pad_end(6), style: Style { color: :yellow })
+    ui.label("${app.camp.cash.with_commas()}", style: Style { color: :green, bold: true })
     ui.spacer()
     ui.label("Hill {app.seed}", style: Style { dim: true })
   })
+}
+
+fn tool_key(tool: Tool) -> Char { Char(u8('1' + Int(tool))) }
+
+fn toolbar(chosen: Tool) {
+  ui.styled_text(
+    Tool.all.map(tool => {
+      label = "{tool_key(tool)} {tool.title}"
+      if tool == chosen {
+        Run { text: "[{label}]", style: Style { reverse: true } }
+      } else {
+        Run { text: " {label} " }
+      }
+    }),
+    wraps: false,
+  )
+}
+
+// Says what the tool would do at the cursor, or why it can't be used there.
+fn advice(app: App) {
+  price = "${app.tool.price}"
+  trial = app.preview() catch refusal {
+    return ui.label("{price}: {refusal.message}", style: Style { color: :yellow })
+  }
+
+  var text = "{price}: {app.tool.purpose}"
+  if app.camp.hill.survey().weakest() is some(now) and trial.hill.survey().weakest() is some(then) {
+    (before, after) = (report.safety_text(now.safety()), report.safety_text(then.safety()))
+    if before != after { text.add(" Safety {before} → {after}") }
+  }
+
+  ui.label(text)
 }
 
 // The latest news goes in the sky, which is empty above the foot of the hill.

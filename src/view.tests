@@ -63,3 +63,15 @@ test "the overlay blames the water when the hill first moves" {
   while player.app.camp.news.is_empty() { player.app.step_one_day() }
   expect player.press("").contains("MOVING. Pooled water took")
 }
+
+fn key_for(tool: Tool) -> Text { "{tool_key(tool)}" }
+
+test "Enter uses the chosen tool, and the soil count follows" {
+  var player = Player()
+  cells = player.app.camp.hill.ground.cells_in_hill()
+  carted = player.app.camp.hill.ground.carted.size
+  screen = player.press(key_for(:dig) + "HHHHHHH\r\r")
+  expect screen.contains("{cells - 2} here + {carted + 2} carted away = {cells + carted}")
+  expect screen.contains("$388") and screen.contains("too steep")
+  expect player.press("j\r").contains("{cells - 1} here + {carted + 1} carted away")
+}

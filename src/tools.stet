@@ -1,0 +1,15 @@
+// What the player can do to the hill, and why it may be refused.
+
+pub table Tool | title: Str | price: Size | purpose: Str {
+  dig          | "Dig"      | 6           | "Cart off one cell. It helps at a slab's head."
+  fill         | "Fill"     | 6           | "Bring back one cell. It helps on a slab's toe."
+}
+
+pub table Refusal | message: Str {
+  game_over       | "The six years are over."
+  too_costly      | "You can't afford that yet."
+  bedrock         | "That's bedrock."
+  too_steep       | "The sides would be too steep to stand."
+  too_high        | "The cart can't climb any higher."
+  cart_empty      | "No soil has been carted away. Dig some first."
+}
