@@ -9,6 +9,15 @@ import ./weather { Weather }
 
 const starting_cash = 400
 
+// What the last owner left.
+const inherited: List<(Tool, Column)> = [
+  (:pole, 21),
+  (:tent, 30),
+  (:pole, 38),
+  (:tent, 48),
+  (:pole, 57),
+]
+
 pub data News { day: Size, text: Text, is_alarming: Bool }
 
 // A day's average depth of water on the clay, and the safety of its weakest slab.
@@ -27,7 +36,11 @@ pub type Camp {
 
 pub fn Camp.new(seed: u32) -> Camp {
   var rng = random.new(seed)
-  hill = Hill.new(hillside.generate(edit rng))
+  var hill = Hill.new(hillside.generate(edit rng))
+  for (tool, column) in inherited {
+    hill.apply(tool, column) catch refusal { panic("a new hill has room: {refusal.message}") }
+  }
+
   Camp { weather: Weather.new(edit rng), hill }
 }
 

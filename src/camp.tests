@@ -14,7 +14,6 @@ test "a neglected hill slides, and time stops after six years" {
 test "digging and filling are paid for, and a refusal is free" {
   var camp = Camp.new(1)
   height = camp.hill.ground.height(0)
-  expect camp.use_tool(:fill, 0) fails :cart_empty
   camp.use_tool(:dig, 0)
   camp.use_tool(:dig, 0)
   expect camp.use_tool(:dig, 0) fails :too_steep

@@ -4,6 +4,7 @@ import ./stability { Slab, Slickness, Survey, never_slid }
 import ./surfaces
 import ./tools { Refusal, Tool }
 import ./water { Water }
+import ./works { Fixture, Works, tent_reach }
 
 // A slide polishes the surface that it runs on, so one that has started tends to run for days. The
 // surface gets a percent of its friction back each day.
@@ -16,6 +17,7 @@ const max_fill_level = 27
 pub type Hill {
   pub readonly ground: Ground,
   pub readonly water: Water = Water.new(),
+  pub readonly works: Works = Works.new(),
   // How far each column has crept since its cells last shifted.
   creep_mm: List<Size> = List.filled(width, 0),
   pub readonly slickness: List<Slickness> = never_slid,
@@ -30,16 +32,53 @@ pub fn Hill.new(take ground: Ground) -> Hill { Hill { ground } }
 pub fn Hill.survey(self) -> Survey { Survey.new(@ground, @water, @slickness) }
 
 pub fn Hill.refusal(self, tool: Tool, column: Column) -> Refusal? {
-  height = @ground.height(column)
-  neighbors =
-    @ground.stacks[max(column - 1, 0)..min(column + 2, width)].map(stack => stack.height())
   match tool {
-    :dig if @ground.stacks[column].soil.is_empty() => :bedrock
-    :dig if neighbors.any(other => other - height >= max_step) => :too_steep
-    :fill if @ground.carted.is_empty() => :cart_empty
-    :fill if height >= max_fill_level => :too_high
-    :fill if neighbors.any(other => height - other >= max_step) => :too_steep
-    :dig | :fill => none
+    :tent => @tent_refusal(column)
+    :pole | :dig | :fill if not @works.has_room(column, column) => :in_the_way
+    :pole => none
+    :dig => @dig_refusal(column)
+    :fill => @fill_refusal(column)
+    :clear => if @works.find(column) is none { :nothing_here } else { none }
+  }
+}
+
+fn Hill.tent_refusal(self, column: Column) -> Refusal? {
+  (first, last) = (column - tent_reach, column + tent_reach)
+  if first < 0 or last >= width { return :off_the_edge }
+  if not @works.has_room(first, last) { return :in_the_way }
+  level = @platform_level(column)
+  if @ground.stacks[first..last + 1].any(stack => stack.rock > level) { :bedrock } else { none }
+}
+
+// A platform is cut down to the lowest ground that it covers.
+fn Hill.platform_level(self, column: Column) -> Int {
+  @heights_around(column, tent_reach).min() else panic("the column itself is there")
+}
+
+fn Hill.heights_around(self, column: Column, reach: Size) -> List<Int> {
+  @ground.stacks[max(column - reach, 0)..min(column + reach + 1, width)].map(
+    stack => stack.height()
+  )
+}
+
+fn Hill.dig_refusal(self, column: Column) -> Refusal? {
+  if @ground.stacks[column].soil.is_empty() { return :bedrock }
+  height = @ground.height(column)
+  if @heights_around(column, 1).any(other => other - height >= max_step) {
+    :too_steep
+  } else {
+    none
+  }
+}
+
+fn Hill.fill_refusal(self, column: Column) -> Refusal? {
+  if @ground.carted.is_empty() { return :cart_empty }
+  height = @ground.height(column)
+  if height >= max_fill_level { return :too_high }
+  if @heights_around(column, 1).any(other => height - other >= max_step) {
+    :too_steep
+  } else {
+    none
   }
 }
 
@@ -48,11 +87,23 @@ pub fn Hill.apply(edit self, tool: Tool, column: Column) {
 
   if @refusal(tool, column) is some(reason) { fail reason }
   match tool {
+    :tent => @pitch_tent(column)
+    :pole => @works.add(Fixture { kind: :pole(0), column })
     :dig => @ground.dig(column)
     :fill => @ground.fill(column)
+    :clear => @works.remove(column)
   }
 
   @water.overflow(@ground)
+}
+
+fn Hill.pitch_tent(edit self, column: Column) {
+  level = @platform_level(column)
+  for cut in column - tent_reach..=column + tent_reach {
+    while @ground.height(cut) > level { @ground.dig(cut) }
+  }
+
+  @works.add(Fixture { kind: :tent, column })
 }
 
 pub fn Hill.pass_day(edit self, rain_mm: Size) -> List<Movement> {
@@ -103,6 +154,7 @@ fn Hill.give_way(edit self, slab: Slab) -> Movement {
   }
 
   mm = daily_creep_mm(slab)
+  @works.creep(slab.head, slab.toe, mm)
   edit crept = @creep_mm[slab.head..slab.toe + 1]
   for edit each in crept { each += mm }
   has_slid = crept.sum() >= cell_mm * crept.size
@@ -110,6 +162,7 @@ fn Hill.give_way(edit self, slab: Slab) -> Movement {
     for edit each in crept { each = 0 }
     @slickness[slab.surface] = slickness_after_slide
     @ground.slide(slab.head, slab.bases())
+    @works.slide(slab.head, slab.toe)
     @water.overflow(@ground)
   }
 

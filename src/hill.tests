@@ -78,3 +78,24 @@ test "digging stops at the bedrock, and filling at the top of the picture" {
   expect hill.ground.height(0) == max_fill_level and hill.refusal(:fill, 0) == :too_high
   expect hill.refusal(:fill, 19) == :too_steep
 }
+
+test "a tent's platform is cut level, and the spoil is carted away" {
+  before = sample_hill(1)
+  var hill = copy before
+  expect hill.apply(:fill, 30) fails :cart_empty
+  hill.apply(:tent, 30)
+  expect hill.heights_around(30, 2) == List.filled(5, before.ground.height(32))
+  expect hill.ground.carted.size
+    == before.heights_around(30, 2).sum() - 5 * before.ground.height(32)
+  expect not hill.ground.carted.is_empty()
+}
+
+test "a tent needs room, and the ground under it is left alone until it's cleared" {
+  var hill = sample_hill(1)
+  hill.apply(:tent, 30)
+  expect hill.refusal(:tent, 34) == :in_the_way and hill.refusal(:tent, 35) is none
+  expect hill.refusal(:tent, each(1, 78)) == :off_the_edge
+  expect hill.refusal(each(:dig, :fill, :pole), 32) == :in_the_way
+  hill.apply(:clear, 32)
+  expect hill.refusal(:clear, 32) == :nothing_here and hill.refusal(:pole, 32) is none
+}

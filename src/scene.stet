@@ -3,6 +3,7 @@ import ./calendar { Season, season_of }
 import ./camp { Camp }
 import ./ground { Column, Ground, Soil, cell_mm, width }
 import ./picture { Picture, Rgb, rgb }
+import ./sprites
 import ./stability { Slab }
 import ./water { Water, ml_per_rain_mm }
 
@@ -28,10 +29,12 @@ table grass_color(season: Season) -> Rgb {
   :winter => rgb(0x86a08a)
 }
 
-pub fn paint(camp: Camp, levels: Size, beat: Size) -> Picture {
+pub fn paint(camp: Camp, slab: Slab?, levels: Size, beat: Size) -> Picture {
   var canvas = sky(camp.rain_mm(), levels, beat)
   paint_ground(edit canvas, camp.hill.ground, season_of(camp.day))
   paint_water(edit canvas, camp.hill.ground, camp.hill.water, beat)
+  if slab is some(shown) { paint_slab(edit canvas, camp.hill.ground, shown) }
+  for fixture in camp.hill.works.fixtures { sprites.paint(edit canvas, camp.hill.ground, fixture) }
   canvas
 }
 
@@ -49,7 +52,7 @@ pub fn danger_color(safety: Int) -> Rgb {
 }
 
 // Washes the slab with its color, and traces its underside.
-pub fn paint_slab(edit canvas: Picture, ground: Ground, slab: Slab) {
+fn paint_slab(edit canvas: Picture, ground: Ground, slab: Slab) {
   color = danger_color(slab.safety())
   bases = slab.bases()
   for offset, base in bases {
@@ -66,7 +69,7 @@ pub fn paint_slab(edit canvas: Picture, ground: Ground, slab: Slab) {
 }
 
 pub fn paint_cursor(edit canvas: Picture, ground: Ground, column: Column) {
-  tip = min(ground.height(column) + 4, canvas.levels - 2)
+  tip = min(ground.height(column) + 6, canvas.levels - 2)
   canvas.paint(column, tip, cursor_color)
   for offset in -1..=1 { canvas.paint(column + offset, tip + 1, cursor_color) }
 }

@@ -1,13 +1,19 @@
 // What the player can do to the hill, and why it may be refused.
 
 pub table Tool | title: Str | price: Size | purpose: Str {
+  tent         | "Tent"     | 80          | "Cut a level platform and pitch a tent."
+  pole         | "Pole"     | 5           | "Set a marker pole, which leans as the ground creeps."
   dig          | "Dig"      | 6           | "Cart off one cell. It helps at a slab's head."
   fill         | "Fill"     | 6           | "Bring back one cell. It helps on a slab's toe."
+  clear        | "Clear"    | 0           | "Take away what is here. There's no refund."
 }
 
 pub table Refusal | message: Str {
   game_over       | "The six years are over."
   too_costly      | "You can't afford that yet."
+  in_the_way      | "Something is in the way."
+  off_the_edge    | "That's too near the edge."
+  nothing_here    | "There's nothing here to take away."
   bedrock         | "That's bedrock."
   too_steep       | "The sides would be too steep to stand."
   too_high        | "The cart can't climb any higher."

@@ -45,14 +45,12 @@ fn campsite(edit app: App, levels: Size, zoom: Int) {
   slab = app.slab()
   header(app)
   ui.canvas(height: :fixed(levels * zoom / 2), (edit frame) => {
-    var canvas = scene.paint(app.camp, levels, app.beat)
-    if app.overlay != :hidden and slab is some(shown) {
-      scene.paint_slab(edit canvas, app.camp.hill.ground, shown)
-    }
-
+    var canvas =
+      scene.paint(app.camp, if app.overlay == :hidden { none } else { slab }, levels, app.beat)
     scene.paint_cursor(edit canvas, app.camp.hill.ground, app.cursor)
     canvas.draw(edit frame, zoom)
     draw_news(edit frame, app.camp)
+    draw_description(edit frame, app)
     draw_soil_count(edit frame, app.camp.hill.ground)
   })
 
@@ -141,6 +139,13 @@ fn draw_news(edit frame: Frame, camp: Camp) {
     background = if item.is_alarming { rgb(0xa82020) } else { rgb(0x20242c) }
     frame.put(frame.columns - text.char_count(), row, text, caption_style(background))
   }
+}
+
+// This and the soil count go on the bedrock.
+fn draw_description(edit frame: Frame, app: App) {
+  works = app.camp.hill.works
+  index = works.find(app.cursor) else return
+  frame.put(1, frame.rows - 2, works.fixtures[index].description(), caption_style(scene.rock_color))
 }
 
 fn draw_soil_count(edit frame: Frame, ground: Ground) {

@@ -1,0 +1,89 @@
+// The things that have been put on the hill or into it, and what the moving ground does to them.
+import ./ground { Column }
+
+pub type Kind =
+  | tent
+  | wreck  // A tent that a slide has brought down. It's cleared for whatever is put there next.
+  | pole(crept_mm: Size)
+
+// A tent's platform is this many columns wide on each side of its middle.
+pub const tent_reach = 2
+
+pub data Fixture { kind: Kind, column: Column }
+
+pub fn Fixture.reach(self) -> Int {
+  match @kind {
+    :tent | :wreck => tent_reach
+    :pole(_) => 0
+  }
+}
+
+pub fn Fixture.touches(self, first: Int, last: Int) -> Bool {
+  first <= @column + @reach() and @column - @reach() <= last
+}
+
+pub fn Fixture.blocks(self, first: Int, last: Int) -> Bool {
+  @kind is not :wreck and @touches(first, last)
+}
+
+const creep_mm_per_degree = 10
+const max_lean_degrees = 60
+
+pub fn lean_degrees(crept_mm: Size) -> Size {
+  min(crept_mm.ceil_div(creep_mm_per_degree), max_lean_degrees)
+}
+
+pub fn Fixture.description(self) -> Text {
+  match @kind {
+    :tent => "Tent"
+    :wreck => "Wrecked tent"
+    :pole(0) => "Marker pole, upright"
+    :pole(mm) => "Marker pole, leaning {lean_degrees(mm)}° after {mm / 10} cm"
+  }
+}
+
+pub type Works { pub readonly fixtures: List<Fixture> = [] }
+
+pub fn Works.new() -> Works { Works {} }
+
+pub fn Works.has_room(self, first: Int, last: Int) -> Bool {
+  not @fixtures.any(fixture => fixture.blocks(first, last))
+}
+
+// Returns the position of the newest fixture at this column.
+pub fn Works.find(self, column: Column) -> Int? {
+  @fixtures.find_last_where(fixture => fixture.touches(column, column))
+}
+
+pub fn Works.add(edit self, fixture: Fixture) {
+  (first, last) = (fixture.column - fixture.reach(), fixture.column + fixture.reach())
+  @fixtures.retain(other => not (other.kind is :wreck and other.touches(first, last)))
+  @fixtures.push(fixture)
+}
+
+pub fn Works.remove(edit self, column: Column) {
+  if @find(column) is some(index) { @fixtures.remove(index) }
+}
+
+pub fn Works.creep(edit self, head: Column, toe: Column, mm: Size) {
+  for edit fixture in @fixtures {
+    if fixture.kind is :pole(crept_mm) and fixture.touches(head, toe) {
+      fixture.kind = :pole(crept_mm + mm)
+    }
+  }
+}
+
+pub fn Works.slide(edit self, head: Column, toe: Column) {
+  @fixtures = @fixtures.filter_map(fixture => after_slide(fixture, head, toe))
+}
+
+// Whatever stands on the slab rides down with it. Returns none for what is lost.
+fn after_slide(fixture: Fixture, head: Column, toe: Column) -> Fixture? {
+  if not fixture.touches(head, toe + 1) { return fixture }
+  is_carried = head <= fixture.column <= toe
+  column = if is_carried { fixture.column + 1 } else { fixture.column }
+  match fixture.kind {
+    :tent | :wreck => Fixture { ..fixture, kind: :wreck, column }
+    :pole(_) => if is_carried { Fixture { ..fixture, column } } else { none }
+  }
+}

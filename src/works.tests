@@ -1,0 +1,30 @@
+fn works_with(fixtures: [(Kind, Column)]) -> Works {
+  var works = Works.new()
+  for (kind, column) in fixtures { works.add(Fixture { kind, column }) }
+  works
+}
+
+fn Works.summary(self) -> List<(Kind, Column)> {
+  @fixtures.map(fixture => (fixture.kind, fixture.column))
+}
+
+test "only the poles on a creeping slab lean" {
+  var works = works_with([(:pole(0), 9), (:pole(0), 10), (:pole(0), 21)])
+  works.creep(10, 20, 30)
+  works.creep(10, 20, 40)
+  expect works.summary() == [(:pole(0), 9), (:pole(70), 10), (:pole(0), 21)]
+  expect works.fixtures[1].description() == "Marker pole, leaning 7° after 7 cm"
+}
+
+test "a slide wrecks each tent that it touches, carries a pole, and buries one below its toe" {
+  var works = works_with([(:tent, 3), (:tent, 8), (:tent, 15), (:pole(0), 19), (:pole(0), 21)])
+  works.slide(10, 20)
+  expect works.summary() == [(:tent, 3), (:wreck, 8), (:wreck, 16), (:pole(0), 20)]
+}
+
+test "a tent takes up room, but a wreck is cleared away" {
+  var works = works_with([(:tent, 10), (:wreck, 20)])
+  expect not works.has_room(12, 16) and works.has_room(13, 22)
+  works.add(Fixture { kind: :tent, column: 17 })
+  expect works.summary() == [(:tent, 10), (:tent, 17)]
+}
