@@ -4,7 +4,7 @@ import ./stability { Slab, Slickness, Survey, never_slid }
 import ./surfaces
 import ./tools { Refusal, Tool }
 import ./water { Water }
-import ./works { Fixture, Works, tent_reach }
+import ./works { Fixture, Pipe, Works, tent_reach }
 
 // A slide polishes the surface that it runs on, so one that has started tends to run for days. The
 // surface gets a percent of its friction back each day.
@@ -13,6 +13,12 @@ const slickness_after_slide = 20
 // Digging and filling stop at a step of this many cells, and filling also at this level.
 const max_step = 2
 const max_fill_level = 27
+
+const min_pipe_cells = 4
+const max_pipe_cells = 24
+
+// The share of the water above it that a clean drain takes in a day.
+const drain_percent = 25
 
 pub type Hill {
   pub readonly ground: Ground,
@@ -34,6 +40,7 @@ pub fn Hill.survey(self) -> Survey { Survey.new(@ground, @water, @slickness) }
 pub fn Hill.refusal(self, tool: Tool, column: Column) -> Refusal? {
   match tool {
     :tent => @tent_refusal(column)
+    :drain => if column - @pipe_from(column).inlet < min_pipe_cells { :no_depth } else { none }
     :pole | :dig | :fill if not @works.has_room(column, column) => :in_the_way
     :pole => none
     :dig => @dig_refusal(column)
@@ -59,6 +66,18 @@ fn Hill.heights_around(self, column: Column, reach: Size) -> List<Int> {
   @ground.stacks[max(column - reach, 0)..min(column + reach + 1, width)].map(
     stack => stack.height()
   )
+}
+
+// A pipe is drilled from the top cell into the hill, until it meets the clay or comes out again.
+fn Hill.pipe_from(self, outlet: Column) -> Pipe {
+  level = @ground.height(outlet) - 1
+  var inlet = outlet
+  while inlet > max(outlet - max_pipe_cells, 0)
+      and @ground.stacks[inlet - 1].clay_top() <= level < @ground.height(inlet - 1) {
+    inlet -= 1
+  }
+
+  Pipe { level, inlet }
 }
 
 fn Hill.dig_refusal(self, column: Column) -> Refusal? {
@@ -88,6 +107,7 @@ pub fn Hill.apply(edit self, tool: Tool, column: Column) {
   if @refusal(tool, column) is some(reason) { fail reason }
   match tool {
     :tent => @pitch_tent(column)
+    :drain => @works.add(Fixture { kind: :drain(@pipe_from(column)), column })
     :pole => @works.add(Fixture { kind: :pole(0), column })
     :dig => @ground.dig(column)
     :fill => @ground.fill(column)
@@ -108,8 +128,26 @@ fn Hill.pitch_tent(edit self, column: Column) {
 
 pub fn Hill.pass_day(edit self, rain_mm: Size) -> List<Movement> {
   @water.pass_day(@ground, rain_mm)
+  @run_drains()
+  @works.pass_day()
   for edit percent in @slickness { percent = max(percent - 1, 0) }
   @settle()
+}
+
+fn Hill.run_drains(edit self) {
+  for fixture in @works.fixtures {
+    :drain(pipe) = fixture.kind else continue
+    for column in pipe.inlet..=fixture.column {
+      @water.drain(@ground, column, pipe.level, drain_percent * fixture.health_percent() / 100)
+    }
+  }
+}
+
+pub fn Hill.is_flowing(self, fixture: Fixture) -> Bool {
+  :drain(pipe) = fixture.kind else return false
+  fixture.health_percent() > 0 and any column in pipe.inlet..fixture.column + 1 {
+    @water.ml_above(@ground, column, pipe.level) > 0
+  }
 }
 
 spec fn every_slab_holds(survey: Survey) -> Bool {
@@ -162,7 +200,7 @@ fn Hill.give_way(edit self, slab: Slab) -> Movement {
     for edit each in crept { each = 0 }
     @slickness[slab.surface] = slickness_after_slide
     @ground.slide(slab.head, slab.bases())
-    @works.slide(slab.head, slab.toe)
+    @works.slide(slab.head, slab.bases())
     @water.overflow(@ground)
   }
 

@@ -1,4 +1,5 @@
 import random
+import ./calendar
 import ./hillside
 
 fn sample_hill(seed: Int) -> Hill {
@@ -98,4 +99,25 @@ test "a tent needs room, and the ground under it is left alone until it's cleare
   expect hill.refusal(each(:dig, :fill, :pole), 32) == :in_the_way
   hill.apply(:clear, 32)
   expect hill.refusal(:clear, 32) == :nothing_here and hill.refusal(:pole, 32) is none
+}
+
+test "a drain runs level from the slope to the clay" {
+  var hill = sample_hill(1)
+  hill.apply(:drain, 45)
+  :drain(pipe) = hill.works.fixtures[0].kind else panic("it's a drain")
+  expect pipe.level == hill.ground.height(45) - 1
+  expect hill.ground.stacks[pipe.inlet].soil_at(pipe.level) == :sand
+  expect hill.ground.stacks[pipe.inlet - 1].soil_at(pipe.level) == :clay
+  expect hill.refusal(:drain, 3) == :no_depth
+}
+
+test "drains hold the hill through a storm, until they've silted up" {
+  var hill = sample_hill(1)
+  for column in [45, 58] { hill.apply(:drain, column) }
+  expect hill.weather([60, 100, 60], 6).is_empty() and hill.is_flowing(hill.works.fixtures[0])
+  expect hill.weather([], 4 * calendar.days_per_year).is_empty()
+  expect not hill.weather([60, 100, 60], 20).is_empty()
+
+  hill.apply(:drain, 45)
+  expect hill.works.fixtures.map(fixture => fixture.health_percent()) == [0, 100]
 }

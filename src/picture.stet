@@ -46,6 +46,15 @@ pub fn Picture.tint(edit self, column: Int, level: Int, color: Rgb, percent: Int
   if @index(column, level) is some(at) { @pixels[at].color = @pixels[at].color.mix(color, percent) }
 }
 
+pub fn Picture.blend(edit self, other: Picture, percent: Int) {
+  require other.levels == @levels
+
+  for at, edit pixel in @pixels {
+    pixel.color = pixel.color.mix(other.pixels[at].color, percent)
+    if other.pixels[at].is_solid { pixel.is_solid = true }
+  }
+}
+
 fn Picture.index(self, column: Int, level: Int) -> Int? {
   if 0 <= column < width and 0 <= level < @levels { level * width + column } else { none }
 }

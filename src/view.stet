@@ -5,9 +5,10 @@ import ./app { App }
 import ./calendar
 import ./camp { Camp }
 import ./ground { Ground, width }
-import ./picture { Rgb, rgb }
+import ./picture { Picture, Rgb, rgb }
 import ./report
 import ./scene
+import ./sprites
 import ./tools { Tool }
 
 // The rows that aren't part of the cross section.
@@ -17,6 +18,7 @@ const max_levels = 44
 const min_rows = text_rows + min_levels / 2
 
 const key_summary = "←→ move  ↑↓ tool  Enter use  Space play  n day  f fast  o overlay  q quit"
+const ghost_percent = 45
 const stride = 6
 const beat_length = 100ms
 const news_rows = 3
@@ -47,6 +49,7 @@ fn campsite(edit app: App, levels: Size, zoom: Int) {
   ui.canvas(height: :fixed(levels * zoom / 2), (edit frame) => {
     var canvas =
       scene.paint(app.camp, if app.overlay == :hidden { none } else { slab }, levels, app.beat)
+    paint_ghost(edit canvas, app)
     scene.paint_cursor(edit canvas, app.camp.hill.ground, app.cursor)
     canvas.draw(edit frame, zoom)
     draw_news(edit frame, app.camp)
@@ -64,6 +67,16 @@ fn campsite(edit app: App, levels: Size, zoom: Int) {
   ui.label(key_summary, style: Style { dim: true })
   handle_keys(edit app)
   run_clock(edit app)
+}
+
+// Shows faintly what the tool would build.
+fn paint_ghost(edit canvas: Picture, app: App) {
+  trial = app.preview() catch _ { return }
+  fixture = trial.hill.works.fixtures.last() else return
+  if app.camp.hill.works.fixtures.has(fixture) { return }
+  var finished = copy canvas
+  sprites.paint(edit finished, trial.hill, fixture, app.beat)
+  canvas.blend(finished, ghost_percent)
 }
 
 fn handle_keys(edit app: App) {

@@ -56,6 +56,21 @@ pub fn Water.pass_day(edit self, ground: Ground, rain_mm: Size) {
   @overflow(ground)
 }
 
+// Takes `percent` of the water that stands above a pipe at this level.
+pub fn Water.drain(edit self, ground: Ground, column: Column, level: Int, percent: Size) {
+  require percent <= 100
+  claim @columns[column].pool <= (old @columns)[column].pool
+
+  @remove(column, @ml_above(ground, column, level) * percent / 100)
+}
+
+// A pipe that is sealed in the clay gets nothing.
+pub fn Water.ml_above(self, ground: Ground, column: Column, level: Int) -> Size {
+  cells_below = level - ground.stacks[column].clay_top()
+  if cells_below < 0 { return 0 }
+  max(@columns[column].pool - cells_below * cell_mm * ml_per_pool_mm, 0)
+}
+
 // Lets out whatever no longer fits under the surface.
 pub fn Water.overflow(edit self, ground: Ground) {
   for column, stack in ground.stacks {

@@ -1,20 +1,25 @@
 // The things that have been put on the hill or into it, and what the moving ground does to them.
+import ./calendar { days_per_year }
 import ./ground { Column }
 
 pub type Kind =
   | tent
   | wreck  // A tent that a slide has brought down. It's cleared for whatever is put there next.
   | pole(crept_mm: Size)
+  | drain(Pipe)
+
+// A level pipe that runs from the column `inlet` down to its outlet on the slope.
+pub data Pipe { level: Int, inlet: Column }
 
 // A tent's platform is this many columns wide on each side of its middle.
 pub const tent_reach = 2
 
-pub data Fixture { kind: Kind, column: Column }
+pub data Fixture { kind: Kind, column: Column, age_days: Size = 0 }
 
 pub fn Fixture.reach(self) -> Int {
   match @kind {
     :tent | :wreck => tent_reach
-    :pole(_) => 0
+    :pole(_) | :drain(_) => 0
   }
 }
 
@@ -23,8 +28,16 @@ pub fn Fixture.touches(self, first: Int, last: Int) -> Bool {
 }
 
 pub fn Fixture.blocks(self, first: Int, last: Int) -> Bool {
-  @kind is not :wreck and @touches(first, last)
+  match @kind {
+    :tent | :pole(_) => @touches(first, last)
+    :wreck | :drain(_) => false
+  }
 }
+
+const drain_life_days = 4 * days_per_year
+
+// How much of its work a drain can still do.
+pub fn Fixture.health_percent(self) -> Size { max(100 - 100 * @age_days / drain_life_days, 0) }
 
 const creep_mm_per_degree = 10
 const max_lean_degrees = 60
@@ -39,6 +52,7 @@ pub fn Fixture.description(self) -> Text {
     :wreck => "Wrecked tent"
     :pole(0) => "Marker pole, upright"
     :pole(mm) => "Marker pole, leaning {lean_degrees(mm)}° after {mm / 10} cm"
+    :drain(_) => "Drain, {100 - @health_percent()}% silted up"
   }
 }
 
@@ -57,12 +71,21 @@ pub fn Works.find(self, column: Column) -> Int? {
 
 pub fn Works.add(edit self, fixture: Fixture) {
   (first, last) = (fixture.column - fixture.reach(), fixture.column + fixture.reach())
-  @fixtures.retain(other => not (other.kind is :wreck and other.touches(first, last)))
+  @fixtures.retain(other => not (other.touches(first, last) and replaces(fixture.kind, other.kind)))
   @fixtures.push(fixture)
+}
+
+// Laying a drain where there already is one renews it.
+fn replaces(new: Kind, former: Kind) -> Bool {
+  former is :wreck or (new is :drain(_) and former is :drain(_))
 }
 
 pub fn Works.remove(edit self, column: Column) {
   if @find(column) is some(index) { @fixtures.remove(index) }
+}
+
+pub fn Works.pass_day(edit self) {
+  for edit fixture in @fixtures { fixture.age_days += 1 }
 }
 
 pub fn Works.creep(edit self, head: Column, toe: Column, mm: Size) {
@@ -73,16 +96,25 @@ pub fn Works.creep(edit self, head: Column, toe: Column, mm: Size) {
   }
 }
 
-pub fn Works.slide(edit self, head: Column, toe: Column) {
-  @fixtures = @fixtures.filter_map(fixture => after_slide(fixture, head, toe))
+pub fn Works.slide(edit self, head: Column, bases: [Int]) {
+  @fixtures = @fixtures.filter_map(fixture => after_slide(fixture, head, bases))
 }
 
-// Whatever stands on the slab rides down with it. Returns none for what is lost.
-fn after_slide(fixture: Fixture, head: Column, toe: Column) -> Fixture? {
-  if not fixture.touches(head, toe + 1) { return fixture }
+// Whatever stands on the slab rides down with it, and a pipe that runs through it is sheared off.
+// Returns none for what is lost.
+fn after_slide(fixture: Fixture, head: Column, bases: [Int]) -> Fixture? {
+  toe = head + bases.size - 1
   is_carried = head <= fixture.column <= toe
   column = if is_carried { fixture.column + 1 } else { fixture.column }
   match fixture.kind {
+    :drain(pipe) => {
+      is_sheared = any offset, base in bases {
+        pipe.inlet <= head + offset <= fixture.column and base <= pipe.level
+      }
+
+      if is_sheared { none } else { fixture }
+    }
+    _ if not fixture.touches(head, toe + 1) => fixture
     :tent | :wreck => Fixture { ..fixture, kind: :wreck, column }
     :pole(_) => if is_carried { Fixture { ..fixture, column } } else { none }
   }

@@ -18,7 +18,7 @@ test "only the poles on a creeping slab lean" {
 
 test "a slide wrecks each tent that it touches, carries a pole, and buries one below its toe" {
   var works = works_with([(:tent, 3), (:tent, 8), (:tent, 15), (:pole(0), 19), (:pole(0), 21)])
-  works.slide(10, 20)
+  works.slide(10, [5; 11])
   expect works.summary() == [(:tent, 3), (:wreck, 8), (:wreck, 16), (:pole(0), 20)]
 }
 
@@ -27,4 +27,12 @@ test "a tent takes up room, but a wreck is cleared away" {
   expect not works.has_room(12, 16) and works.has_room(13, 22)
   works.add(Fixture { kind: :tent, column: 17 })
   expect works.summary() == [(:tent, 10), (:tent, 17)]
+}
+
+test "a slide shears off a drain that reaches into it, but not one that passes under it" {
+  (reaching, deep) =
+    (Kind.drain(Pipe { level: 5, inlet: 20 }), Kind.drain(Pipe { level: 4, inlet: 12 }))
+  var works = works_with([(reaching, 30), (deep, 31)])
+  works.slide(10, [5; 11])
+  expect works.summary() == [(deep, 31)]
 }
