@@ -4,7 +4,7 @@ import ./stability { Slab, Slickness, Survey, never_slid }
 import ./surfaces
 import ./tools { Refusal, Tool }
 import ./water { Water }
-import ./works { Fixture, Pipe, Works, tent_reach }
+import ./works { Fixture, Pipe, Works, tent_reach, tree_reach }
 
 // A slide polishes the surface that it runs on, so one that has started tends to run for days. The
 // surface gets a percent of its friction back each day.
@@ -35,12 +35,14 @@ pub data Movement { slab: Slab, mm: Size, has_slid: Bool }
 
 pub fn Hill.new(take ground: Ground) -> Hill { Hill { ground } }
 
-pub fn Hill.survey(self) -> Survey { Survey.new(@ground, @water, @slickness) }
+pub fn Hill.survey(self) -> Survey { Survey.new(@ground, @water, @works, @slickness) }
 
 pub fn Hill.refusal(self, tool: Tool, column: Column) -> Refusal? {
   match tool {
     :tent => @tent_refusal(column)
     :drain => if column - @pipe_from(column).inlet < min_pipe_cells { :no_depth } else { none }
+    :tree if not @works.has_room(column - tree_reach, column + tree_reach) => :in_the_way
+    :tree => if @ground.stacks[column].soil.is_empty() { :bedrock } else { none }
     :pole | :dig | :fill if not @works.has_room(column, column) => :in_the_way
     :pole => none
     :dig => @dig_refusal(column)
@@ -108,6 +110,7 @@ pub fn Hill.apply(edit self, tool: Tool, column: Column) {
   match tool {
     :tent => @pitch_tent(column)
     :drain => @works.add(Fixture { kind: :drain(@pipe_from(column)), column })
+    :tree => @works.add(Fixture { kind: :tree, column })
     :pole => @works.add(Fixture { kind: :pole(0), column })
     :dig => @ground.dig(column)
     :fill => @ground.fill(column)

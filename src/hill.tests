@@ -121,3 +121,18 @@ test "drains hold the hill through a storm, until they've silted up" {
   hill.apply(:drain, 45)
   expect hill.works.fixtures.map(fixture => fixture.health_percent()) == [0, 100]
 }
+
+fn Hill.weakest_safety(self) -> Int { @survey().weakest()?.safety() else panic("there are slabs") }
+
+test "trees do almost nothing in their first year, and hold the hill in their fourth" {
+  var hill = sample_hill(1)
+  bare = hill.weakest_safety()
+  for column in 20..66 by 6 { hill.apply(:tree, column) }
+  expect hill.weakest_safety() == bare
+
+  _ = hill.weather([], calendar.days_per_year)
+  expect hill.weakest_safety() - bare < 30
+  _ = hill.weather([], 5 * calendar.days_per_year / 2)
+  expect hill.weakest_safety() - bare > 150
+  expect hill.weather([60, 100, 60], 20).is_empty()
+}

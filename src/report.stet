@@ -17,6 +17,7 @@ const no_risk_safety = 1320
 const full_risk_safety = 1000
 
 const friction_color = rgb(0xc4a06a)
+const root_color = rgb(0x5cc05a)
 
 pub fn show(camp: Camp, title: Str, slab: Slab?) {
   if slab is some(shown) { verdict(title, shown, camp) } else { ui.label("{title}: none.") }
@@ -59,6 +60,7 @@ fn balance(forces: Forces) {
   weight_bar = [Share { kg: forces.drive, glyph: "█", color: rgb(0xd8d8d8) }]
   grip_bar = [
     Share { kg: dry - forces.water, glyph: "█", color: friction_color },
+    Share { kg: forces.roots, glyph: "▓", color: root_color },
     Share { kg: forces.water, glyph: "░", color: scene.water_color },
   ]
   bar("Drive", forces.drive, weight_bar, full)
@@ -66,6 +68,7 @@ fn balance(forces: Forces) {
   line([
     colored("soil {tonnes(dry)}", friction_color),
     colored(" -water {tonnes(forces.water)}", scene.water_color),
+    colored(" +roots {tonnes(forces.roots)}", root_color),
   ])
 }
 

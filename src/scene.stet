@@ -34,7 +34,10 @@ pub fn paint(camp: Camp, slab: Slab?, levels: Size, beat: Size) -> Picture {
   paint_ground(edit canvas, camp.hill.ground, season_of(camp.day))
   paint_water(edit canvas, camp.hill.ground, camp.hill.water, beat)
   if slab is some(shown) { paint_slab(edit canvas, camp.hill.ground, shown) }
-  for fixture in camp.hill.works.fixtures { sprites.paint(edit canvas, camp.hill, fixture, beat) }
+  for fixture in camp.hill.works.fixtures {
+    sprites.paint(edit canvas, camp.hill, fixture, season_of(camp.day), beat)
+  }
+
   canvas
 }
 

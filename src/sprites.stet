@@ -1,13 +1,22 @@
 // Paints the things on the hill and in it.
+import ./calendar { Season }
 import ./ground { Ground }
 import ./hill { Hill }
 import ./picture { Picture, Rgb, rgb }
-import ./works { Fixture, Pipe, lean_degrees, tent_reach }
+import ./works { Fixture, Pipe, lean_degrees, root_reach, tent_reach }
 
 const canvas_colors = [rgb(0xff8a1e), rgb(0xffd83a), rgb(0xe0452f), rgb(0x9b59d6), rgb(0x12a89a)]
 const doorway = rgb(0x2b2233)
+const bark = rgb(0x4a2c17)
 
-pub fn paint(edit canvas: Picture, hill: Hill, fixture: Fixture, beat: Size) {
+table leaf_color(season: Season) -> Rgb {
+  :spring => rgb(0x3fa53c)
+  :summer => rgb(0x1f7a34)
+  :autumn => rgb(0xd9741f)
+  :winter => rgb(0x6f6a62)
+}
+
+pub fn paint(edit canvas: Picture, hill: Hill, fixture: Fixture, season: Season, beat: Size) {
   ground = hill.ground
   (column, level) = (fixture.column, ground.height(fixture.column))
   cloth = canvas_colors[column / 3 % canvas_colors.size]
@@ -15,10 +24,53 @@ pub fn paint(edit canvas: Picture, hill: Hill, fixture: Fixture, beat: Size) {
     :tent => paint_tent(edit canvas, column, level, cloth)
     :wreck => paint_wreck(edit canvas, ground, column, cloth)
     :pole(crept_mm) => paint_pole(edit canvas, column, level, lean_degrees(crept_mm))
+    :tree => {
+      paint_roots(edit canvas, ground, fixture)
+      paint_tree(edit canvas, column, level, fixture.root_depth(column), leaf_color(season))
+    }
     :drain(pipe) => {
       color = rgb(0x6b5a48).mix(rgb(0xf2f6fa), fixture.health_percent())
       for at in pipe.inlet..=column { canvas.paint(at, pipe.level, color) }
       if hill.is_flowing(fixture) { paint_outflow(edit canvas, pipe, column, beat) }
+    }
+  }
+}
+
+// A taproot, with side roots that slant down from it.
+fn paint_roots(edit canvas: Picture, ground: Ground, tree: Fixture) {
+  for across in -root_reach..=root_reach {
+    column = tree.column + across
+    stack = ground.stacks.get(column) else continue
+    for depth in 0..min(tree.root_depth(column), stack.soil.size) {
+      level = stack.height() - 1 - depth
+      if across == 0 {
+        canvas.tint(column, level, bark, 75)
+      } else if depth >= across.abs() and (depth - across.abs()) % 3 == 0 {
+        canvas.tint(column, level, bark, 50)
+      }
+    }
+  }
+}
+
+// The tree grows along with its roots. Each row of its crown reaches this far to either side.
+fn paint_tree(edit canvas: Picture, column: Int, level: Int, root_depth: Size, leaves: Rgb) {
+  crown: List<Int> = match root_depth {
+    0..=1 => [0]
+    2..=3 => [1, 0]
+    4..=6 => [1, 1, 0]
+    7..=8 => [1, 2, 1]
+    else => [2, 2, 2, 1]
+  }
+
+  trunk = if root_depth >= 4 { 2 } else { 1 }
+  for up in 0..trunk { canvas.paint(column, level + up, bark) }
+  for up, reach in crown {
+    for across in -reach..=reach {
+      canvas.paint(
+        column + across,
+        level + trunk + up,
+        leaves.mix(doorway, (across - up).floor_mod(3) * 12),
+      )
     }
   }
 }

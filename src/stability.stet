@@ -3,11 +3,15 @@
 import ./ground { Column, Ground, Soil, cell_mm, width }
 import ./surfaces { Slice, Surface }
 import ./water { Water }
+import ./works { Works }
 
 const cell_kg = 450
 
 // Each millimetre of water above a slice's base lifts it by half a kilogram.
 const water_mm_per_kg = 2
+
+// What the roots in one column hold, if they reach below the slab.
+const root_kg = 260
 
 data Strength { friction_percent: Size, cohesion_kg: Size }
 
@@ -18,14 +22,21 @@ table strength(soil: Soil) -> Strength {
 }
 
 // `friction` is what the slab would have if it were dry, and `water` is how much of that is lost.
-pub data Forces { drive: Int = 0, friction: Int = 0, cohesion: Int = 0, water: Int = 0 }
+pub data Forces {
+  drive: Int = 0,
+  friction: Int = 0,
+  cohesion: Int = 0,
+  roots: Int = 0,
+  water: Int = 0,
+}
 
-pub fn Forces.grip(self) -> Int { @friction + @cohesion - @water }
+pub fn Forces.grip(self) -> Int { @friction + @cohesion + @roots - @water }
 
 fn Forces.add(edit self, other: Forces) {
   @drive += other.drive
   @friction += other.friction
   @cohesion += other.cohesion
+  @roots += other.roots
   @water += other.water
 }
 
@@ -54,14 +65,20 @@ pub type Slickness = Int where 0 <= it <= 100
 pub const never_slid: List<Slickness> = List.filled(surfaces.all.size, 0)
 
 // What the method needs to know about one column, gathered once for all the surfaces.
-data Borehole { height: Int, water_mm: Int }
+data Borehole { height: Int, water_mm: Int, root_depth: Size = 0 }
 
 pub type Survey { ground: Ground, boreholes: List<Borehole>, slickness: List<Slickness> }
 
-pub fn Survey.new(ground: Ground, water: Water, slickness: [Slickness] = never_slid) -> Survey {
+pub fn Survey.new(
+  ground: Ground,
+  water: Water,
+  works: Works = Works.new(),
+  slickness: [Slickness] = never_slid,
+) -> Survey {
   boreholes = List.filled_by(width, column => Borehole {
     height: ground.height(column),
     water_mm: if water.pool_mm(column) > 0 { water.table_mm(ground, column) } else { 0 },
+    root_depth: works.root_depth(column),
   })
 
   Survey { ground, boreholes, slickness: copy slickness }
@@ -107,6 +124,7 @@ fn slice_forces(slice: Slice, bed: Soil, borehole: Borehole, slickness: Slicknes
     drive: weight * slice.sine / 1000,
     friction: weight * friction_per_100_000 / 100_000,
     cohesion: strength(bed).cohesion_kg * 1000 / slice.cosine,
+    roots: if borehole.height - borehole.root_depth < slice.base { root_kg } else { 0 },
     water: uplift * friction_per_100_000 / 100_000,
   }
 }

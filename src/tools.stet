@@ -3,6 +3,7 @@
 pub table Tool | title: Str | price: Size | purpose: Str {
   tent         | "Tent"     | 80          | "Cut a level platform and pitch a tent."
   drain        | "Drain"    | 150         | "Drill a pipe in to the clay. It slowly silts up."
+  tree         | "Tree"     | 25          | "Plant a tree. Its roots need years to reach the clay."
   pole         | "Pole"     | 5           | "Set a marker pole, which leans as the ground creeps."
   dig          | "Dig"      | 6           | "Cart off one cell. It helps at a slab's head."
   fill         | "Fill"     | 6           | "Bring back one cell. It helps on a slab's toe."
@@ -15,7 +16,7 @@ pub table Refusal | message: Str {
   in_the_way      | "Something is in the way."
   off_the_edge    | "That's too near the edge."
   nothing_here    | "There's nothing here to take away."
-  no_depth        | "There isn't enough soil here to drill into."
+  no_depth        | "There isn't enough soil here for that."
   bedrock         | "That's bedrock."
   too_steep       | "The sides would be too steep to stand."
   too_high        | "The cart can't climb any higher."

@@ -75,7 +75,7 @@ fn paint_ghost(edit canvas: Picture, app: App) {
   fixture = trial.hill.works.fixtures.last() else return
   if app.camp.hill.works.fixtures.has(fixture) { return }
   var finished = copy canvas
-  sprites.paint(edit finished, trial.hill, fixture, app.beat)
+  sprites.paint(edit finished, trial.hill, fixture, calendar.season_of(trial.day), app.beat)
   canvas.blend(finished, ghost_percent)
 }
 

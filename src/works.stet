@@ -7,18 +7,21 @@ pub type Kind =
   | wreck  // A tent that a slide has brought down. It's cleared for whatever is put there next.
   | pole(crept_mm: Size)
   | drain(Pipe)
+  | tree
 
 // A level pipe that runs from the column `inlet` down to its outlet on the slope.
 pub data Pipe { level: Int, inlet: Column }
 
 // A tent's platform is this many columns wide on each side of its middle.
 pub const tent_reach = 2
+pub const tree_reach = 1
 
 pub data Fixture { kind: Kind, column: Column, age_days: Size = 0 }
 
 pub fn Fixture.reach(self) -> Int {
   match @kind {
     :tent | :wreck => tent_reach
+    :tree => tree_reach
     :pole(_) | :drain(_) => 0
   }
 }
@@ -29,7 +32,7 @@ pub fn Fixture.touches(self, first: Int, last: Int) -> Bool {
 
 pub fn Fixture.blocks(self, first: Int, last: Int) -> Bool {
   match @kind {
-    :tent | :pole(_) => @touches(first, last)
+    :tent | :pole(_) | :tree => @touches(first, last)
     :wreck | :drain(_) => false
   }
 }
@@ -38,6 +41,17 @@ const drain_life_days = 4 * days_per_year
 
 // How much of its work a drain can still do.
 pub fn Fixture.health_percent(self) -> Size { max(100 - 100 * @age_days / drain_life_days, 0) }
+
+const days_per_root_cell = 42
+pub const max_root_depth = 10
+pub const root_reach = 3
+
+// How many cells down a tree's roots go in this column. They form a cone below the trunk.
+pub fn Fixture.root_depth(self, column: Int) -> Size {
+  distance = (column - @column).abs()
+  if @kind is not :tree or distance > root_reach { return 0 }
+  max(min(1 + @age_days / days_per_root_cell, max_root_depth) - distance, 0)
+}
 
 const creep_mm_per_degree = 10
 const max_lean_degrees = 60
@@ -53,6 +67,7 @@ pub fn Fixture.description(self) -> Text {
     :pole(0) => "Marker pole, upright"
     :pole(mm) => "Marker pole, leaning {lean_degrees(mm)}° after {mm / 10} cm"
     :drain(_) => "Drain, {100 - @health_percent()}% silted up"
+    :tree => "Tree, roots {@root_depth(@column)} of {max_root_depth} cells deep"
   }
 }
 
@@ -67,6 +82,10 @@ pub fn Works.has_room(self, first: Int, last: Int) -> Bool {
 // Returns the position of the newest fixture at this column.
 pub fn Works.find(self, column: Column) -> Int? {
   @fixtures.find_last_where(fixture => fixture.touches(column, column))
+}
+
+pub fn Works.root_depth(self, column: Column) -> Size {
+  @fixtures.map(fixture => fixture.root_depth(column)).max() else 0
 }
 
 pub fn Works.add(edit self, fixture: Fixture) {
@@ -117,5 +136,8 @@ fn after_slide(fixture: Fixture, head: Column, bases: [Int]) -> Fixture? {
     _ if not fixture.touches(head, toe + 1) => fixture
     :tent | :wreck => Fixture { ..fixture, kind: :wreck, column }
     :pole(_) => if is_carried { Fixture { ..fixture, column } } else { none }
+    // Its roots are torn, which sets it back by half its age.
+    :tree if is_carried => Fixture { ..fixture, column, age_days: fixture.age_days / 2 }
+    :tree => if fixture.column == toe + 1 { none } else { fixture }
   }
 }

@@ -36,3 +36,12 @@ test "a slide shears off a drain that reaches into it, but not one that passes u
   works.slide(10, [5; 11])
   expect works.summary() == [(deep, 31)]
 }
+
+test "a slide tears the roots of a tree that it carries" {
+  var works = works_with([(:tree, 9), (:tree, 15), (:tree, 21)])
+  for _ in 0..400 { works.pass_day() }
+  expect [15, 17, 18, 27].map(column => works.root_depth(column)) == [10, 8, 7, 0]
+  works.slide(10, [5; 11])
+  expect works.summary() == [(:tree, 9), (:tree, 16)]
+  expect works.root_depth(9) == 10 and works.root_depth(16) == 5
+}
