@@ -4,7 +4,7 @@ import ./stability { Slab, Slickness, Survey, never_slid }
 import ./surfaces
 import ./tools { Refusal, Tool }
 import ./water { Water }
-import ./works { Fixture, Pipe, Works, tent_reach, tree_reach }
+import ./works { Fixture, Pile, Pipe, Works, tent_reach, tree_reach }
 
 // A slide polishes the surface that it runs on, so one that has started tends to run for days. The
 // surface gets a percent of its friction back each day.
@@ -14,6 +14,7 @@ const slickness_after_slide = 20
 const max_step = 2
 const max_fill_level = 27
 
+const pile_cells = 10
 const min_pipe_cells = 4
 const max_pipe_cells = 24
 
@@ -42,7 +43,7 @@ pub fn Hill.refusal(self, tool: Tool, column: Column) -> Refusal? {
     :tent => @tent_refusal(column)
     :drain => if column - @pipe_from(column).inlet < min_pipe_cells { :no_depth } else { none }
     :tree if not @works.has_room(column - tree_reach, column + tree_reach) => :in_the_way
-    :tree => if @ground.stacks[column].soil.is_empty() { :bedrock } else { none }
+    :tree | :prop => if @ground.stacks[column].soil.is_empty() { :bedrock } else { none }
     :pole | :dig | :fill if not @works.has_room(column, column) => :in_the_way
     :pole => none
     :dig => @dig_refusal(column)
@@ -82,6 +83,12 @@ fn Hill.pipe_from(self, outlet: Column) -> Pipe {
   Pipe { level, inlet }
 }
 
+// A pile can't be driven into the bedrock.
+fn Hill.pile_at(self, column: Column) -> Pile {
+  top = @ground.height(column)
+  Pile { tip: max(top - pile_cells, @ground.stacks[column].rock), top }
+}
+
 fn Hill.dig_refusal(self, column: Column) -> Refusal? {
   if @ground.stacks[column].soil.is_empty() { return :bedrock }
   height = @ground.height(column)
@@ -111,6 +118,7 @@ pub fn Hill.apply(edit self, tool: Tool, column: Column) {
     :tent => @pitch_tent(column)
     :drain => @works.add(Fixture { kind: :drain(@pipe_from(column)), column })
     :tree => @works.add(Fixture { kind: :tree, column })
+    :prop => @works.add(Fixture { kind: :prop(@pile_at(column)), column })
     :pole => @works.add(Fixture { kind: :pole(0), column })
     :dig => @ground.dig(column)
     :fill => @ground.fill(column)

@@ -136,3 +136,16 @@ test "trees do almost nothing in their first year, and hold the hill in their fo
   expect hill.weakest_safety() - bare > 150
   expect hill.weather([60, 100, 60], 20).is_empty()
 }
+
+test "a prop holds at once, but only the slabs that it passes through, and it rots" {
+  var hill = sample_hill(1)
+  hill.apply(:prop, 50)
+  slabs = hill.survey().slabs()
+  expect slabs.any(slab => slab.forces.props == 3500)
+  expect slabs.all(slab => slab.covers(50) or slab.forces.props == 0)
+
+  _ = hill.weather([], 2 * calendar.days_per_year)
+  expect hill.survey().slabs().map(slab => slab.forces.props).max() == 1750
+  hill.apply(:prop, 50)
+  expect hill.works.fixtures.size == 1 and hill.survey().slabs() == slabs
+}

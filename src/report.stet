@@ -18,6 +18,7 @@ const full_risk_safety = 1000
 
 const friction_color = rgb(0xc4a06a)
 const root_color = rgb(0x5cc05a)
+const prop_color = rgb(0xd88ae8)
 
 pub fn show(camp: Camp, title: Str, slab: Slab?) {
   if slab is some(shown) { verdict(title, shown, camp) } else { ui.label("{title}: none.") }
@@ -61,6 +62,7 @@ fn balance(forces: Forces) {
   grip_bar = [
     Share { kg: dry - forces.water, glyph: "█", color: friction_color },
     Share { kg: forces.roots, glyph: "▓", color: root_color },
+    Share { kg: forces.props, glyph: "▒", color: prop_color },
     Share { kg: forces.water, glyph: "░", color: scene.water_color },
   ]
   bar("Drive", forces.drive, weight_bar, full)
@@ -69,6 +71,7 @@ fn balance(forces: Forces) {
     colored("soil {tonnes(dry)}", friction_color),
     colored(" -water {tonnes(forces.water)}", scene.water_color),
     colored(" +roots {tonnes(forces.roots)}", root_color),
+    colored(" +props {tonnes(forces.props)}", prop_color),
   ])
 }
 

@@ -28,6 +28,10 @@ pub fn paint(edit canvas: Picture, hill: Hill, fixture: Fixture, season: Season,
       paint_roots(edit canvas, ground, fixture)
       paint_tree(edit canvas, column, level, fixture.root_depth(column), leaf_color(season))
     }
+    :prop(pile) => {
+      color = rgb(0x6b6a58).mix(rgb(0x4b1560), fixture.health_percent())
+      for at in pile.tip..pile.top { canvas.paint(column, at, color) }
+    }
     :drain(pipe) => {
       color = rgb(0x6b5a48).mix(rgb(0xf2f6fa), fixture.health_percent())
       for at in pipe.inlet..=column { canvas.paint(at, pipe.level, color) }

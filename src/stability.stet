@@ -3,7 +3,7 @@
 import ./ground { Column, Ground, Soil, cell_mm, width }
 import ./surfaces { Slice, Surface }
 import ./water { Water }
-import ./works { Works }
+import ./works { Pile, Works }
 
 const cell_kg = 450
 
@@ -12,6 +12,9 @@ const water_mm_per_kg = 2
 
 // What the roots in one column hold, if they reach below the slab.
 const root_kg = 260
+
+// What a new prop holds, if it passes through the slab's underside.
+const prop_kg = 3500
 
 data Strength { friction_percent: Size, cohesion_kg: Size }
 
@@ -27,16 +30,18 @@ pub data Forces {
   friction: Int = 0,
   cohesion: Int = 0,
   roots: Int = 0,
+  props: Int = 0,
   water: Int = 0,
 }
 
-pub fn Forces.grip(self) -> Int { @friction + @cohesion + @roots - @water }
+pub fn Forces.grip(self) -> Int { @friction + @cohesion + @roots + @props - @water }
 
 fn Forces.add(edit self, other: Forces) {
   @drive += other.drive
   @friction += other.friction
   @cohesion += other.cohesion
   @roots += other.roots
+  @props += other.props
   @water += other.water
 }
 
@@ -65,7 +70,8 @@ pub type Slickness = Int where 0 <= it <= 100
 pub const never_slid: List<Slickness> = List.filled(surfaces.all.size, 0)
 
 // What the method needs to know about one column, gathered once for all the surfaces.
-data Borehole { height: Int, water_mm: Int, root_depth: Size = 0 }
+data Borehole { height: Int, water_mm: Int, root_depth: Size = 0, prop: Prop? = none }
+data Prop { pile: Pile, kg: Size }
 
 pub type Survey { ground: Ground, boreholes: List<Borehole>, slickness: List<Slickness> }
 
@@ -79,9 +85,20 @@ pub fn Survey.new(
     height: ground.height(column),
     water_mm: if water.pool_mm(column) > 0 { water.table_mm(ground, column) } else { 0 },
     root_depth: works.root_depth(column),
+    prop: prop_at(works, column),
   })
 
   Survey { ground, boreholes, slickness: copy slickness }
+}
+
+fn prop_at(works: Works, column: Column) -> Prop? {
+  for fixture in works.fixtures {
+    if fixture.column == column and fixture.kind is :prop(pile) {
+      return Prop { pile, kg: prop_kg * fixture.health_percent() / 100 }
+    }
+  }
+
+  none
 }
 
 // Returns none if nothing could slide downhill on this surface: it's in the air, meets the bedrock,
@@ -125,6 +142,11 @@ fn slice_forces(slice: Slice, bed: Soil, borehole: Borehole, slickness: Slicknes
     friction: weight * friction_per_100_000 / 100_000,
     cohesion: strength(bed).cohesion_kg * 1000 / slice.cosine,
     roots: if borehole.height - borehole.root_depth < slice.base { root_kg } else { 0 },
+    props: if borehole.prop is some(prop) and prop.pile.tip < slice.base < prop.pile.top {
+      prop.kg
+    } else {
+      0
+    },
     water: uplift * friction_per_100_000 / 100_000,
   }
 }

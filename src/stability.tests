@@ -14,6 +14,15 @@ test "a slice's forces match a calculation by hand" {
   expect forces.grip() == 470
 }
 
+test "roots and props only count if they reach below the slab" {
+  slice = Slice { base: 10, sine: 600, cosine: 800 }
+  (depth, is_held) = each((4, false), (5, true))
+  prop = Prop { pile: Pile { tip: 14 - depth, top: 14 }, kg: 900 }
+  forces =
+    slice_forces(slice, :clay, Borehole { height: 14, water_mm: 0, root_depth: depth, prop }, 0)
+  expect (forces.roots, forces.props) == if is_held { (root_kg, 900) } else { (0, 0) }
+}
+
 test "a dry hill stands" (seed: u32) {
   expect Survey.new(sample_ground(seed), Water.new()).weakest() is some(slab)
     and slab.safety() > 1150

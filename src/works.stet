@@ -8,9 +8,13 @@ pub type Kind =
   | pole(crept_mm: Size)
   | drain(Pipe)
   | tree
+  | prop(Pile)
 
 // A level pipe that runs from the column `inlet` down to its outlet on the slope.
 pub data Pipe { level: Int, inlet: Column }
+
+// A pile fills the levels from `tip` up to, but not including, `top`.
+pub data Pile { tip: Int, top: Int }
 
 // A tent's platform is this many columns wide on each side of its middle.
 pub const tent_reach = 2
@@ -22,7 +26,7 @@ pub fn Fixture.reach(self) -> Int {
   match @kind {
     :tent | :wreck => tent_reach
     :tree => tree_reach
-    :pole(_) | :drain(_) => 0
+    :pole(_) | :drain(_) | :prop(_) => 0
   }
 }
 
@@ -33,14 +37,14 @@ pub fn Fixture.touches(self, first: Int, last: Int) -> Bool {
 pub fn Fixture.blocks(self, first: Int, last: Int) -> Bool {
   match @kind {
     :tent | :pole(_) | :tree => @touches(first, last)
-    :wreck | :drain(_) => false
+    :wreck | :drain(_) | :prop(_) => false
   }
 }
 
-const drain_life_days = 4 * days_per_year
+const lifetime_days = 4 * days_per_year
 
-// How much of its work a drain can still do.
-pub fn Fixture.health_percent(self) -> Size { max(100 - 100 * @age_days / drain_life_days, 0) }
+// How much of its work a drain or a prop can still do.
+pub fn Fixture.health_percent(self) -> Size { max(100 - 100 * @age_days / lifetime_days, 0) }
 
 const days_per_root_cell = 42
 pub const max_root_depth = 10
@@ -67,6 +71,7 @@ pub fn Fixture.description(self) -> Text {
     :pole(0) => "Marker pole, upright"
     :pole(mm) => "Marker pole, leaning {lean_degrees(mm)}° after {mm / 10} cm"
     :drain(_) => "Drain, {100 - @health_percent()}% silted up"
+    :prop(_) => "Prop, {100 - @health_percent()}% rotten"
     :tree => "Tree, roots {@root_depth(@column)} of {max_root_depth} cells deep"
   }
 }
@@ -94,9 +99,9 @@ pub fn Works.add(edit self, fixture: Fixture) {
   @fixtures.push(fixture)
 }
 
-// Laying a drain where there already is one renews it.
+// Putting a drain or a prop where there already is one renews it.
 fn replaces(new: Kind, former: Kind) -> Bool {
-  former is :wreck or (new is :drain(_) and former is :drain(_))
+  (new, former) is (_, :wreck) | (:drain(_), :drain(_)) | (:prop(_), :prop(_))
 }
 
 pub fn Works.remove(edit self, column: Column) {
@@ -119,7 +124,7 @@ pub fn Works.slide(edit self, head: Column, bases: [Int]) {
   @fixtures = @fixtures.filter_map(fixture => after_slide(fixture, head, bases))
 }
 
-// Whatever stands on the slab rides down with it, and a pipe that runs through it is sheared off.
+// Whatever stands on the slab rides down with it, and a pipe or a pile in it is sheared off.
 // Returns none for what is lost.
 fn after_slide(fixture: Fixture, head: Column, bases: [Int]) -> Fixture? {
   toe = head + bases.size - 1
@@ -133,6 +138,7 @@ fn after_slide(fixture: Fixture, head: Column, bases: [Int]) -> Fixture? {
 
       if is_sheared { none } else { fixture }
     }
+    :prop(_) => if is_carried { none } else { fixture }
     _ if not fixture.touches(head, toe + 1) => fixture
     :tent | :wreck => Fixture { ..fixture, kind: :wreck, column }
     :pole(_) => if is_carried { Fixture { ..fixture, column } } else { none }

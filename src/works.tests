@@ -45,3 +45,10 @@ test "a slide tears the roots of a tree that it carries" {
   expect works.summary() == [(:tree, 9), (:tree, 16)]
   expect works.root_depth(9) == 10 and works.root_depth(16) == 5
 }
+
+test "a slide snaps the props in it" {
+  prop = Kind.prop(Pile { tip: 1, top: 9 })
+  var works = works_with([(prop, 9), (prop, 10), (prop, 20), (prop, 21)])
+  works.slide(10, [5; 11])
+  expect works.summary() == [(prop, 9), (prop, 21)]
+}
