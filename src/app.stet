@@ -7,7 +7,6 @@ import ./tools { Tool }
 pub type Overlay = weakest | at_cursor | hidden
 
 pub data App {
-  seed: u32,
   camp: Camp,
   cursor: Column = width / 2,
   tool: Tool = Tool.all[0],
@@ -18,7 +17,7 @@ pub data App {
   beat: Size = 0,
 }
 
-pub fn App.new(seed: u32) -> App { App { seed, camp: Camp.new(seed) } }
+pub fn App.new(seed: u32) -> App { App { camp: Camp.new(seed) } }
 
 pub fn App.is_running(self) -> Bool { not @is_paused and not @camp.is_over() }
 

@@ -1,6 +1,7 @@
 // One game: the hill, its weather, the money and the days that have passed.
 import random
 import ./calendar { days_per_game }
+import ./campers { Night, Party, Reputation }
 import ./ground { Column, has_same_soil, width }
 import ./hill { Hill, Movement }
 import ./hillside
@@ -8,6 +9,10 @@ import ./tools { Refusal, Tool }
 import ./weather { Weather }
 
 const starting_cash = 400
+const starting_reputation = 500
+
+// Walkers pay this each day, so a camp that has lost everything can still recover.
+const trail_fee = 1
 
 // What the last owner left.
 const inherited: List<(Tool, Column)> = [
@@ -24,10 +29,16 @@ pub data News { day: Size, text: Text, is_alarming: Bool }
 pub data Reading { pool_mm: Int, safety: Int? }
 
 pub type Camp {
+  pub readonly seed: u32,
   pub readonly weather: Weather,
   pub readonly hill: Hill,
   pub readonly day: Size = 0,
   pub readonly cash: Int = starting_cash,
+  // What last night brought in.
+  pub readonly takings: Size = 0,
+  pub readonly reputation: Reputation = starting_reputation,
+  // All the nights so far, added up.
+  pub readonly tally: Night = Night { sleepers: 0, disturbed: 0, wrecks: 0 },
   pub readonly news: List<News> = [],
   pub readonly readings: List<Reading> = [],
 }
@@ -41,7 +52,7 @@ pub fn Camp.new(seed: u32) -> Camp {
     hill.apply(tool, column) catch refusal { panic("a new hill has room: {refusal.message}") }
   }
 
-  Camp { weather: Weather.new(edit rng), hill }
+  Camp { seed, weather: Weather.new(edit rng), hill }
 }
 
 pub fn Camp.is_over(self) -> Bool { @day + 1 >= days_per_game }
@@ -61,21 +72,47 @@ pub fn Camp.use_tool(edit self, tool: Tool, column: Column) {
   @cash -= tool.price
 }
 
+pub fn Camp.parties(self) -> List<Party> { campers.parties(@hill, @reputation, @seed, @day) }
+
 pub fn Camp.pass_day(edit self) {
+  // Only the player spends money.
+  claim @cash >= old @cash
+
   if @is_over() { return }
+  (staying, tents) = (@parties(), @hill.works.tent_count())
   @day += 1
-  for movement in @hill.pass_day(@rain_mm()) { @report_movement(movement) }
+  movements = @hill.pass_day(@rain_mm())
+  wrecks = tents - @hill.works.tent_count()
+  @settle_up(staying, movements, wrecks)
+  @report_night(staying, movements, wrecks)
   @readings.push(Reading {
     pool_mm: List.filled_by(width, column => @hill.water.pool_mm(column)).sum() / width,
     safety: @hill.survey().weakest()?.safety(),
   })
 }
 
-fn Camp.report_movement(edit self, movement: Movement) {
-  if movement.has_slid {
+// Only those who woke where they went to sleep pay.
+fn Camp.settle_up(edit self, staying: [Party], movements: [Movement], wrecks: Size) {
+  sleepers = staying.filter(party => party.drift_mm(movements) == 0)
+  night = Night { sleepers: sleepers.size, disturbed: staying.size - sleepers.size, wrecks }
+  @takings = trail_fee + sleepers.sum(party => party.rent)
+  @cash += @takings
+  @reputation = campers.reputation_after(@reputation, night)
+  @tally.sleepers += night.sleepers
+  @tally.disturbed += night.disturbed
+  @tally.wrecks += night.wrecks
+}
+
+fn Camp.report_night(edit self, staying: [Party], movements: [Movement], wrecks: Size) {
+  farthest_mm = movements.map(movement => movement.mm).max() else return
+  if wrecks > 0 {
+    @report("Landslide! It wrecks {wrecks.with_noun("tent", "tents")}.", is_alarming: true)
+  } else if movements.any(movement => movement.has_slid) {
     @report("The ground slides half a metre!", is_alarming: true)
+  } else if staying.first_where(party => party.drift_mm(movements) > 0) is some(party) {
+    @report("The {party.family} woke {party.drift_mm(movements) / 10} cm downhill, and won't pay.")
   } else {
-    @report("The ground creeps {movement.mm / 10} cm.")
+    @report("The ground creeps {farthest_mm / 10} cm.")
   }
 }
 

@@ -27,3 +27,27 @@ test "work is refused without the money for it" {
   expect camp.use_tool(:dig, 6) fails :too_costly
   expect camp.cash == 0
 }
+
+test "campers pay for each quiet night, and a good name brings more of them" {
+  var unknown = Camp { ..Camp.new(1), reputation: 0 }
+  var famous = Camp { ..Camp.new(1), reputation: 1000 }
+  for _ in 0..40 {
+    (cash, rents) = (famous.cash, famous.parties().sum(party => party.rent))
+    famous.pass_day()
+    unknown.pass_day()
+    expect famous.cash == cash + rents + trail_fee
+  }
+
+  expect famous.tally.sleepers > 2 * unknown.tally.sleepers > 0
+}
+
+test "campers who wake downhill pay nothing, and spread the word" {
+  var camp = Camp.new(1), reputation = 0
+  while camp.tally.disturbed == 0 and not camp.is_over() {
+    reputation = camp.reputation
+    camp.pass_day()
+  }
+
+  expect camp.takings == trail_fee and camp.reputation < reputation
+  expect camp.news.last() is some(item) and item.text.contains("cm downhill")
+}

@@ -38,6 +38,10 @@ pub fn paint(camp: Camp, slab: Slab?, levels: Size, beat: Size) -> Picture {
     sprites.paint(edit canvas, camp.hill, fixture, season_of(camp.day), beat)
   }
 
+  for party in camp.parties() {
+    sprites.paint_lantern(edit canvas, camp.hill.ground, party.column)
+  }
+
   canvas
 }
 

@@ -1,11 +1,11 @@
 // Paints the things on the hill and in it.
 import ./calendar { Season }
-import ./ground { Ground }
+import ./ground { Column, Ground }
 import ./hill { Hill }
 import ./picture { Picture, Rgb, rgb }
 import ./works { Fixture, Pipe, lean_degrees, root_reach, tent_reach }
 
-const canvas_colors = [rgb(0xff8a1e), rgb(0xffd83a), rgb(0xe0452f), rgb(0x9b59d6), rgb(0x12a89a)]
+const canvas_colors = [rgb(0xff8a1e), rgb(0x2f6fe0), rgb(0xe0452f), rgb(0x9b59d6), rgb(0x12a89a)]
 const doorway = rgb(0x2b2233)
 const bark = rgb(0x4a2c17)
 
@@ -98,6 +98,11 @@ fn paint_tent(edit canvas: Picture, column: Int, level: Int, cloth: Rgb) {
   }
 
   canvas.paint(column, level, doorway)
+}
+
+// A light in the doorway shows that a tent is taken.
+pub fn paint_lantern(edit canvas: Picture, ground: Ground, column: Column) {
+  canvas.paint(column, ground.height(column), rgb(0xfffbd0))
 }
 
 // The canvas lies flat on the ground, with one pole still sticking up.

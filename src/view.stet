@@ -4,7 +4,8 @@ import extra/tui { Frame, Run, Style }
 import ./app { App }
 import ./calendar
 import ./camp { Camp }
-import ./ground { Ground, width }
+import ./campers
+import ./ground { Column, Ground, width }
 import ./picture { Picture, Rgb, rgb }
 import ./report
 import ./scene
@@ -106,10 +107,21 @@ fn header(app: App) {
   ui.row(gap: 2, () => {
     ui.label(calendar.date(app.camp.day).pad_end(17), style: Style { bold: true })
     ui.label(clock.pad_end(6), style: Style { color: :yellow })
-    ui.label("${app.camp.cash.with_commas()}", style: Style { color: :green, bold: true })
+    ui.label("${app.camp.cash.with_commas()}".pad_start(7), style: Style {
+      color: :green,
+      bold: true,
+    })
+
+    ui.label("+${app.camp.takings}".pad_end(4), style: Style { color: :green })
+    ui.label("Reputation {stars(app.camp.reputation)}")
     ui.spacer()
-    ui.label("Hill {app.seed}", style: Style { dim: true })
+    ui.label("Hill {app.camp.seed}", style: Style { dim: true })
   })
+}
+
+fn stars(reputation: campers.Reputation) -> Text {
+  earned = (5 * reputation + campers.max_reputation / 2) / campers.max_reputation
+  "★".repeat(earned) + "☆".repeat(5 - earned)
 }
 
 fn tool_key(tool: Tool) -> Char { Char(u8('1' + Int(tool))) }
@@ -157,8 +169,23 @@ fn draw_news(edit frame: Frame, camp: Camp) {
 // This and the soil count go on the bedrock.
 fn draw_description(edit frame: Frame, app: App) {
   works = app.camp.hill.works
-  index = works.find(app.cursor) else return
-  frame.put(1, frame.rows - 2, works.fixtures[index].description(), caption_style(scene.rock_color))
+  fixture = works.fixtures[works.find(app.cursor) else return]
+  text = if fixture.kind is :tent {
+    tent_status(app.camp, fixture.column)
+  } else {
+    fixture.description()
+  }
+
+  frame.put(1, frame.rows - 2, text, caption_style(scene.rock_color))
+}
+
+fn tent_status(camp: Camp, column: Column) -> Text {
+  tent = "Tent, ${campers.nightly_rent(camp.hill, column)} a night"
+  if camp.parties().first_where(party => party.column == column) is some(party) {
+    return "{tent}: the {party.family}"
+  }
+
+  if campers.is_waterlogged(camp.hill, column) { "{tent}: waterlogged" } else { "{tent}: vacant" }
 }
 
 fn draw_soil_count(edit frame: Frame, ground: Ground) {

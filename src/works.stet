@@ -80,6 +80,8 @@ pub type Works { pub readonly fixtures: List<Fixture> = [] }
 
 pub fn Works.new() -> Works { Works {} }
 
+pub fn Works.tent_count(self) -> Size { @fixtures.count(fixture => fixture.kind is :tent) }
+
 pub fn Works.has_room(self, first: Int, last: Int) -> Bool {
   not @fixtures.any(fixture => fixture.blocks(first, last))
 }
