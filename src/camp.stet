@@ -8,7 +8,7 @@ import ./hillside
 import ./tools { Refusal, Tool }
 import ./weather { Weather }
 
-const starting_cash = 400
+const starting_cash = 700
 const starting_reputation = 500
 
 // Walkers pay this each day, so a camp that has lost everything can still recover.
@@ -52,7 +52,24 @@ pub fn Camp.new(seed: u32) -> Camp {
     hill.apply(tool, column) catch refusal { panic("a new hill has room: {refusal.message}") }
   }
 
-  Camp { seed, weather: Weather.new(edit rng), hill }
+  Camp { seed, weather: Weather.new(edit rng, opening_storm_mm(hill)), hill }
+}
+
+// Returns a storm that is a little more than enough to start this hill creeping, as a warning that
+// does little harm.
+fn opening_storm_mm(hill: Hill) -> Size {
+  storms = List.filled_by(15, step => 140 + 10 * step)
+  too_small = storms.partition_point(mm => not is_moved_by(hill, weather.opening(mm)))
+  storms[min(too_small, storms.size - 1)] + 10
+}
+
+fn is_moved_by(hill: Hill, daily_mm: [Size]) -> Bool {
+  var trial = copy hill
+  for mm in daily_mm {
+    if not trial.pass_day(mm).is_empty() { return true }
+  }
+
+  false
 }
 
 pub fn Camp.is_over(self) -> Bool { @day + 1 >= days_per_game }

@@ -29,7 +29,7 @@ table demand_percent(season: Season) -> Int {
 pub data Party { family: Text, column: Column, rent: Size }
 
 // Campers pay for the view, so a higher platform earns more.
-pub fn nightly_rent(hill: Hill, column: Column) -> Size { 2 + hill.ground.height(column) / 7 }
+pub fn nightly_rent(hill: Hill, column: Column) -> Size { 1 + hill.ground.height(column) / 8 }
 
 // Nobody books a tent that has a spring running through it.
 pub fn is_waterlogged(hill: Hill, column: Column) -> Bool {

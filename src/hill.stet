@@ -218,8 +218,8 @@ fn Hill.give_way(edit self, slab: Slab) -> Movement {
   Movement { slab, mm, has_slid }
 }
 
-// A slab that is 1% short of grip creeps about 2 cm a day, and one that is 10% short a whole cell.
+// A slab that is 1% short of grip creeps under 2 cm a day, and one that is 15% short a whole cell.
 fn daily_creep_mm(slab: Slab) -> Size {
   shortfall = 1000 - slab.safety()
-  min(10 + shortfall + shortfall * shortfall / 25, cell_mm)
+  min(10 + shortfall / 2 + shortfall * shortfall / 50, cell_mm)
 }

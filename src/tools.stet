@@ -1,13 +1,13 @@
 // What the player can do to the hill, and why it may be refused.
 
 pub table Tool | title: Str | price: Size | purpose: Str {
-  tent         | "Tent"     | 80          | "Cut a level platform and pitch a tent."
-  drain        | "Drain"    | 150         | "Drill a pipe in to the clay. It slowly silts up."
-  tree         | "Tree"     | 25          | "Plant a tree. Its roots need years to reach the clay."
-  prop         | "Prop"     | 200         | "Drive a timber pile through the slab. It slowly rots."
+  tent         | "Tent"     | 120         | "Cut a level platform and pitch a tent."
+  drain        | "Drain"    | 250         | "Drill a pipe in to the clay. It slowly silts up."
+  tree         | "Tree"     | 40          | "Plant a tree. Its roots need years to reach the clay."
+  prop         | "Prop"     | 400         | "Drive a timber pile through the slab. It slowly rots."
   pole         | "Pole"     | 5           | "Set a marker pole, which leans as the ground creeps."
-  dig          | "Dig"      | 6           | "Cart off one cell. It helps at a slab's head."
-  fill         | "Fill"     | 6           | "Bring back one cell. It helps on a slab's toe."
+  dig          | "Dig"      | 10          | "Cart off one cell. It helps at a slab's head."
+  fill         | "Fill"     | 10          | "Bring back one cell. It helps on a slab's toe."
   clear        | "Clear"    | 0           | "Take away what is here. There's no refund."
 }
 

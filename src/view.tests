@@ -72,6 +72,6 @@ test "Enter uses the chosen tool, and the soil count follows" {
   carted = player.app.camp.hill.ground.carted.size
   screen = player.press(key_for(:dig) + "HHHHHHH\r\r")
   expect screen.contains("{cells - 2} here + {carted + 2} carted away = {cells + carted}")
-  expect screen.contains("$388") and screen.contains("too steep")
+  expect screen.contains("$680") and screen.contains("too steep")
   expect player.press("j\r").contains("{cells - 1} here + {carted + 1} carted away")
 }
