@@ -5,12 +5,14 @@ import ./stability { Slab }
 import ./tools { Tool }
 
 pub type Overlay = weakest | at_cursor | hidden
+pub type Dialog = help | quit | result
 
 pub data App {
   camp: Camp,
-  cursor: Column = width / 2,
+  cursor: Column = 43,
   tool: Tool = Tool.all[0],
   overlay: Overlay = :weakest,
+  dialog: Dialog? = :help,
   is_paused: Bool = true,
   is_fast: Bool = false,
   // Counts the frames of the rain and the other animations.
@@ -19,15 +21,25 @@ pub data App {
 
 pub fn App.new(seed: u32) -> App { App { camp: Camp.new(seed) } }
 
-pub fn App.is_running(self) -> Bool { not @is_paused and not @camp.is_over() }
+pub fn App.restart(edit self, seed: u32) { self = App { ..App.new(seed), dialog: none } }
+
+pub fn App.is_running(self) -> Bool { not @is_paused and @dialog is none and not @camp.is_over() }
 
 pub fn App.day_length(self) -> Duration {
   if @is_fast { 80ms } else { 400ms }
 }
 
+// The clock stops when tents are lost, to give the player time to respond.
+pub fn App.pass_day(edit self) {
+  wrecks = @camp.tally.wrecks
+  @camp.pass_day()
+  if @camp.tally.wrecks > wrecks { @is_paused = true }
+  if @camp.is_over() { @dialog = :result }
+}
+
 pub fn App.step_one_day(edit self) {
   @is_paused = true
-  @camp.pass_day()
+  @pass_day()
   @beat += 1
 }
 

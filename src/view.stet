@@ -5,6 +5,7 @@ import ./app { App }
 import ./calendar
 import ./camp { Camp }
 import ./campers
+import ./dialogs
 import ./ground { Column, Ground, width }
 import ./picture { Picture, Rgb, rgb }
 import ./report
@@ -18,7 +19,7 @@ const min_levels = 32
 const max_levels = 44
 const min_rows = text_rows + min_levels / 2
 
-const key_summary = "←→ move  ↑↓ tool  Enter use  Space play  n day  f fast  o overlay  q quit"
+const key_summary = "←→ move  ↑↓ tool  Enter use  Space play  n day  f fast  o overlay  ? help"
 const ghost_percent = 45
 const stride = 6
 const beat_length = 100ms
@@ -29,7 +30,8 @@ const news_days = 6
 pub fn show(edit app: App) {
   ui.with_size((columns, rows) => {
     if columns < width or rows < min_rows {
-      return ui.text("The campsite needs a terminal of at least {width} by {min_rows}. Q quits.")
+      if ui.is_pressed(:char('q')) { ui.quit() }
+      return ui.text("The campsite needs a terminal of at least {width} by {min_rows}. q quits.")
     }
 
     zoom = if columns >= 2 * width and rows >= text_rows + min_levels { 2 } else { 1 }
@@ -39,9 +41,9 @@ pub fn show(edit app: App) {
       ui.column(width: :fixed(width * zoom), () => campsite(edit app, levels, zoom))
       ui.spacer()
     })
-  })
 
-  if ui.is_pressed(:char('q')) { ui.quit() }
+    dialogs.show(edit app)
+  })
 }
 
 fn campsite(edit app: App, levels: Size, zoom: Int) {
@@ -89,6 +91,9 @@ fn handle_keys(edit app: App) {
   if ui.is_pressed(:up) or ui.is_pressed(:char('k')) { app.cycle_tool(-1) }
   if ui.is_pressed(:down) or ui.is_pressed(:char('j')) { app.cycle_tool(1) }
   if ui.is_pressed(:enter) { app.use_tool() }
+  if ui.is_pressed(:char('?')) { app.dialog = :help }
+  if ui.is_pressed(:char('q')) { dialogs.request_quit(edit app) }
+  if app.camp.is_over() { dialogs.offer_new_game(edit app) }
   for tool in Tool.all {
     if ui.is_pressed(:char(tool_key(tool))) { app.tool = tool }
   }
@@ -98,7 +103,7 @@ fn run_clock(edit app: App) {
   if ui.is_pressed(:char(' ')) { app.is_paused = not app.is_paused }
   if ui.is_pressed(:char('f')) { app.is_fast = not app.is_fast }
   if ui.is_pressed(:char('n')) { app.step_one_day() }
-  if app.is_running() and ui.every("day", app.day_length()) { app.camp.pass_day() }
+  if app.is_running() and ui.every("day", app.day_length()) { app.pass_day() }
   if app.is_running() and ui.every("beat", beat_length) { app.beat += 1 }
 }
 

@@ -3,7 +3,7 @@
 type Player { app: App, session: ui.Session }
 
 fn Player.new(size: (Int, Int) = (80, 24)) -> Player {
-  Player { app: App.new(1), session: ui.Session.new(size) }
+  Player { app: App { ..App.new(1), dialog: none }, session: ui.Session.new(size) }
 }
 
 // Returns the text on the screen after these keys are typed.
@@ -74,4 +74,35 @@ test "Enter uses the chosen tool, and the soil count follows" {
   expect screen.contains("{cells - 2} here + {carted + 2} carted away = {cells + carted}")
   expect screen.contains("$680") and screen.contains("too steep")
   expect player.press("j\r").contains("{cells - 1} here + {carted + 1} carted away")
+}
+
+test "the instructions come first and fit the screen, and the clock waits for them" {
+  var player = Player { ..Player(), app: App.new(1) }
+  expect player.press("").contains("Enter goes to the hill")
+  expect not player.press("\r").contains("Your campers")
+  _ = player.press(" ?")
+  expect player.wait(1s).contains("Your campers") and player.app.camp.day == 0
+  expect player.app.camp.cash == App.new(1).camp.cash
+}
+
+test "q asks before it throws a game away" {
+  var player = Player()
+  expect player.press("nq").contains("won't be saved") and not player.session.has_quit()
+  expect not player.press("\r").contains("won't be saved")
+  _ = player.press("qq")
+  expect player.session.has_quit()
+}
+
+test "a wreck stops the clock, and six years end in a result and the offer of another game" {
+  var player = Player()
+  player.app.is_paused = false
+  while not player.app.camp.is_over() {
+    player.app.pass_day()
+    expect player.app.is_paused == (player.app.camp.tally.wrecks > 0)
+  }
+
+  expect player.press("").contains(`calls it "The Creeping Campsite"`)
+  expect player.press("\r").contains("The six years are over.")
+  (key, seed) = each(("r", 1), ("a", 2))
+  expect player.press(key).contains("Year 1, spring 1 ") and player.app.camp.seed == seed
 }

@@ -1,0 +1,89 @@
+// The boxes that cover the hill and stop the clock.
+import extra/term_ui as ui
+import extra/tui { Style }
+import ./app { App }
+import ./camp { Camp }
+
+const instructions = """
+  Your campers keep waking a little farther downhill. Rain takes a week to sink to the red clay, where it pools and weakens the ground's grip. When a slab's weight drives harder than it grips, it creeps, and then it slides.
+
+  Save all you can in six years, as the storms grow. Tents earn more higher up, but nobody pays for a night on the move. Drains and props work at once and wear out in four years. Trees take nearly that long, and then last.
+
+  ← →  or h l    move; with Shift, in strides
+  ↑ ↓  or 1-8    choose a tool, which shows what it would do
+  Enter          use it
+  Space  f  n    play or pause, fast or slow, one day on
+  o              overlay: weakest slab, slab at the cursor, none
+  ?  q           this page, quit
+  """
+
+table rank(savings: Int) -> Str {
+  0..=2999        => "The Creeping Campsite"
+  3000..=5999     => "The Slippery Slope"
+  6000..=9999     => "A Slight Incline"
+  10_000..=12_999 => "Solid Ground"
+  else            => "The Unmoved Mountain"
+}
+
+pub fn show(edit app: App) {
+  match app.dialog else return {
+    :help => help(edit app)
+    :quit => confirm_quit(edit app)
+    :result => result(edit app)
+  }
+}
+
+fn help(edit app: App) {
+  ui.dialog("help", "The Creeping Campsite", width: :fixed(72), () => {
+    ui.text(instructions)
+    prompt("Enter goes to the hill.")
+    if is_dismissed() or ui.is_pressed(:char('?')) { app.dialog = none }
+    if ui.is_pressed(:char('q')) { request_quit(edit app) }
+  })
+}
+
+// Games aren't saved, so this asks before one that is under way is thrown away.
+pub fn request_quit(edit app: App) {
+  if app.camp.day == 0 or app.camp.is_over() { ui.quit() } else { app.dialog = :quit }
+}
+
+fn confirm_quit(edit app: App) {
+  ui.dialog("quit", "Leave the campsite?", () => {
+    ui.text("This game won't be saved.")
+    prompt("q quits, and Enter stays.")
+    if ui.is_pressed(:char('q')) { ui.quit() }
+    if is_dismissed() { app.dialog = none }
+  })
+}
+
+fn result(edit app: App) {
+  ui.dialog("result", "Six years on hill {app.camp.seed}", width: :fixed(60), () => {
+    ui.text(summary(app.camp))
+    prompt("r replays it, a tries another, Enter looks, q quits.")
+    if is_dismissed() { app.dialog = none }
+    if ui.is_pressed(:char('q')) { ui.quit() }
+    offer_new_game(edit app)
+  })
+}
+
+pub fn offer_new_game(edit app: App) {
+  if ui.is_pressed(:char('r')) { app.restart(app.camp.seed) }
+  if ui.is_pressed(:char('a')) { app.restart(app.camp.seed +% 1) }
+}
+
+fn summary(camp: Camp) -> Text {
+  """
+    The guidebook calls it "{rank(camp.cash)}".
+
+    Savings              ${camp.cash.with_commas()}
+    Sound nights' sleep  {camp.tally.sleepers.with_commas()}
+    Mornings downhill    {camp.tally.disturbed.with_commas()}
+    Tents wrecked        {camp.tally.wrecks}
+    """
+}
+
+fn prompt(text: Str) { ui.text("\n{text}", style: Style { bold: true }) }
+
+fn is_dismissed() -> Bool {
+  ui.is_pressed(:enter) or ui.is_pressed(:escape) or ui.is_pressed(:char(' '))
+}
