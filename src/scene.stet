@@ -33,11 +33,11 @@ pub fn paint(camp: Camp, slab: Slab?, levels: Size, beat: Size) -> Picture {
   var canvas = sky(camp.rain_mm(), levels, beat)
   paint_ground(edit canvas, camp.hill.ground, season_of(camp.day))
   paint_water(edit canvas, camp.hill.ground, camp.hill.water, beat)
-  if slab is some(shown) { paint_slab(edit canvas, camp.hill.ground, shown) }
-  for fixture in camp.hill.works.fixtures {
+  for fixture in camp.hill.works.fixtures.sorted_by(fixture => sprites.layer(fixture.kind)) {
     sprites.paint(edit canvas, camp.hill, fixture, season_of(camp.day), beat)
   }
 
+  if slab is some(shown) { paint_slab(edit canvas, camp.hill.ground, shown) }
   for party in camp.parties() {
     sprites.paint_lantern(edit canvas, camp.hill.ground, party.column)
   }

@@ -3,7 +3,7 @@ import ./calendar { Season }
 import ./ground { Column, Ground }
 import ./hill { Hill }
 import ./picture { Picture, Rgb, rgb }
-import ./works { Fixture, Pipe, lean_degrees, root_reach, tent_reach }
+import ./works { Fixture, Kind, Pipe, lean_degrees, root_reach, tent_reach }
 
 const canvas_colors = [rgb(0xff8a1e), rgb(0x2f6fe0), rgb(0xe0452f), rgb(0x9b59d6), rgb(0x12a89a)]
 const doorway = rgb(0x2b2233)
@@ -14,6 +14,13 @@ table leaf_color(season: Season) -> Rgb {
   :summer => rgb(0x1f7a34)
   :autumn => rgb(0xd9741f)
   :winter => rgb(0x6f6a62)
+}
+
+// A higher layer is painted in front.
+pub table layer(kind: Kind) -> Int {
+  :tree                       => 0
+  :drain(_) or :prop(_)       => 1
+  :tent or :wreck or :pole(_) => 2
 }
 
 pub fn paint(edit canvas: Picture, hill: Hill, fixture: Fixture, season: Season, beat: Size) {
@@ -33,7 +40,7 @@ pub fn paint(edit canvas: Picture, hill: Hill, fixture: Fixture, season: Season,
       for at in pile.tip..pile.top { canvas.paint(column, at, color) }
     }
     :drain(pipe) => {
-      color = rgb(0x6b5a48).mix(rgb(0xf2f6fa), fixture.health_percent())
+      color = rgb(0x6b5a48).mix(rgb(0xcfd8e0), fixture.health_percent())
       for at in pipe.inlet..=column { canvas.paint(at, pipe.level, color) }
       if hill.is_flowing(fixture) { paint_outflow(edit canvas, pipe, column, beat) }
     }
@@ -82,7 +89,7 @@ fn paint_tree(edit canvas: Picture, column: Int, level: Int, root_depth: Size, l
 // Drops run along the pipe and spurt from its end.
 fn paint_outflow(edit canvas: Picture, pipe: Pipe, outlet: Int, beat: Size) {
   for at in pipe.inlet..=outlet + 2 {
-    if (at - beat).floor_mod(3) == 0 { canvas.paint(at, pipe.level, rgb(0x0a55d8)) }
+    if (at - beat).floor_mod(3) == 0 { canvas.paint(at, pipe.level, rgb(0x4a9cf5)) }
   }
 }
 
