@@ -111,6 +111,7 @@ fn Hill.fill_refusal(self, column: Column) -> Refusal? {
 }
 
 pub fn Hill.apply(edit self, tool: Tool, column: Column) {
+  claim fails == ((old self).refusal(tool, column) is not none)
   claim if fails { identical(self, old self) }
 
   if @refusal(tool, column) is some(reason) { fail reason }
@@ -138,6 +139,13 @@ fn Hill.pitch_tent(edit self, column: Column) {
 }
 
 pub fn Hill.pass_day(edit self, rain_mm: Size) -> List<Movement> {
+  claim every movement in result { movement.slab.forces.drive > movement.slab.forces.grip() }
+  claim every column in 0..width {
+    if is_untouched(column, result) { @ground.stacks[column] == (old @ground).stacks[column] }
+  }
+  // Nothing stays put that should have moved.
+  claim if result.is_empty() { every_slab_holds(@survey()) }
+
   @water.pass_day(@ground, rain_mm)
   @run_drains()
   @works.pass_day()
@@ -161,6 +169,10 @@ pub fn Hill.is_flowing(self, fixture: Fixture) -> Bool {
   }
 }
 
+spec fn is_untouched(column: Int, movements: [Movement]) -> Bool {
+  every movement in movements { column < movement.slab.head or column > movement.slab.toe + 1 }
+}
+
 spec fn every_slab_holds(survey: Survey) -> Bool {
   every surface in 0..surfaces.all.size {
     if survey.weigh(surface) is some(slab) { slab.forces.drive <= slab.forces.grip() }
@@ -172,6 +184,9 @@ fn Hill.settle(edit self) -> List<Movement> {
   claim result.is_empty() == every_slab_holds((old self).survey())
   claim if result.is_empty() { identical(self, old self) }
   claim every movement in result { movement.slab.forces.drive > movement.slab.forces.grip() }
+  claim every column in 0..width {
+    if is_untouched(column, result) { @ground.stacks[column] == (old @ground).stacks[column] }
+  }
 
   var movements = List<Movement>()
   while @next_to_move(movements) is some(slab) { movements.push(@give_way(slab)) }

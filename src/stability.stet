@@ -133,6 +133,7 @@ fn slice_forces(slice: Slice, bed: Soil, borehole: Borehole, slickness: Slicknes
 
   // Water only takes friction away, and no more than there is.
   claim 0 <= result.water <= result.friction
+  claim result.roots >= 0 and result.props >= 0
 
   weight = (borehole.height - slice.base) * cell_kg
   uplift = min(max(borehole.water_mm - slice.base * cell_mm, 0) / water_mm_per_kg, weight)
