@@ -143,6 +143,7 @@ pub fn Hill.pass_day(edit self, rain_mm: Size) -> List<Movement> {
   claim every column in 0..width {
     if is_untouched(column, result) { @ground.stacks[column] == (old @ground).stacks[column] }
   }
+
   // Nothing stays put that should have moved.
   claim if result.is_empty() { every_slab_holds(@survey()) }
 
@@ -170,7 +171,9 @@ pub fn Hill.is_flowing(self, fixture: Fixture) -> Bool {
 }
 
 spec fn is_untouched(column: Int, movements: [Movement]) -> Bool {
-  every movement in movements { column < movement.slab.head or column > movement.slab.toe + 1 }
+  every movement in movements {
+    column < movement.slab.head or column > movement.slab.toe + 1
+  }
 }
 
 spec fn every_slab_holds(survey: Survey) -> Bool {

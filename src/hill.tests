@@ -149,3 +149,61 @@ test "a prop holds at once, but only the slabs that it passes through, and it ro
   hill.apply(:prop, 50)
   expect hill.works.fixtures.size == 1 and hill.survey().slabs() == slabs
 }
+
+type Step = work(Tool, Column) | earthwork(Column, Column) | rain(u8) | flood
+
+fn Hill.follow(edit self, step: Step) {
+  match step {
+    :work(tool, column) => @apply(tool, column) catch _ {}
+    :earthwork(from, to) => for offset in 0..12 {
+      @apply(:dig, (from + offset % 4) % width) catch _ {}
+      @apply(:fill, (to + offset % 4) % width) catch _ {}
+    }
+    :rain(mm) => @check_day(mm)
+    :flood => for _ in 0..5 { @check_day(250) }
+  }
+}
+
+// Passes a day, and checks that no cell beneath a moving slab was disturbed.
+fn Hill.check_day(edit self, rain_mm: Size) {
+  before = copy @ground
+  for movement in @pass_day(rain_mm) {
+    for offset, base in movement.slab.bases() {
+      column = movement.slab.head + offset
+      for level in 0..base {
+        expect @ground.stacks[column].soil_at(level) == before.stacks[column].soil_at(level)
+      }
+    }
+  }
+}
+
+fn Hill.census(self) -> List<ground.Soil> {
+  (@ground.stacks.flat_map(stack => stack.soil) + @ground.carted).sorted_by(soil => Int(soil))
+}
+
+test "whatever is done to a hill, it keeps its soil, and its tents stay level" (
+  seed: u32,
+  steps: [Step; 14],
+) {
+  set_time_limit(120s)
+  var hill = sample_hill(seed)
+  census = hill.census()
+  for step in steps {
+    hill.follow(step)
+    expect hill.census() == census
+    for tent in hill.works.fixtures.filter(fixture => fixture.kind is :tent) {
+      expect hill.heights_around(tent.column, 2) == List.filled(5, hill.ground.height(tent.column))
+    }
+  }
+}
+
+test "a tree or a prop never weakens a slab" (seed: u32, column: Column) {
+  var hill = sample_hill(seed)
+  _ = hill.weather([40, 40], 10)
+  hill.apply(each(:tree, :prop), column)
+  for _ in 0..300 { hill.works.pass_day() }
+  helped = hill.survey()
+  for bare in Survey.new(hill.ground, hill.water).slabs() {
+    expect helped.weigh(bare.surface) is some(slab) and slab.safety() >= bare.safety()
+  }
+}

@@ -85,3 +85,42 @@ test "weight on a slab's toe steadies it, and weight on its head doesn't" {
 
   expect safety_of[1] < before.safety() < safety_of[0]
 }
+
+// The textbook method of slices, in metres and floats, with each cell weighed by itself.
+fn textbook_safety(slope: Ground, wet: Water, slab: Slab) -> F64 {
+  var drive = 0.0, grip = 0.0
+  for column in slab.head..=slab.toe {
+    slice = surfaces.all[slab.surface].slice(column) else panic("the slab is on its arc")
+    dip = (F64(slice.sine) / 1000.0).asin()
+    var weight = 0.0
+    for _ in slice.base..slope.height(column) { weight += 0.5 * 0.5 * 1800.0 }
+
+    head = F64(wet.table_mm(slope, column)) / 1000.0 - 0.5 * F64(slice.base)
+    uplift = if wet.pool_mm(column) > 0 and head > 0.0 { 1000.0 * head * 0.5 } else { 0.0 }
+    (friction, cohesion_per_metre) = match slope.stacks[column].soil_at(slice.base - 1)
+        else panic("soil") {
+      :topsoil => (0.58, 180.0)
+      :sand => (0.62, 100.0)
+      :clay => (0.38, 120.0)
+    }
+
+    drive += weight * dip.sin()
+    grip += cohesion_per_metre * 0.5 / dip.cos() + (weight - uplift) * dip.cos() * friction
+  }
+
+  grip / drive
+}
+
+test "every slab near slipping agrees with the textbook to within a percent" (
+  seed: u32,
+  rain: [u8; 10],
+) {
+  slope = sample_ground(seed)
+  var wet = Water.new()
+  for mm in rain { wet.pass_day(slope, mm) }
+  slabs = Survey.new(slope, wet).slabs().filter(slab => slab.safety() < 2000)
+  expect slabs.size > 50
+  for slab in slabs {
+    expect (F64(slab.safety()) / 1000.0 / textbook_safety(slope, wet, slab) - 1.0).abs() < 0.01
+  }
+}

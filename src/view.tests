@@ -106,3 +106,16 @@ test "a wreck stops the clock, and six years end in a result and the offer of an
   (key, seed) = each(("r", 1), ("a", 2))
   expect player.press(key).contains("Year 1, spring 1 ") and player.app.camp.seed == seed
 }
+
+test "any keys can be drawn, and the same keys give the same game" (choices: [u8; 24]) {
+  set_time_limit(120s)
+  keys = ["H", "L", "h", "l", "j", "k", "\r", "\r", "o", "nnnn", "?", "f"]
+  var first = Player(), second = Player((200, 60))
+  for choice in choices {
+    expect first.press(keys[choice % keys.size]).contains("Year 1")
+  }
+
+  _ = second.press(choices.map(choice => keys[choice % keys.size]).join(""))
+  expect first.app.camp.hill == second.app.camp.hill and first.app.camp.cash == second.app.camp.cash
+  expect first.app.camp.readings == second.app.camp.readings
+}

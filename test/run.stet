@@ -1,6 +1,5 @@
 // Types into the built program, PROGRAM, on a terminal of its own, and checks what it draws.
-//
-// Keep this to starting, a key or two and quitting. Test whole screens with a ui.Session.
+// It plays one whole game.
 import exec
 import net
 import settings
@@ -10,7 +9,7 @@ import extra/tui
 // Plays the program's output on `screen`, which is a terminal emulator, until that shows `text`.
 fn wait_for(terminal: net.Conn, edit screen: tui.Pane, text: Str) {
   while not screen.frame(0).text().contains(text) {
-    output = tasks.limit_waits(10s, () => terminal.next()) catch _ { none }
+    output = tasks.limit_waits(60s, () => terminal.next()) catch _ { none }
     _ = screen.push(output else panic("it didn't show {text}, but {screen.frame(0).text()}"))
   }
 }
@@ -31,9 +30,13 @@ fn main() {
   wait_for(terminal, edit screen, "Enter goes to the hill")
   terminal.add("\rf ".bytes)
   wait_for(terminal, edit screen, "Year 1, summer")
-  terminal.add("qq".bytes)
+
+  // This steps through the rest of the six years. Once they're over, the spare keys do nothing.
+  terminal.add("n".repeat(700).bytes)
+  wait_for(terminal, edit screen, "The guidebook calls it")
+  terminal.add("q".bytes)
 
   // Read to the end, since it can't end while the terminal's buffer is full.
-  while tasks.limit_waits(10s, () => terminal.next()) is not none {}
+  while tasks.limit_waits(60s, () => terminal.next()) is not none {}
   if not exec.wait_for_end(child) is :exited(0) { panic("it didn't end cleanly") }
 }
