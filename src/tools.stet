@@ -12,7 +12,7 @@ pub table Tool | title: Str | price: Size | purpose: Str {
 }
 
 pub table Refusal | message: Str {
-  game_over       | "The six years are over."
+  game_over       | "The six years are over. r replays this hill, and a tries another."
   too_costly      | "You can't afford that yet."
   in_the_way      | "Something is in the way."
   off_the_edge    | "That's too near the edge."

@@ -149,7 +149,10 @@ fn toolbar(chosen: Tool) {
 fn advice(app: App) {
   price = "${app.tool.price}"
   trial = app.preview() catch refusal {
-    return ui.label("{price}: {refusal.message}", style: Style { color: :yellow })
+    return ui.label(
+      if refusal == :game_over { refusal.message } else { "{price}: {refusal.message}" },
+      style: Style { color: :yellow },
+    )
   }
 
   var text = "{price}: {app.tool.purpose}"
