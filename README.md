@@ -25,7 +25,7 @@ Drains and props work at once, and wear out in four years. Roots need about thre
 - Digging, filling, cutting platforms and sliding keep the exact number of cells of each kind of soil, counting those carted away.
 - A slab creeps or slides only when its driving weight exceeds its grip, as worked out for the hill at that moment. A passing day changes no column outside such a slab and the one that it spills onto, and if any slab is overloaded, something moves.
 - No slab in the fixed set has less safety, to a thousandth, than the one that is picked as the weakest.
-- Water only takes friction away from a slab's slices, and roots and props only add grip. A drain never adds water. The rain in the hill and the rain counted out of it add up to the rain counted in.
+- Water only takes friction away from a slab's slices, and roots and props only add grip. Draining a column never raises its pool. The rain in the hill and the rain counted out of it add up to the rain counted in.
 - Cash never falls below zero. Work costs exactly its price, and refused work changes nothing.
 
 ## What's only tested
