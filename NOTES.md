@@ -11,6 +11,7 @@
 4. Rain takes days to reach the clay, and every drop is accounted for. Water never strengthens the ground, roots and props never weaken it, and a drain only takes water out.
 5. I never pay for work that is refused, and never spend money that I don't have.
 6. The same seed and the same moves give the same game.
+7. Nobody pays for a night on the move: one in which a slab crept or slid under any part of their tent, or spilled onto it. Everyone else who stayed pays.
 
 ## Other rules
 - A cell is half a metre square, and a year has four seasons of 28 days.

@@ -1,7 +1,7 @@
 // One game: the hill, its weather, the money and the days that have passed.
 import random
 import ./calendar { days_per_game }
-import ./campers { Night, Party, Reputation }
+import ./campers { Night, Party, Reputation, is_on_the_move }
 import ./ground { Column, has_same_soil, width }
 import ./hill { Hill, Movement }
 import ./hillside
@@ -110,6 +110,11 @@ pub fn Camp.pass_day(edit self) {
 
 // Only those who woke where they went to sleep pay.
 fn Camp.settle_up(edit self, staying: [Party], movements: [Movement], wrecks: Size) {
+  claim @takings
+    == trail_fee
+      + staying.sum(party => if is_on_the_move(party, movements) { 0 } else { party.rent })
+  claim @cash == old @cash + @takings
+
   sleepers = staying.filter(party => party.drift_mm(movements) == 0)
   night = Night { sleepers: sleepers.size, disturbed: staying.size - sleepers.size, wrecks }
   @takings = trail_fee + sleepers.sum(party => party.rent)

@@ -1,3 +1,6 @@
+import ./stability { Forces, Slab }
+import ./works { Fixture, Works }
+
 fn Camp.pass_days(edit self, days: Int) {
   for _ in 0..days { @pass_day() }
 }
@@ -54,6 +57,82 @@ test "campers who wake downhill pay nothing, and spread the word" {
 
   expect camp.takings == trail_fee and camp.reputation < reputation
   expect camp.news.last() is some(item) and item.text.contains("cm downhill")
+}
+
+// Returns a neglected camp as it is on each evening before its ground moves, until it has slid this
+// many times.
+fn eves_of_movement(seed: u32, slides: Size) -> List<Camp> {
+  var camp = Camp.new(seed), eves = List<Camp>()
+  while camp.news.count(item => item.is_alarming) < slides and not camp.is_over() {
+    eve = copy camp
+    camp.pass_day()
+    if camp.news.size > eve.news.size { eves.push(eve) }
+  }
+
+  eves
+}
+
+test "nobody pays for a tent that is wrecked by the soil that spills from a slide's toe" {
+  var camp = Camp.new(1)
+  slab = Slab { surface: 0, head: 20, toe: 40, forces: Forces { drive: 1 } }
+  (column, has_slid, pays) = each(
+    (17, true, true),
+    (18, true, false),
+    (18, false, false),
+    (42, false, false),
+    (43, false, true),
+    (43, true, false),
+    (44, true, true),
+  )
+  var works = Works.new()
+  works.add(Fixture { kind: :tent, column })
+  if has_slid {
+    works.slide(slab.head, [5; 21])
+    expect (works.tent_count() == 1) == pays
+  }
+
+  party = Party { family: "Kims", column, rent: 3 }
+  camp.settle_up([party], [Movement { slab, mm: 10, has_slid }], 1 - works.tent_count())
+  expect camp.takings == trail_fee + if pays { 3 } else { 0 }
+  expect (camp.tally.sleepers, camp.tally.disturbed) == if pays { (1, 0) } else { (0, 1) }
+}
+
+test "on nights of creep and of slides, just those whose ground stayed still pay" {
+  set_time_limit(120s)
+  var wrecked = 0, crept = 0, spared = 0
+  for eve in eves_of_movement(u32(each(1..4)), 8) {
+    // Between them, these put a tent on every column that has room for one.
+    for first in 2..7 {
+      var camp = Camp { ..eve, cash: 10_000, reputation: 1000 }
+      for column in first..width by 5 {
+        camp.use_tool(:tent, column) catch _ {}
+      }
+
+      evening = copy camp
+      var twin = copy camp.hill, rents = 0
+      movements = twin.pass_day(camp.weather.rain_mm(camp.day + 1))
+      camp.pass_day()
+      for party in evening.parties() {
+        (left, right) = (party.column - 2, party.column + 2)
+        is_standing = camp.hill.works.fixtures.any(fixture => {
+          fixture.kind is :tent and fixture.column == party.column
+        })
+
+        if not is_standing {
+          wrecked += 1
+        } else if movements.any(each => each.slab.head <= right and left <= each.slab.toe) {
+          crept += 1
+        } else {
+          spared += 1
+          rents += party.rent
+        }
+      }
+
+      expect camp.cash == evening.cash + trail_fee + rents
+    }
+  }
+
+  expect wrecked > 0 and crept > 0 and spared > 0
 }
 
 test "a game opens with a storm, and the hill creeps days later under a clear sky" {

@@ -32,7 +32,12 @@ pub type Hill {
   claim every method { has_same_soil(old @ground, @ground) }
 
 // What one slab did in one day. It has slid if its cells moved over by a column.
-pub data Movement { slab: Slab, mm: Size, has_slid: Bool }
+pub data Movement { slab: Slab, mm: Size, has_slid: Bool } where mm > 0
+
+// A slide also disturbs the column that it spills onto.
+pub fn Movement.last_column(self) -> Int {
+  if @has_slid { @slab.toe + 1 } else { @slab.toe }
+}
 
 pub fn Hill.new(take ground: Ground) -> Hill { Hill { ground } }
 

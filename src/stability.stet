@@ -46,7 +46,8 @@ fn Forces.add(edit self, other: Forces) {
 }
 
 // The earth above `surfaces.all[surface]`, from the column `head` to the column `toe`, inclusive.
-pub data Slab { surface: Size, head: Column, toe: Column, forces: Forces } where forces.drive > 0
+pub data Slab { surface: Size, head: Column, toe: Column, forces: Forces }
+  where head <= toe and forces.drive > 0
 
 pub fn Slab.is_overloaded(self) -> Bool { @forces.drive > @forces.grip() }
 
