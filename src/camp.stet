@@ -7,6 +7,7 @@ import ./hill { Hill, Movement }
 import ./hillside
 import ./tools { Refusal, Tool }
 import ./weather { Weather }
+import ./works { has_tent, tent_reach }
 
 const starting_cash = 700
 const starting_reputation = 500
@@ -95,6 +96,12 @@ pub fn Camp.pass_day(edit self) {
   // Only the player spends money.
   claim @cash >= old @cash
 
+  // No rent comes from a tent that has fallen, or whose ground has changed.
+  claim @cash - old @cash
+    <= trail_fee + (old self).parties().sum(party => {
+      if is_pitch_intact(party.column, old @hill, @hill) { party.rent } else { 0 }
+    })
+
   if @is_over() { return }
   (staying, tents) = (@parties(), @hill.works.tent_count())
   @day += 1
@@ -106,6 +113,13 @@ pub fn Camp.pass_day(edit self) {
     pool_mm: List.filled_by(width, column => @hill.water.pool_mm(column)).sum() / width,
     safety: @hill.survey().weakest()?.safety(),
   })
+}
+
+spec fn is_pitch_intact(column: Int, before: Hill, after: Hill) -> Bool {
+  has_tent(after.works, column)
+    and every under in max(column - tent_reach, 0)..min(column + tent_reach + 1, width) {
+      after.ground.stacks[under] == before.ground.stacks[under]
+    }
 }
 
 // Only those who woke where they went to sleep pay.

@@ -3,7 +3,7 @@ import random
 import ./calendar { Season, season_of }
 import ./ground { Column, width }
 import ./hill { Hill, Movement }
-import ./works { tent_reach }
+import ./works { has_tent, tent_reach }
 
 pub const max_reputation = 1000
 pub type Reputation = Int where 0 <= it <= max_reputation
@@ -39,6 +39,11 @@ pub fn is_waterlogged(hill: Hill, column: Column) -> Bool {
 // Returns the parties that are camping on this day. The dice for a pitch depend only on the seed
 // and the day, so clearing a tent and pitching it again doesn't roll them again.
 pub fn parties(hill: Hill, reputation: Reputation, seed: u32, day: Size) -> List<Party> {
+  // Each has a tent that is standing, and isn't waterlogged.
+  claim every party in result {
+    has_tent(hill.works, party.column) and not hill.water.is_spring(hill.ground, party.column)
+  }
+
   chance_percent = demand_percent(season_of(day)) * (250 + reputation) / (250 + max_reputation)
   hill.works.fixtures.filter_map(fixture => {
     column = fixture.column

@@ -22,6 +22,15 @@ pub fn Stack.clay_top(self) -> Int {
   @rock + (@soil.find_where(soil => soil != :clay) else @soil.size)
 }
 
+// Whether two stacks both reach this level, with the same bedrock and the same cells under it.
+pub spec fn is_same_below(level: Int, a: Stack, b: Stack) -> Bool {
+  cells = level - a.rock
+  a.rock == b.rock
+    and cells <= a.soil.size
+    and cells <= b.soil.size
+    and every index in 0..cells { a.soil[index] == b.soil[index] }
+}
+
 pub type Ground { pub readonly stacks: List<Stack>, pub readonly carted: List<Soil> = [] }
   where stacks.size == width
   // No soil appears, vanishes or turns into another kind.
@@ -62,6 +71,21 @@ pub fn Ground.fill(edit self, column: Column) {
   @stacks[column].soil.push(@carted.pop() else panic("the cart has soil"))
 }
 
+// Whether the cells beneath a slab, and all those in the column beyond it, are where they were.
+pub spec fn keeps_bed(head: Int, bases: [Int], before: Ground, after: Ground) -> Bool {
+  spill = head + bases.size
+  0 <= head
+    and spill < width
+    and is_same_below(
+      before.stacks[spill].rock + before.stacks[spill].soil.size,
+      before.stacks[spill],
+      after.stacks[spill],
+    )
+    and every offset, base in bases {
+      is_same_below(base, before.stacks[head + offset], after.stacks[head + offset])
+    }
+}
+
 // Moves a slab one column downhill. The slab starts at `head`, and `bases` has the level of its
 // underside in each of its columns. Its last column spills onto the ground beyond it.
 pub fn Ground.slide(edit self, head: Column, bases: [Int]) {
@@ -72,11 +96,23 @@ pub fn Ground.slide(edit self, head: Column, bases: [Int]) {
     if column < head or column > head + bases.size { @stacks[column] == (old @stacks)[column] }
   }
 
-  for offset, base in reverse bases { @shift(head + offset, base) }
+  // So do the cells beneath the slab, and those that it spills onto.
+  claim keeps_bed(head, bases, old self, self)
+
+  for offset, base in reverse bases {
+    invariant every column in 0..head + offset { @stacks[column] == (old @stacks)[column] }
+    invariant every done in offset..bases.size {
+      is_same_below(bases[done], (old @stacks)[head + done], @stacks[head + done])
+    }
+
+    @shift(head + offset, base)
+  }
 
   // Whole cells can't follow a curve, so shifting them leaves spikes and holes that are one column
   // wide. The slab's top cells tumble downhill to even those out.
   for offset in 1..bases.size {
+    invariant keeps_bed(head, bases, old self, self)
+
     column = head + offset
     if @height(column) > max(@height(column - 1), @height(column + 1)) {
       @tumble(column, bases[offset])
@@ -84,6 +120,8 @@ pub fn Ground.slide(edit self, head: Column, bases: [Int]) {
   }
 
   for offset in reverse 1..bases.size {
+    invariant keeps_bed(head, bases, old self, self)
+
     column = head + offset
     if @height(column) < min(@height(column - 1), @height(column + 1)) {
       @tumble(column - 1, bases[offset - 1])
@@ -93,13 +131,31 @@ pub fn Ground.slide(edit self, head: Column, bases: [Int]) {
 
 // Moves the top cell onto the next column, unless it's below `base` and so isn't part of the slab.
 fn Ground.tumble(edit self, column: Column, base: Int) {
+  proved require column + 1 < width and base <= @height(column)
+  claim moves_only_from(base, column, old self, self)
+
   if @height(column) > base { @shift(column, @height(column) - 1) }
 }
 
 // Moves the cells from `base` up onto the next column.
 fn Ground.shift(edit self, column: Column, base: Int) {
   require column + 1 < width, @stacks[column].rock <= base <= @height(column)
+  claim moves_only_from(base, column, old self, self)
 
   lifted = @stacks[column].soil.split_off(base - @stacks[column].rock)
   @stacks[column + 1].soil.append(lifted)
+}
+
+// Whether all that has changed is this column from `base` up, and the air above the next one.
+spec fn moves_only_from(base: Int, column: Int, before: Ground, after: Ground) -> Bool {
+  every other in 0..width {
+    (was, now) = (before.stacks[other], after.stacks[other])
+    if other == column {
+      is_same_below(base, was, now)
+    } else if other == column + 1 {
+      was.rock == now.rock and was.soil.is_prefix_of(now.soil)
+    } else {
+      was == now
+    }
+  }
 }

@@ -1,10 +1,10 @@
 // The hill as a whole, and the one place where the ground moves by itself.
-import ./ground { Column, Ground, cell_mm, has_same_soil, width }
+import ./ground { Column, Ground, cell_mm, has_same_soil, keeps_bed, width }
 import ./stability { Slab, Slickness, Survey, never_slid }
 import ./surfaces
 import ./tools { Refusal, Tool }
 import ./water { Water }
-import ./works { Fixture, Pile, Pipe, Works, tent_reach, tree_reach }
+import ./works { Fixture, Pile, Pipe, Works, has_tent, tent_reach, tree_reach }
 
 // A slide polishes the surface that it runs on, so one that has started tends to run for days. The
 // surface gets a percent of its friction back each day.
@@ -149,6 +149,8 @@ pub fn Hill.pass_day(edit self, rain_mm: Size) -> List<Movement> {
     if is_untouched(column, result) { @ground.stacks[column] == (old @ground).stacks[column] }
   }
 
+  claim keeps_tents(result, old @works, @works)
+
   // Nothing stays put that should have moved.
   claim if result.is_empty() { every_slab_holds(@survey()) }
 
@@ -175,9 +177,22 @@ pub fn Hill.is_flowing(self, fixture: Fixture) -> Bool {
   }
 }
 
-spec fn is_untouched(column: Int, movements: [Movement]) -> Bool {
+// Creep shifts no cells, so only slides count here.
+pub spec fn is_untouched(column: Int, movements: [Movement]) -> Bool {
   every movement in movements {
-    column < movement.slab.head or column > movement.slab.toe + 1
+    not movement.has_slid or column < movement.slab.head or column > movement.slab.toe + 1
+  }
+}
+
+// Whether every tent that no slide has reached is still standing where it was.
+pub spec fn keeps_tents(movements: [Movement], before: Works, after: Works) -> Bool {
+  every column in 0..width {
+    is_reached = any movement in movements {
+      movement.has_slid
+        and movement.slab.head - tent_reach <= column <= movement.slab.toe + 1 + tent_reach
+    }
+
+    if has_tent(before, column) and not is_reached { has_tent(after, column) }
   }
 }
 
@@ -195,6 +210,8 @@ fn Hill.settle(edit self) -> List<Movement> {
   claim every column in 0..width {
     if is_untouched(column, result) { @ground.stacks[column] == (old @ground).stacks[column] }
   }
+
+  claim keeps_tents(result, old @works, @works)
 
   var movements = List<Movement>()
   while @next_to_move(movements) is some(slab) { movements.push(@give_way(slab)) }
@@ -219,6 +236,13 @@ fn Hill.give_way(edit self, slab: Slab) -> Movement {
   proved require slab.surface < surfaces.all.size and @survey().weigh(slab.surface) == slab
   proved require slab.forces.drive > slab.forces.grip()
   claim result.slab == slab
+  claim if result.has_slid {
+    keeps_bed(slab.head, slab.bases(), old @ground, @ground)
+  } else {
+    @ground == old @ground
+  }
+
+  claim keeps_tents([result], old @works, @works)
   claim every column in 0..width {
     if column < slab.head or column > slab.toe + 1 {
       @ground.stacks[column] == (old @ground).stacks[column]

@@ -62,6 +62,8 @@ pub fn Slab.covers(self, column: Int) -> Bool { @head <= column <= @toe }
 
 // Returns the level of the slab's underside in each of its columns.
 pub fn Slab.bases(self) -> List<Int> {
+  claim result.size == @toe + 1 - @head
+
   arc = surfaces.all[@surface]
   arc.slices[@head - arc.first..@toe + 1 - arc.first].map(slice => slice.base)
 }

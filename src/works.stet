@@ -80,6 +80,10 @@ pub type Works { pub readonly fixtures: List<Fixture> = [] }
 
 pub fn Works.new() -> Works { Works {} }
 
+pub spec fn has_tent(works: Works, column: Int) -> Bool {
+  any fixture in works.fixtures { fixture.kind is :tent and fixture.column == column }
+}
+
 pub fn Works.tent_count(self) -> Size { @fixtures.count(fixture => fixture.kind is :tent) }
 
 pub fn Works.has_room(self, first: Int, last: Int) -> Bool {
@@ -111,10 +115,26 @@ pub fn Works.remove(edit self, column: Column) {
 }
 
 pub fn Works.pass_day(edit self) {
+  claim every column: Column {
+    if has_tent(old self, column) { has_tent(self, column) }
+  }
+
   for edit fixture in @fixtures { fixture.age_days += 1 }
 }
 
 pub fn Works.creep(edit self, head: Column, toe: Column, mm: Size) {
+  // The poles on the slab lean farther, and nothing else changes.
+  claim @fixtures.size == (old @fixtures).size
+  claim every index, was in old @fixtures {
+    if was.kind is :pole(before) and head <= was.column <= toe {
+      @fixtures[index].column == was.column
+        and @fixtures[index].kind is :pole(after)
+        and after == before + mm
+    } else {
+      @fixtures[index] == was
+    }
+  }
+
   for edit fixture in @fixtures {
     if fixture.kind is :pole(crept_mm) and fixture.touches(head, toe) {
       fixture.kind = :pole(crept_mm + mm)
@@ -123,6 +143,11 @@ pub fn Works.creep(edit self, head: Column, toe: Column, mm: Size) {
 }
 
 pub fn Works.slide(edit self, head: Column, bases: [Int]) {
+  claim every column: Column {
+    is_clear = column + tent_reach < head or column - tent_reach > head + bases.size
+    has_tent(self, column) == (has_tent(old self, column) and is_clear)
+  }
+
   @fixtures = @fixtures.filter_map(fixture => after_slide(fixture, head, bases))
 }
 
