@@ -3,7 +3,7 @@ import random
 import ./calendar { days_per_game }
 import ./campers { Night, Party, Reputation, is_on_the_move }
 import ./ground { Column, has_same_soil, width }
-import ./hill { Hill, Movement }
+import ./hill { Hill, Movement, is_earthwork_of }
 import ./hillside
 import ./tools { Refusal, Tool }
 import ./weather { Weather }
@@ -83,6 +83,9 @@ pub fn Camp.use_tool(edit self, tool: Tool, column: Column) {
     == (not (old self).is_over()
       and tool.price <= old @cash
       and (old @hill).refusal(tool, column) is none)
+  claim if succeeds {
+    is_earthwork_of(tool, column, (old @hill).ground, @hill.ground)
+  }
 
   if @is_over() { fail Refusal.game_over }
   if tool.price > @cash { fail Refusal.too_costly }

@@ -63,6 +63,15 @@ pub fn Ground.dig(edit self, column: Column) {
   @carted.push(@stacks[column].soil.pop() else panic("the column has soil"))
 }
 
+pub fn Ground.dig_down_to(edit self, column: Column, level: Int) {
+  claim @height(column) == min((old self).height(column), level)
+  claim @stacks[column].rock == (old @stacks)[column].rock
+  claim @stacks[column].soil.is_prefix_of((old @stacks)[column].soil)
+  claim every other in 0..width { other == column or @stacks[other] == (old @stacks)[other] }
+
+  while @height(column) > level { @dig(column) }
+}
+
 // Brings back the cell that was carted away last.
 pub fn Ground.fill(edit self, column: Column) {
   require not @carted.is_empty()

@@ -67,6 +67,10 @@ fn Hill.tent_refusal(self, column: Column) -> Refusal? {
 
 // A platform is cut down to the lowest ground that it covers.
 fn Hill.platform_level(self, column: Column) -> Int {
+  require tent_reach <= column < width - tent_reach
+  claim every under in column - tent_reach..=column + tent_reach { result <= @ground.height(under) }
+  claim any under in column - tent_reach..=column + tent_reach { result == @ground.height(under) }
+
   @heights_around(column, tent_reach).min() else panic("the column itself is there")
 }
 
@@ -115,9 +119,36 @@ fn Hill.fill_refusal(self, column: Column) -> Refusal? {
   }
 }
 
+// All that each tool does to the ground. It only adds or takes cells at the top of its own columns.
+pub spec fn is_earthwork_of(tool: Tool, column: Int, before: Ground, after: Ground) -> Bool {
+  every other in 0..width {
+    (was, now) = (before.stacks[other], after.stacks[other])
+    was.rock == now.rock and match tool {
+      :tent if (other - column).abs() <= tent_reach => now.soil.is_prefix_of(was.soil)
+      :dig if other == column =>
+        now.soil.is_prefix_of(was.soil) and now.soil.size == was.soil.size - 1
+      :fill if other == column =>
+        was.soil.is_prefix_of(now.soil) and now.soil.size == was.soil.size + 1
+      else => now.soil == was.soil
+    }
+  }
+}
+
 pub fn Hill.apply(edit self, tool: Tool, column: Column) {
   claim fails == ((old self).refusal(tool, column) is not none)
   claim if fails { identical(self, old self) }
+  claim if succeeds { is_earthwork_of(tool, column, old @ground, @ground) }
+
+  // Whatever stands clear of the tool's columns is still there.
+  claim every fixture in (old @works).fixtures {
+    reach = match tool {
+      :tent => tent_reach
+      :tree => tree_reach
+      else => 0
+    }
+
+    fixture.touches(column - reach, column + reach) or @works.fixtures.has(fixture)
+  }
 
   if @refusal(tool, column) is some(reason) { fail reason }
   match tool {
@@ -135,10 +166,20 @@ pub fn Hill.apply(edit self, tool: Tool, column: Column) {
 }
 
 fn Hill.pitch_tent(edit self, column: Column) {
-  level = @platform_level(column)
-  for cut in column - tent_reach..=column + tent_reach {
-    while @ground.height(cut) > level { @ground.dig(cut) }
+  require tent_reach <= column < width - tent_reach
+  claim is_earthwork_of(:tent, column, old @ground, @ground)
+
+  // The platform is level, and is no lower than the lowest ground that it covers.
+  claim every cut in column - tent_reach..=column + tent_reach {
+    @ground.height(cut) == @ground.height(column)
   }
+
+  claim any cut in column - tent_reach..=column + tent_reach {
+    (old @ground).height(cut) == @ground.height(column)
+  }
+
+  level = @platform_level(column)
+  for cut in column - tent_reach..=column + tent_reach { @ground.dig_down_to(cut, level) }
 
   @works.add(Fixture { kind: :tent, column })
 }

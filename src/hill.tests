@@ -68,6 +68,7 @@ test "digging stops at the bedrock, and filling at the top of the picture" {
   }
 
   expect hill.ground.cells_in_hill() == 0 and hill.refusal(:dig, 40) == :bedrock
+  expect [Tool.tree, :prop, :tent].all(tool => hill.refusal(tool, 30) == :bedrock)
   expect hill.survey().weakest() is none and hill.weather([200], 3).is_empty()
 
   for _ in 0..40 {
