@@ -6,6 +6,7 @@ import ./ground { Column, has_same_soil, width }
 import ./hill { Hill, Movement, is_earthwork_of }
 import ./hillside
 import ./tools { Refusal, Tool }
+import ./water { ml_per_rain_mm }
 import ./weather { Weather }
 import ./works { has_tent, tent_reach }
 
@@ -44,6 +45,8 @@ pub type Camp {
   pub readonly readings: List<Reading> = [],
 }
   claim @cash >= 0
+  // The rain that the hill has counted in is the rain that the weather has brought.
+  claim @hill.water.fallen == @weather.mm_until(@day) * ml_per_rain_mm * width
   claim every method { has_same_soil((old @hill).ground, @hill.ground) }
 
 pub fn Camp.new(seed: u32) -> Camp {
@@ -108,7 +111,7 @@ pub fn Camp.pass_day(edit self) {
   if @is_over() { return }
   (staying, tents) = (@parties(), @hill.works.tent_count())
   @day += 1
-  movements = @hill.pass_day(@rain_mm())
+  movements = @hill.pass_day(@weather.rain_mm(@day))
   wrecks = tents - @hill.works.tent_count()
   @settle_up(staying, movements, wrecks)
   @report_night(staying, movements, wrecks)

@@ -3,7 +3,7 @@ import ./ground { Column, Ground, cell_mm, has_same_soil, keeps_bed, width }
 import ./stability { Slab, Slickness, Survey, never_slid }
 import ./surfaces
 import ./tools { Refusal, Tool }
-import ./water { Water }
+import ./water { Outflow, Water, has_only_overflowed, ml_below, ml_per_rain_mm }
 import ./works { Fixture, Pile, Pipe, Works, has_tent, tent_reach, tree_reach }
 
 // A slide polishes the surface that it runs on, so one that has started tends to run for days. The
@@ -138,6 +138,7 @@ pub fn Hill.apply(edit self, tool: Tool, column: Column) {
   claim fails == ((old self).refusal(tool, column) is not none)
   claim if fails { identical(self, old self) }
   claim if succeeds { is_earthwork_of(tool, column, old @ground, @ground) }
+  claim if succeeds { has_only_overflowed(@ground, old @water, @water) }
 
   // Whatever stands clear of the tool's columns is still there.
   claim every fixture in (old @works).fixtures {
@@ -192,6 +193,8 @@ pub fn Hill.pass_day(edit self, rain_mm: Size) -> List<Movement> {
 
   claim keeps_tents(result, old @works, @works)
 
+  claim @water.fallen == (old @water).fallen + rain_mm * ml_per_rain_mm * width
+
   // Nothing stays put that should have moved.
   claim if result.is_empty() { every_slab_holds(@survey()) }
 
@@ -202,7 +205,25 @@ pub fn Hill.pass_day(edit self, rain_mm: Size) -> List<Movement> {
   @settle()
 }
 
+// Whether this is a drain that runs through the column, and a pool of this size still reaches it.
+spec fn can_drain_to(pool: Int, column: Int, fixture: Fixture, ground: Ground) -> Bool {
+  fixture.kind is :drain(pipe)
+    and pipe.inlet <= column <= fixture.column
+    and 0 <= ml_below(pipe.level, ground.stacks[column]) <= pool
+}
+
 fn Hill.run_drains(edit self) {
+  // A pool only falls where a pipe runs through it, and then no lower than that pipe.
+  claim every column in 0..width {
+    (was, now) = ((old @water).columns[column].pool, @water.columns[column].pool)
+    now == was
+      or (now < was
+        and any fixture in @works.fixtures { can_drain_to(now, column, fixture, @ground) })
+  }
+
+  claim @water.fallen == (old @water).fallen
+  claim @water.gone == Outflow { ..(old @water).gone, by_drains: @water.gone.by_drains }
+
   for fixture in @works.fixtures {
     :drain(pipe) = fixture.kind else continue
     for column in pipe.inlet..=fixture.column {
@@ -254,6 +275,8 @@ fn Hill.settle(edit self) -> List<Movement> {
 
   claim keeps_tents(result, old @works, @works)
 
+  claim @water.fallen == (old @water).fallen
+
   var movements = List<Movement>()
   while @next_to_move(movements) is some(slab) { movements.push(@give_way(slab)) }
   movements
@@ -281,6 +304,12 @@ fn Hill.give_way(edit self, slab: Slab) -> Movement {
     keeps_bed(slab.head, slab.bases(), old @ground, @ground)
   } else {
     @ground == old @ground
+  }
+
+  claim if result.has_slid {
+    has_only_overflowed(@ground, old @water, @water)
+  } else {
+    @water == old @water
   }
 
   claim keeps_tents([result], old @works, @works)

@@ -165,10 +165,30 @@ fn Hill.follow(edit self, step: Step) {
   }
 }
 
-// Passes a day, and checks that no cell beneath a moving slab was disturbed.
+// Returns the water after a day of rain and drains, with nothing else taken from it.
+fn Hill.water_tomorrow(self, rain_mm: Size) -> Water {
+  var expected = copy @water
+  expected.pass_day(@ground, rain_mm)
+  for column in 0..width {
+    for fixture in @works.fixtures {
+      if fixture.kind is :drain(pipe) and pipe.inlet <= column <= fixture.column {
+        expected.drain(@ground, column, pipe.level, fixture.health_percent() / 4)
+      }
+    }
+  }
+
+  expected
+}
+
+// Passes a day, and checks that no water went astray, and that no cell beneath a moving slab was
+// disturbed.
 fn Hill.check_day(edit self, rain_mm: Size) {
   before = copy @ground
-  for movement in @pass_day(rain_mm) {
+  var expected = @water_tomorrow(rain_mm)
+  movements = @pass_day(rain_mm)
+  expected.overflow(@ground)
+  expect @water == expected
+  for movement in movements {
     for offset, base in movement.slab.bases() {
       column = movement.slab.head + offset
       for level in 0..base {
@@ -176,6 +196,17 @@ fn Hill.check_day(edit self, rain_mm: Size) {
       }
     }
   }
+}
+
+test "drains that cross the same columns each take their share, through a flood and its slides" {
+  var hill = sample_hill(each(1..4))
+  for column in [45, 50, 58] {
+    hill.apply(:drain, column)
+    for _ in 0..100 { hill.works.pass_day() }
+  }
+
+  for _ in 0..4 { hill.follow(:flood) }
+  expect hill.water.gone.by_drains > 0 and hill.slickness != never_slid
 }
 
 fn Hill.census(self) -> List<ground.Soil> {

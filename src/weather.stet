@@ -51,6 +51,11 @@ fn add_storm(edit days_mm: [Size], total_mm: Size) {
 // No rain falls before the game or after it.
 pub fn Weather.rain_mm(self, day: Int) -> Size { @daily_mm.get(day) else 0 }
 
+// All the rain up to and including this day. A game starts once day 0 is over.
+pub spec fn Weather.mm_until(self, last_day: Int) -> Int {
+  range_list(1, last_day + 1).sum(day => @daily_mm.get(day) else 0)
+}
+
 fn Weather.season_mm(self, first_day: Int) -> Int {
   @daily_mm[first_day..first_day + days_per_season].sum()
 }
@@ -63,5 +68,7 @@ test "every winter is wetter than the summer before it" (seed: u32) {
     expect weather.season_mm(spring + 3 * days_per_season) > summer_mm
   }
 
-  expect weather.rain_mm(-1) == 0 and weather.rain_mm(days_per_game) == 0
+  expect weather.rain_mm(-1) == 0
+    and weather.rain_mm(0) == 0
+    and weather.rain_mm(days_per_game) == 0
 }
