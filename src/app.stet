@@ -53,6 +53,8 @@ pub fn App.next_overlay(edit self) {
 
 // Returns the slab to explain. It's still explained while the overlay is hidden.
 pub fn App.slab(self) -> Slab? {
+  claim if @overlay != :at_cursor { result == @camp.hill.survey().weakest() }
+
   survey = @camp.hill.survey()
   if @overlay == :at_cursor { survey.weakest_around(@cursor) } else { survey.weakest() }
 }

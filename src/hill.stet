@@ -1,6 +1,6 @@
 // The hill as a whole, and the one place where the ground moves by itself.
 import ./ground { Column, Ground, cell_mm, has_same_soil, keeps_bed, width }
-import ./stability { Slab, Slickness, Survey, never_slid }
+import ./stability { Slab, Slickness, Survey, never_slid, weakest_of }
 import ./surfaces
 import ./tools { Refusal, Tool }
 import ./water { Outflow, Water, has_only_overflowed, ml_below, ml_per_rain_mm }
@@ -285,10 +285,9 @@ fn Hill.settle(edit self) -> List<Movement> {
 fn Hill.next_to_move(self, earlier: [Movement]) -> Slab? {
   claim if earlier.is_empty() { (result is none) == every_slab_holds(@survey()) }
 
-  @survey()
-    .slabs()
-    .filter(slab => slab.is_overloaded() and earlier.all(other => are_apart(slab, other.slab)))
-    .min_by(slab => slab.safety())
+  weakest_of(@survey().slabs().filter(slab => {
+    slab.is_overloaded() and earlier.all(other => are_apart(slab, other.slab))
+  }))
 }
 
 // A slab also takes up the column that its toe spills onto.

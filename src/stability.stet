@@ -36,6 +36,10 @@ pub data Forces {
 
 pub fn Forces.grip(self) -> Int { @friction + @cohesion + @roots + @props - @water }
 
+pub spec fn grip_of(forces: Forces) -> Int {
+  (forces.friction - forces.water) + forces.cohesion + forces.roots + forces.props
+}
+
 fn Forces.add(edit self, other: Forces) {
   @drive += other.drive
   @friction += other.friction
@@ -167,19 +171,69 @@ pub fn Survey.slabs(self) -> List<Slab> {
   List.filled_by(surfaces.all.size, surface => surface).filter_map(surface => @weigh(surface))
 }
 
+// Whether `a` has no more grip than `b` for each kilogram that drives it.
+pub spec fn is_as_weak(a: Slab, b: Slab) -> Bool {
+  grip_of(a.forces) * b.forces.drive <= grip_of(b.forces) * a.forces.drive
+}
+
+// This compares exact ratios, since two slabs can have the same rounded `safety`.
+pub fn weakest_of(slabs: [Slab]) -> Slab? {
+  claim (result is none) == slabs.is_empty()
+  claim if result is some(slab) {
+    slabs.has(slab) and every other in slabs { is_as_weak(slab, other) }
+  }
+
+  var weakest = try slabs.first()
+  for at, slab in slabs {
+    invariant slabs.has(weakest)
+    invariant every other in slabs[..at] { is_as_weak(weakest, other) }
+
+    if slab.forces.grip() * weakest.forces.drive < weakest.forces.grip() * slab.forces.drive {
+      prove every other in slabs[..at] { is_as_weak(slab, other) } by {
+        weakness_is_transitive(slab, weakest, other)
+      }
+
+      weakest = slab
+    }
+  }
+
+  weakest
+}
+
+proof fn weakness_is_transitive(a: Slab, b: Slab, c: Slab) {
+  require is_as_weak(a, b), is_as_weak(b, c)
+  claim is_as_weak(a, c)
+}
+
+proof fn rounding_keeps_order(a: Slab, b: Slab) {
+  about is_as_weak(a, b)
+  claim if is_as_weak(a, b) {
+    grip_of(a.forces) * 1000 / a.forces.drive <= grip_of(b.forces) * 1000 / b.forces.drive
+  }
+}
+
 // Returns the weakest of the slabs that are centered on this column, or nearly so.
 pub fn Survey.weakest_around(self, column: Column) -> Slab? {
-  @slabs()
-    .filter(slab => ((slab.head + slab.toe) / 2 - column).abs() <= 2)
-    .min_by(slab => slab.safety())
+  claim if result is some(slab) { @weigh(slab.surface) == slab and slab.is_around(column) }
+  claim every surface in 0..surfaces.all.size {
+    if @weigh(surface) is some(other) and other.is_around(column) {
+      result is some(slab) and is_as_weak(slab, other)
+    }
+  }
+
+  weakest_of(@slabs().filter(slab => slab.is_around(column)))
 }
+
+fn Slab.is_around(self, column: Column) -> Bool { ((@head + @toe) / 2 - column).abs() <= 2 }
 
 // Returns the slab that is closest to slipping.
 pub fn Survey.weakest(self) -> Slab? {
   claim if result is some(slab) { @weigh(slab.surface) == slab }
   claim every surface in 0..surfaces.all.size {
-    if @weigh(surface) is some(other) { result is some(slab) and slab.safety() <= other.safety() }
+    if @weigh(surface) is some(other) {
+      result is some(slab) and is_as_weak(slab, other) and slab.safety() <= other.safety()
+    }
   }
 
-  @slabs().min_by(slab => slab.safety())
+  weakest_of(@slabs())
 }

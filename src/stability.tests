@@ -28,6 +28,14 @@ test "a dry hill stands" (seed: u32) {
     and slab.safety() > 1150
 }
 
+test "of two slabs with the same safety to a thousandth, the weaker is the weakest" {
+  survey = Survey.new(sample_ground(each(17, 25, 53)), Water.new())
+  weakest = survey.weakest() else panic("there are slabs")
+  tied = survey.slabs().filter(slab => slab.safety() == weakest.safety())
+  expect tied.size > 1
+  expect tied.min_by(slab => F64(slab.forces.grip()) / F64(slab.forces.drive)) == weakest
+}
+
 test "a slab is all the earth above its arc, from where that goes in to where it comes out" {
   slope = sample_ground(each(1..4))
   for slab in Survey.new(slope, Water.new()).slabs() {
