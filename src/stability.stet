@@ -1,5 +1,7 @@
 // Weighs the slab above a slip surface against its grip, by the ordinary method of slices. Forces
 // are in kilograms, for a slice of the hill that is a metre thick.
+part comparisons
+
 import ./ground { Column, Ground, Soil, cell_mm, width }
 import ./surfaces { Slice, Surface }
 import ./water { Water }
@@ -81,6 +83,7 @@ data Borehole { height: Int, water_mm: Int, root_depth: Size = 0, prop: Prop? = 
 data Prop { pile: Pile, kg: Size }
 
 pub type Survey { ground: Ground, boreholes: List<Borehole>, slickness: List<Slickness> }
+  where boreholes.size == width and slickness.size == surfaces.all.size
 
 pub fn Survey.new(
   ground: Ground,
@@ -88,14 +91,22 @@ pub fn Survey.new(
   works: Works = Works.new(),
   slickness: [Slickness] = never_slid,
 ) -> Survey {
-  boreholes = List.filled_by(width, column => Borehole {
+  claim result.ground == ground and result.slickness == slickness
+  claim every column in 0..width {
+    result.boreholes[column] == Borehole.new(ground, water, works, column)
+  }
+
+  boreholes = List.filled_by(width, column => Borehole.new(ground, water, works, column))
+  Survey { ground, boreholes, slickness: copy slickness }
+}
+
+fn Borehole.new(ground: Ground, water: Water, works: Works, column: Column) -> Borehole {
+  Borehole {
     height: ground.height(column),
     water_mm: if water.pool_mm(column) > 0 { water.table_mm(ground, column) } else { 0 },
     root_depth: works.root_depth(column),
     prop: prop_at(works, column),
-  })
-
-  Survey { ground, boreholes, slickness: copy slickness }
+  }
 }
 
 fn prop_at(works: Works, column: Column) -> Prop? {
@@ -113,25 +124,47 @@ fn prop_at(works: Works, column: Column) -> Prop? {
 pub fn Survey.weigh(self, surface: Size) -> Slab? {
   claim if result is some(slab) { slab.surface == surface }
 
-  arc = surfaces.all[surface]
-  if not @is_buried(arc, arc.middle) { return none }
-  var head: Int = arc.middle, toe: Int = arc.middle
-  while @is_buried(arc, head - 1) { head -= 1 }
-  while @is_buried(arc, toe + 1) { toe += 1 }
-  if arc.slice(toe + 1) is none { return none }
-
-  var forces = Forces {}
-  for column in head..=toe {
-    slice = arc.slices[column - arc.first]
-    bed = try @ground.stacks[column].soil_at(slice.base - 1)
-    forces.add(slice_forces(slice, bed, @boreholes[column], @slickness[surface]))
-  }
-
+  (head, toe) = try buried_span(@ground, surfaces.all[surface])
+  forces = try @total_forces(surface, head, toe)
   if forces.drive > 0 { Slab { surface, head, toe, forces } } else { none }
 }
 
-fn Survey.is_buried(self, arc: Surface, column: Int) -> Bool {
-  arc.slice(column) is some(slice) and slice.base < @boreholes[column].height
+// Returns the first and the last column of the stretch in which the arc is underground.
+fn buried_span(ground: Ground, arc: Surface) -> (Column, Column)? {
+  if not is_buried(ground, arc, arc.middle) { return none }
+  var head: Int = arc.middle, toe: Int = arc.middle
+  while is_buried(ground, arc, head - 1) { head -= 1 }
+  while is_buried(ground, arc, toe + 1) { toe += 1 }
+  if arc.slice(toe + 1) is none { none } else { (head, toe) }
+}
+
+fn is_buried(ground: Ground, arc: Surface, column: Int) -> Bool {
+  arc.slice(column) is some(slice) and slice.base < ground.height(column)
+}
+
+// Adds up the slices' forces, or returns none if one of them meets the bedrock.
+fn Survey.total_forces(self, surface: Size, head: Column, toe: Column) -> Forces? {
+  claim (result is not none) == every column in head..toe + 1 { has_bed(@ground, surface, column) }
+  claim if result is some(total) { is_total(total, self, surface, head, toe + 1) }
+
+  var total = Forces {}
+  for column in head..toe + 1 {
+    invariant every done in head..column { has_bed(@ground, surface, done) }
+    invariant is_total(total, self, surface, head, column)
+
+    total.add(try @forces_at(surface, column))
+  }
+
+  total
+}
+
+fn Survey.forces_at(self, surface: Size, column: Int) -> Forces? {
+  claim (result is not none) == has_bed(@ground, surface, column)
+
+  arc = surfaces.all[surface]
+  slice = arc.slices[column - arc.first]
+  bed = try @ground.stacks[column].soil_at(slice.base - 1)
+  slice_forces(slice, bed, @boreholes[column], @slickness[surface])
 }
 
 // `bed` is the soil that the slice would slide over.
