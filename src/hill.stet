@@ -92,10 +92,16 @@ fn Hill.pipe_from(self, outlet: Column) -> Pipe {
   Pipe { level, inlet }
 }
 
-// A pile can't be driven into the bedrock.
+// A pile can't be driven into the bedrock. One that renews another goes at least as deep, or it
+// would let go of the deepest slabs where the ground has risen since.
 fn Hill.pile_at(self, column: Column) -> Pile {
   top = @ground.height(column)
-  Pile { tip: max(top - pile_cells, @ground.stacks[column].rock), top }
+  var tip = max(top - pile_cells, @ground.stacks[column].rock)
+  for fixture in @works.fixtures {
+    if fixture.column == column and fixture.kind is :prop(former) { tip = min(tip, former.tip) }
+  }
+
+  Pile { tip, top }
 }
 
 fn Hill.dig_refusal(self, column: Column) -> Refusal? {

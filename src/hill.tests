@@ -155,6 +155,7 @@ type Step = work(Tool, Column) | earthwork(Column, Column) | rain(u8) | flood
 
 fn Hill.follow(edit self, step: Step) {
   match step {
+    :work(tool, column) if tool is :tree | :prop => @check_support(tool, column)
     :work(tool, column) => @apply(tool, column) catch _ {}
     :earthwork(from, to) => for offset in 0..12 {
       @apply(:dig, (from + offset % 4) % width) catch _ {}
@@ -162,6 +163,18 @@ fn Hill.follow(edit self, step: Step) {
     }
     :rain(mm) => @check_day(mm)
     :flood => for _ in 0..5 { @check_day(250) }
+  }
+}
+
+// Adds a tree or a prop, and checks that no slab is the weaker for it.
+fn Hill.check_support(edit self, tool: Tool, column: Column) {
+  before = @survey().slabs()
+  @apply(tool, column) catch _ { return }
+  after = @survey()
+  for slab in before {
+    expect after.weigh(slab.surface) is some(now)
+      and now.forces.grip() >= slab.forces.grip()
+      and now.forces.drive == slab.forces.drive
   }
 }
 
@@ -238,4 +251,15 @@ test "a tree or a prop never weakens a slab" (seed: u32, column: Column) {
   for bare in Survey.new(hill.ground, hill.water).slabs() {
     expect helped.weigh(bare.surface) is some(slab) and slab.safety() >= bare.safety()
   }
+}
+
+test "a prop that is renewed on filled ground still holds the slabs that the old one did" {
+  var hill = sample_hill(1)
+  top = hill.ground.height(40)
+  hill.apply(:prop, 40)
+  hill.apply(:dig, 2)
+  hill.apply(:fill, 40)
+  hill.check_support(:prop, 40)
+  expect hill.works.fixtures.map(fixture => fixture.kind)
+    == [:prop(Pile { tip: top - 10, top: top + 1 })]
 }
