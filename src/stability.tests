@@ -1,5 +1,7 @@
 import random
+import ./hill { Hill }
 import ./hillside
+import ./samples
 
 fn sample_ground(seed: Int) -> Ground {
   var rng = random.new(seed)
@@ -94,6 +96,13 @@ test "weight on a slab's toe steadies it, and weight on its head doesn't" {
   expect safety_of[1] < before.safety() < safety_of[0]
 }
 
+// The coefficient of friction, and the cohesion in kilograms a metre.
+table textbook_strength(soil: Soil) -> (F64, F64) {
+  :topsoil => (0.58, 180.0)
+  :sand    => (0.62, 100.0)
+  :clay    => (0.38, 120.0)
+}
+
 // The textbook method of slices, in metres and floats, with each cell weighed by itself.
 fn textbook_safety(slope: Ground, wet: Water, slab: Slab) -> F64 {
   var drive = 0.0, grip = 0.0
@@ -105,13 +114,8 @@ fn textbook_safety(slope: Ground, wet: Water, slab: Slab) -> F64 {
 
     head = F64(wet.table_mm(slope, column)) / 1000.0 - 0.5 * F64(slice.base)
     uplift = if wet.pool_mm(column) > 0 and head > 0.0 { 1000.0 * head * 0.5 } else { 0.0 }
-    (friction, cohesion_per_metre) = match slope.stacks[column].soil_at(slice.base - 1)
-        else panic("soil") {
-      :topsoil => (0.58, 180.0)
-      :sand => (0.62, 100.0)
-      :clay => (0.38, 120.0)
-    }
-
+    bed = slope.stacks[column].soil_at(slice.base - 1) else panic("soil")
+    (friction, cohesion_per_metre) = textbook_strength(bed)
     drive += weight * dip.sin()
     grip += cohesion_per_metre * 0.5 / dip.cos() + (weight - uplift) * dip.cos() * friction
   }
@@ -131,4 +135,88 @@ test "every slab near slipping agrees with the textbook to within a percent" (
   for slab in slabs {
     expect (F64(slab.safety()) / 1000.0 / textbook_safety(slope, wet, slab) - 1.0).abs() < 0.01
   }
+}
+
+// A slab as the textbook would weigh it, straight from the hill's cells and fixtures.
+data PlainSlab {
+  head: Int,
+  toe: Int,
+  drive: F64 = 0.0,
+  soil: F64 = 0.0,
+  water: F64 = 0.0,
+  roots: Int = 0,
+  props: Int = 0,
+}
+
+fn plain_slab(site: Hill, surface: Size) -> PlainSlab? {
+  arc = surfaces.all[surface]
+  gaps = List.filled_by(width + 2, index => index - 1).filter(column => {
+    not (arc.slice(column) is some(slice) and slice.base < site.ground.height(column))
+  })
+
+  head = 1 + try gaps.last_where(column => column <= arc.middle)
+  toe = (try gaps.first_where(column => column >= arc.middle)) - 1
+  if toe < head or arc.slice(toe + 1) is none { return none }
+
+  var slab = PlainSlab { head, toe }
+  for column in head..=toe {
+    (stack, slice) = (site.ground.stacks[column], arc.slices[column - arc.first])
+    if slice.base <= stack.rock { return none }
+    (friction, cohesion_per_metre) = textbook_strength(stack.soil[slice.base - 1 - stack.rock])
+    (sine, cosine) = (F64(slice.sine) / 1000.0, F64(slice.cosine) / 1000.0)
+    grip_per_kg = cosine * friction * (1.0 - F64(site.slickness[surface]) / 100.0)
+    cells = stack.height() - slice.base
+    pool_mm = site.water.columns[column].pool / 50
+    head_mm = if pool_mm > 0 { max(pool_mm + 500 * (stack.clay_top() - slice.base), 0) } else { 0 }
+    slab.drive += 450.0 * F64(cells) * sine
+    slab.soil += 450.0 * F64(cells) * grip_per_kg + cohesion_per_metre * 0.5 / cosine
+    slab.water += 0.5 * F64(head_mm) * grip_per_kg
+
+    is_rooted = site.works.fixtures.any(tree => {
+      away = (tree.column - column).abs()
+      tree.kind is :tree and away <= 3 and min(1 + tree.age_days / 42, 10) - away > cells
+    })
+
+    if is_rooted { slab.roots += 260 }
+    for prop in site.works.fixtures.filter(fixture => fixture.column == column) {
+      if prop.kind is :prop(pile) and pile.tip < slice.base < pile.top {
+        slab.props += 35 * prop.health_percent()
+      }
+    }
+  }
+
+  slab
+}
+
+test "on hills that have been dug, built on and have slid, every slab is the textbook's" {
+  set_time_limit(120s)
+  var weighed = List<Slab>(), polished = 0
+  for camp in samples.snapshots(u32(each(1..4))) {
+    survey = camp.hill.survey()
+    for surface in 0..surfaces.all.size {
+      plain = plain_slab(camp.hill, surface) else {
+        expect survey.weigh(surface) is none
+        continue
+      }
+
+      // Each slice rounds each of its forces to a whole kilogram.
+      slices = F64(plain.toe + 1 - plain.head)
+      slab = survey.weigh(surface) else {
+        expect plain.drive < slices
+        continue
+      }
+
+      forces = slab.forces
+      expect (slab.head, slab.toe) == (plain.head, plain.toe)
+      expect (forces.roots, forces.props) == (plain.roots, plain.props)
+      expect (F64(forces.drive) - plain.drive).abs() < slices
+      expect (F64(forces.friction + forces.cohesion) - plain.soil).abs() < 2.1 * slices
+      expect (F64(forces.water) - plain.water).abs() < 1.1 * slices
+      weighed.push(slab)
+      if camp.hill.slickness[surface] > 0 { polished += 1 }
+    }
+  }
+
+  expect polished > 0 and weighed.any(slab => slab.forces.water > 0)
+  expect weighed.any(slab => slab.forces.roots > 0) and weighed.any(slab => slab.forces.props > 0)
 }
