@@ -1,0 +1,99 @@
+import ./app { App }
+import ./samples
+import ./screens { Screen }
+
+// Returns the rest of the first line that has this label.
+fn after(label: Str, text: Str) -> Str {
+  (text.cut_text(label).1 else panic("the screen has no {label}")).cut('\n').0
+}
+
+// Expects the number after a label to be this value, rounded down to a multiple of `step`.
+fn check_figure(label: Str, text: Str, value: F64, step: F64) {
+  shown = after(label, text).trim().cut(' ').0.trim_chars(ascii_set(",%")).to_float()
+  expect shown is some(number) and number <= value + 1e-9 < number + step
+}
+
+// Expects a part of a bar to be as long as its share, to the nearest character or so.
+fn check_share(bar_text: Str, glyph: Str, kg: Int, full_kg: Int) {
+  expect (F64(bar_text.count(glyph)) - 30.0 * F64(kg) / F64(full_kg)).abs() < 1.0
+}
+
+fn check_report(text: Str, slab: Slab, slickness: Int) {
+  Forces { drive, friction, cohesion, roots, props, water } = slab.forces
+  dry_grip = friction + cohesion + roots + props
+  grip = dry_grip - water
+  figures = [
+    ("Drive", drive),
+    ("Grip", grip),
+    ("\nsoil", friction + cohesion),
+    ("-water", water),
+    ("+roots", roots),
+    ("+props", props),
+  ]
+  for (label, kg) in figures { check_figure(label, text, F64(kg) / 1000.0, 0.1) }
+
+  check_figure(": safety", text, F64(grip) / F64(drive), 0.01)
+  said = after(": safety", text)
+  expect said.contains("MOVING") == (drive > grip)
+  expect said.contains("holding") == (10 * grip >= 11 * drive)
+  if slickness >= 5 {
+    check_figure("Sliding took", said, F64(slickness), 1.0)
+  } else if 20 * water >= dry_grip {
+    check_figure("Pooled water took", said, 100.0 * F64(water) / F64(dry_grip), 1.0)
+  } else {
+    expect said.contains(if said.contains("holding") { "nearly dry" } else { "too steep" })
+  }
+
+  full = max(drive, dry_grip)
+  check_share(after("Drive", text).cut_text("Rain").0, "█", drive, full)
+  for (glyph, kg) in [
+    ("█", friction + cohesion - water),
+    ("▓", roots),
+    ("▒", props),
+    ("░", water),
+  ] {
+    check_share(after("Grip", text).cut_text("Pool").0, glyph, kg, full)
+  }
+}
+
+test "the figures, the bars and the reason are those of the overlay's slab, through whole games" {
+  set_time_limit(120s)
+  var seen = List<Slab>()
+  for camp in [1, 2, 3].flat_map(seed => samples.snapshots(u32(seed))) {
+    for app in [
+      App { camp },
+      App { camp, overlay: :at_cursor },
+      App { camp, overlay: :at_cursor, cursor: 22 },
+    ] {
+      slab = app.slab() else panic("there's a slab")
+      check_report(Screen(app).text, slab, camp.hill.slickness[slab.surface])
+      seen.push(slab)
+    }
+  }
+
+  expect seen.any(slab => slab.forces.roots > 0) and seen.any(slab => slab.forces.props > 0)
+  expect seen.any(slab => slab.safety() < 1000) and seen.any(slab => 1000 <= slab.safety() < 1100)
+}
+
+test "the charts show the rain that fell and is to come, and each day's pool and risk" {
+  var camp = Camp.new(2), rain = "", pool = "", risk = "", text = ""
+  for day in 1..=28 {
+    fallen = camp.hill.water.fallen
+    camp.pass_day()
+    rain.add(spark((camp.hill.water.fallen - fallen) / (80 * 500), 50))
+    if day <= 21 {
+      pool.add(spark(camp.hill.water.columns.sum(each => each.pool / 50) / 80, 2400))
+      risk.add(
+        spark(1320 - (camp.hill.survey().weakest()?.safety() else panic("there are slabs")), 320)
+      )
+    }
+
+    if day == 21 {
+      rain.add("│")
+      text = Screen(App { camp }).text
+    }
+  }
+
+  expect after("Rain ", text).trim_end() == rain.trim_end() and not rain.trim_end().ends_with("│")
+  expect text.contains("Pool {pool}│") and text.contains("Risk {risk}│")
+}

@@ -1,0 +1,57 @@
+// Renders the real view for other tests, and reads its text and its picture back.
+import extra/term_ui as ui
+import extra/tui { Frame }
+import ./app { App }
+import ./ground { width }
+import ./picture { Rgb }
+import ./view
+
+// `pixels` has a row for each level, from the bottom. A pixel is none where text covers it.
+pub type Screen { pub readonly text: Text, pixels: List<List<Rgb?>> }
+
+const levels = 32
+
+// Uses the smallest terminal that has this zoom.
+pub fn Screen.new(take app: App, zoom: Int = 1) -> Screen {
+  var session = ui.Session.new((width * zoom, 8 + levels * zoom / 2))
+  var shown = App { ..app, dialog: none }
+  frame = session.render((edit provider) => with ui.View = edit provider { view.show(edit shown) })
+  Screen { text: frame.text(), pixels: read_picture(frame, zoom) }
+}
+
+pub fn Screen.pixel(self, column: Int, level: Int) -> Rgb? {
+  try (try @pixels.get(level)).get(column)
+}
+
+// The picture starts below the header.
+fn read_picture(frame: Frame, zoom: Int) -> List<List<Rgb?>> {
+  var half_rows = List<List<Rgb?>>()
+  for runs in frame.runs()[1..1 + levels * zoom / 2] {
+    cells = runs.flat_map(run => run.text.char_list().map(glyph => halves(glyph, run.style)))
+    half_rows.push(List.filled_by(width, column => cells[column * zoom].0))
+    half_rows.push(List.filled_by(width, column => cells[column * zoom].1))
+  }
+
+  List.filled_by(levels, level => half_rows[(levels - 1 - level) * zoom])
+}
+
+// Returns the colors of a character's upper and lower half.
+fn halves(glyph: Char, style: tui.Style) -> (Rgb?, Rgb?) {
+  (ink, paper) = (to_rgb(style.color), to_rgb(style.background))
+  match glyph {
+    ' ' => (paper, paper)
+    '▀' => (ink, paper)
+    '▄' => (paper, ink)
+    '█' => (ink, ink)
+    else => (none, none)
+  }
+}
+
+fn to_rgb(color: tui.Color) -> Rgb? {
+  if color is :rgb(red, green, blue) { Rgb { red, green, blue } } else { none }
+}
+
+// The largest difference in any one channel.
+pub fn distance(a: Rgb, b: Rgb) -> Int {
+  max((Int(a.red) - b.red).abs(), max((Int(a.green) - b.green).abs(), (Int(a.blue) - b.blue).abs()))
+}
