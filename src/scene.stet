@@ -125,13 +125,15 @@ fn paint_ground(edit canvas: Picture, ground: Ground, season: Season) {
 
 fn paint_water(edit canvas: Picture, ground: Ground, water: Water, beat: Size) {
   for column, moisture in water.columns {
-    height = ground.height(column)
-    for depth, ml in moisture.sinking {
+    (height, clay_top) = (ground.height(column), ground.stacks[column].clay_top())
+
+    // After a cut or a slide, a column can have more days of rain than cells above its clay.
+    for depth, ml in moisture.sinking.first_items(height - clay_top) {
       canvas.tint(column, height - 1 - depth, water_color, wetness_percent(ml / ml_per_rain_mm) / 2)
     }
 
     table_mm = water.table_mm(ground, column)
-    for level in ground.stacks[column].clay_top()..table_mm.ceil_div(cell_mm) {
+    for level in clay_top..table_mm.ceil_div(cell_mm) {
       filled_mm = min(table_mm - level * cell_mm, cell_mm)
       canvas.tint(column, level, water_color, 70 * filled_mm / cell_mm)
     }
