@@ -1,4 +1,5 @@
 // A Session runs the view with no terminal.
+import ./screens { Screen }
 
 type Player { app: App, session: ui.Session }
 
@@ -74,6 +75,37 @@ test "Enter uses the chosen tool, and the soil count follows" {
   expect screen.contains("{cells - 2} here + {carted + 2} carted away = {cells + carted}")
   expect screen.contains("$680") and screen.contains("too steep")
   expect player.press("j\r").contains("{cells - 1} here + {carted + 1} carted away")
+}
+
+test "a tent goes unbooked and unlit for just as long as it's waterlogged" {
+  var camp = Camp.new(u32(each(1..4))), turned_away = List<Column>(), booked_since = 0
+  for column in [62, 70, 75] { camp.use_tool(:tent, column) }
+  dry_hill = copy camp.hill
+
+  // A spring lasts only a few days, and often nobody would have come then anyway.
+  for _ in 0..3 * calendar.days_per_year {
+    hopefuls = campers.parties(dry_hill, camp.reputation, camp.seed, camp.day)
+    for tent in camp.hill.works.fixtures.filter(fixture => fixture.kind is :tent) {
+      column = tent.column
+      stack = camp.hill.ground.stacks[column]
+      is_full = camp.hill.water.pool_mm(column) >= 500 * (stack.height() - stack.clay_top())
+      would_come = hopefuls.any(party => party.column == column)
+      is_booked = camp.parties().any(party => party.column == column)
+      expect is_booked == (would_come and not is_full)
+      if would_come and is_full { turned_away.push(column) }
+      if is_booked and turned_away.has(column) { booked_since += 1 }
+      if not is_full and camp.day % 28 != 0 { continue }
+
+      screen = Screen(App { camp, cursor: column })
+      expect screen.text.contains("a night: waterlogged") == is_full
+      expect screen.text.contains("a night: the ") == is_booked
+      expect (screen.pixel(column, stack.height()) == rgb(0xfffbd0)) == is_booked
+    }
+
+    camp.pass_day()
+  }
+
+  expect booked_since > 0
 }
 
 test "the instructions come first and fit the screen, and the clock waits for them" {
