@@ -5,3 +5,6 @@ limits src/main.stet
   may run nothing
   // Only an overloaded slab may slide, and this is the module that checks.
   only src/hill may use src/ground.Ground.slide
+  // A game depends only on its seed and its moves, so its rules can't reach a clock or fresh dice.
+  only src/main, src/view, src/dialogs, src/report, test/run may use ports
+  only src/main may use Random

@@ -64,6 +64,9 @@ pub fn App.cycle_tool(edit self, step: Int) {
 }
 
 pub fn App.use_tool(edit self) {
+  // One key press buys the chosen tool once, or nothing at all.
+  claim identical(@camp, old @camp) or @camp.cash == (old @camp).cash - @tool.price
+
   // The preview is already showing the reason for a refusal.
   @camp.use_tool(@tool, @cursor) catch _ {}
 }

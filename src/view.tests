@@ -1,4 +1,5 @@
 // A Session runs the view with no terminal.
+import ./samples
 import ./screens { Screen }
 
 type Player { app: App, session: ui.Session }
@@ -150,4 +151,47 @@ test "any keys can be drawn, and the same keys give the same game" (choices: [u8
   _ = second.press(choices.map(choice => keys[choice % keys.size]).join(""))
   expect first.app.camp.hill == second.app.camp.hill and first.app.camp.cash == second.app.camp.cash
   expect first.app.camp.readings == second.app.camp.readings
+}
+
+fn Player.make(edit self, move: samples.Move) {
+  away = move.column - @app.cursor
+  (far, near) = if away < 0 { ("H", "h") } else { ("L", "l") }
+  walk = far.repeat(away.abs() / stride) + near.repeat(away.abs() % stride)
+  _ = @press("{walk}{key_for(move.tool)}\r")
+}
+
+type Pace = by_hand | by_clock
+
+fn Player.reach_day(edit self, day: Size, pace: Pace) {
+  if pace == :by_hand { _ = @press("n".repeat(day - @app.camp.day)) }
+  for _ in @app.camp.day..day {
+    if @app.is_paused { _ = @press(" ") }
+    @session.advance(@app.day_length())
+    _ = @press("")
+  }
+
+  expect @app.camp.day == day
+}
+
+test "the same moves give the same six years, slides and all, however they're played and watched" {
+  set_time_limit(120s)
+  (seed, pace, size) = each((1, Pace.by_hand, (80, 24)), (2, Pace.by_clock, (160, 40)))
+  unwatched = samples.snapshots(u32(seed))
+  (opening, ending) = (unwatched[0], unwatched[unwatched.size - 1])
+  expect ending.tally.wrecks > 0
+
+  var player = Player { ..Player(size), app: App { ..App.new(u32(seed)), dialog: none } }
+  for move in samples.moves(u32(seed)) {
+    player.reach_day(move.day, pace)
+    player.make(move)
+    if move.tool == :pole { _ = player.press("o??") }
+  }
+
+  player.reach_day(ending.day, pace)
+  expect player.app.camp == ending
+
+  // Nothing is left over in a replay.
+  _ = player.press("r")
+  for move in samples.moves(u32(seed)).filter(move => move.day == 0) { player.make(move) }
+  expect player.app.camp == opening
 }
