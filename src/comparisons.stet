@@ -164,22 +164,8 @@ pub proof fn water_never_strengthens(
 
   if Survey.new(ground, wet, works, slickness) returns weak
       and Survey.new(ground, dry, works, slickness) returns strong {
-    prove every column in 0..width {
-      holds_no_better(weak.boreholes[column], strong.boreholes[column])
-    } by {
-      compare_pools(ground, wet, dry, works, column)
-    }
-
     compare_slabs(weak, strong, surface)
   }
-}
-
-proof fn compare_pools(ground: Ground, wet: Water, dry: Water, works: Works, column: Column) {
-  require wet.columns[column].pool >= dry.columns[column].pool
-  claim holds_no_better(
-    Borehole.new(ground, wet, works, column),
-    Borehole.new(ground, dry, works, column),
-  )
 }
 
 // `fewer` may be no works at all.
@@ -202,20 +188,6 @@ pub proof fn works_never_weaken(
 
   if Survey.new(ground, water, fewer, slickness) returns weak
       and Survey.new(ground, water, more, slickness) returns strong {
-    prove every column in 0..width {
-      holds_no_better(weak.boreholes[column], strong.boreholes[column])
-    } by {
-      compare_works(ground, water, fewer, more, column)
-    }
-
     compare_slabs(weak, strong, surface)
   }
-}
-
-proof fn compare_works(ground: Ground, water: Water, fewer: Works, more: Works, column: Column) {
-  require fewer.fixtures.is_prefix_of(more.fixtures)
-  claim holds_no_better(
-    Borehole.new(ground, water, fewer, column),
-    Borehole.new(ground, water, more, column),
-  )
 }

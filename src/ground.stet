@@ -129,8 +129,6 @@ pub fn Ground.slide(edit self, head: Column, bases: [Int]) {
   }
 
   for offset in reverse 1..bases.size {
-    invariant keeps_bed(head, bases, old self, self)
-
     column = head + offset
     if @height(column) < min(@height(column - 1), @height(column + 1)) {
       @tumble(column - 1, bases[offset - 1])

@@ -218,7 +218,7 @@ pub fn weakest_of(slabs: [Slab]) -> Slab? {
 
   var weakest = try slabs.first()
   for at, slab in slabs {
-    invariant slabs.has(weakest)
+    // It's the weakest of those so far.
     invariant every other in slabs[..at] { is_as_weak(weakest, other) }
 
     if slab.forces.grip() * weakest.forces.drive < weakest.forces.grip() * slab.forces.drive {

@@ -100,6 +100,11 @@ pub fn Works.root_depth(self, column: Column) -> Size {
 }
 
 pub fn Works.add(edit self, fixture: Fixture) {
+  claim every other in old @fixtures {
+    other.touches(fixture.column - fixture.reach(), fixture.column + fixture.reach())
+      or @fixtures.has(other)
+  }
+
   (first, last) = (fixture.column - fixture.reach(), fixture.column + fixture.reach())
   @fixtures.retain(other => not (other.touches(first, last) and replaces(fixture.kind, other.kind)))
   @fixtures.push(fixture)
@@ -111,6 +116,8 @@ fn replaces(new: Kind, former: Kind) -> Bool {
 }
 
 pub fn Works.remove(edit self, column: Column) {
+  claim every other in old @fixtures { other.touches(column, column) or @fixtures.has(other) }
+
   if @find(column) is some(index) { @fixtures.remove(index) }
 }
 
