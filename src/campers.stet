@@ -39,9 +39,11 @@ pub fn is_waterlogged(hill: Hill, column: Column) -> Bool {
 // Returns the parties that are camping on this day. The dice for a pitch depend only on the seed
 // and the day, so clearing a tent and pitching it again doesn't roll them again.
 pub fn parties(hill: Hill, reputation: Reputation, seed: u32, day: Size) -> List<Party> {
-  // Each has a tent that is standing, and isn't waterlogged.
+  // Each has a tent that is standing, with no spring under any part of it.
   claim every party in result {
-    has_tent(hill.works, party.column) and not hill.water.is_spring(hill.ground, party.column)
+    has_tent(hill.works, party.column) and every column in 0..width {
+      (column - party.column).abs() > tent_reach or not hill.water.is_spring(hill.ground, column)
+    }
   }
 
   chance_percent = demand_percent(season_of(day)) * (250 + reputation) / (250 + max_reputation)
