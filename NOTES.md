@@ -3,7 +3,6 @@
 ## Open questions
 - SPEC.md has campers creeping downhill, and also says that a slab moves only when its driving weight exceeds its grip. Creep is taken to be movement too: a slab that is barely overloaded creeps by centimetres, and one that holds doesn't move at all.
 - SPEC.md gives no goal, prices or ending, so those are this program's own.
-- A tent counts as waterlogged only by its middle column, so one with a spring under its edge can still be booked. SPEC.md doesn't say, and it's left so.
 
 ## Rules that must always hold
 1. No soil appears or vanishes. What is in the hill and what was carted away always add up to what I started with.
@@ -23,5 +22,5 @@
 - Each game opens with a storm that is sized to start that hill creeping. The seven-day forecast is always right.
 - A platform is cut down to the lowest of its five columns. Digging and filling stop at a step of two cells, and can't be done under a tent, a tree or a pole. Filling brings back the cell that was carted away last.
 - A new drain or prop replaces one in the same column, and the new prop goes at least as deep as the old. Overlapping roots count once.
-- Rent rises with a tent's height. Bookings follow the season and the camp's reputation, which quiet nights raise, and which creep and wrecks lower. Nobody books a waterlogged tent.
+- Rent rises with a tent's height. Bookings follow the season and the camp's reputation, which quiet nights raise, and which creep and wrecks lower. Nobody books a waterlogged tent, which is one with a spring under any part of it.
 - Walkers pay $1 a day, so a camp can always recover. The final rank depends only on the savings.

@@ -33,7 +33,9 @@ pub fn nightly_rent(hill: Hill, column: Column) -> Size { 1 + hill.ground.height
 
 // Nobody books a tent that has a spring running through it.
 pub fn is_waterlogged(hill: Hill, column: Column) -> Bool {
-  hill.water.is_spring(hill.ground, column)
+  any under in column - tent_reach..column + tent_reach + 1 {
+    hill.water.is_spring(hill.ground, under)
+  }
 }
 
 // Returns the parties that are camping on this day. The dice for a pitch depend only on the seed

@@ -88,8 +88,11 @@ test "a tent goes unbooked and unlit for just as long as it's waterlogged" {
     hopefuls = campers.parties(dry_hill, camp.reputation, camp.seed, camp.day)
     for tent in camp.hill.works.fixtures.filter(fixture => fixture.kind is :tent) {
       column = tent.column
-      stack = camp.hill.ground.stacks[column]
-      is_full = camp.hill.water.pool_mm(column) >= 500 * (stack.height() - stack.clay_top())
+      is_full = any under in column - 2..column + 3 {
+        stack = camp.hill.ground.stacks[under]
+        camp.hill.water.pool_mm(under) >= 500 * (stack.height() - stack.clay_top())
+      }
+
       would_come = hopefuls.any(party => party.column == column)
       is_booked = camp.parties().any(party => party.column == column)
       expect is_booked == (would_come and not is_full)
@@ -100,7 +103,7 @@ test "a tent goes unbooked and unlit for just as long as it's waterlogged" {
       screen = Screen(App { camp, cursor: column })
       expect screen.text.contains("a night: waterlogged") == is_full
       expect screen.text.contains("a night: the ") == is_booked
-      expect (screen.pixel(column, stack.height()) == rgb(0xfffbd0)) == is_booked
+      expect (screen.pixel(column, camp.hill.ground.height(column)) == rgb(0xfffbd0)) == is_booked
     }
 
     camp.pass_day()
