@@ -1,4 +1,6 @@
 import ./camp { Camp }
+import ./hillside
+import ./tools
 
 test "nobody books a tent that has a spring under its edge" {
   var camp = Camp.new(13)
@@ -7,4 +9,30 @@ test "nobody books a tent that has a spring under its edge" {
   expect site.works.fixtures.any(fixture => fixture.kind is :tent and fixture.column == 48)
   expect site.water.is_spring(site.ground, 46) and not site.water.is_spring(site.ground, 48)
   expect camp.parties().all(party => party.column != 48)
+}
+
+fn sample_hill(seed: Int) -> Hill {
+  var rng = random.new(seed)
+  Hill.new(hillside.generate(edit rng))
+}
+
+// Pitches the tent at this column again, one cell lower.
+fn Hill.lower_tent(edit self, column: Column) {
+  for tool in [tools.Tool.clear, :dig, :tent] { @apply(tool, column) }
+}
+
+test "a tent that is cut down to bare clay is waterlogged while the pool runs out over it" {
+  var site = sample_hill(1)
+  site.apply(:tent, 72)
+  for _ in 0..3 { site.lower_tent(72) }
+  expect site.ground.stacks[70..75].all(stack => stack.height() == stack.clay_top())
+  expect not is_waterlogged(site, 72)
+
+  for mm in [100, 0, 0, 0, 0, 0] { _ = site.pass_day(mm) }
+  spilled = site.water.gone.by_springs
+  _ = site.pass_day(0)
+  expect site.water.gone.by_springs > spilled and is_waterlogged(site, 72)
+
+  for _ in 0..300 { _ = site.pass_day(0) }
+  expect not is_waterlogged(site, 72)
 }
