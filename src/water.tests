@@ -51,6 +51,32 @@ test "a flood comes out as a spring" {
   expect water.is_spring(flat, 20)
 }
 
+fn Water.has_spring(self, slope: Ground) -> Bool {
+  any column in 0..width { @is_spring(slope, column) }
+}
+
+test "whenever a litre runs out of a hill on a dry day, a spring shows, however deep it was cut" (
+  seed: u32,
+  first: Column,
+  storm_mm: u8,
+) {
+  var rng = random.new(seed), water = Water.new()
+  var slope = hillside.generate(edit rng)
+  cells = each(2, 5, 8, 15)
+  for column in first..min(first + 5, width) {
+    for _ in 0..min(slope.stacks[column].soil.size, cells) { slope.dig(column) }
+  }
+
+  water.pass_day(slope, storm_mm)
+  for _ in 0..20 {
+    morning = copy water
+    water.pass_day(slope, 0)
+    if water.gone.by_springs - morning.gone.by_springs >= 1000 {
+      expect morning.has_spring(slope) or water.has_spring(slope)
+    }
+  }
+}
+
 test "a drain takes its share of the water above its pipe, and none from inside the clay" {
   // The clay's top is at level 2, and each cell holds 25 litres.
   flat = level_ground()
