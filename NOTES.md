@@ -23,4 +23,5 @@
 - A platform is cut down to the lowest of its five columns. Digging and filling stop at a step of two cells, and can't be done under a tent, a tree or a pole. Filling brings back the cell that was carted away last.
 - A new drain or prop replaces one in the same column, and the new prop goes at least as deep as the old. Overlapping roots count once.
 - Rent rises with a tent's height. Bookings follow the season and the camp's reputation, which quiet nights raise, and which creep and wrecks lower. Nobody books a waterlogged tent, which is one with a spring under any part of it.
+- A spring is where the pool has reached the surface. On bare clay or rock, it's wherever any water has run off that day.
 - Walkers pay $1 a day, so a camp can always recover. The final rank depends only on the savings.

@@ -3,6 +3,7 @@ import ./app { App }
 import ./samples
 import ./screens { Screen, distance }
 import ./surfaces
+import ./tools
 
 fn exact_safety(slab: Slab) -> F64 { F64(slab.forces.grip()) / F64(slab.forces.drive) }
 
@@ -59,8 +60,11 @@ test "the overlay at the cursor traces the weakest slab that is centered there, 
 // Returns each color that a cell may have with nothing in it but water. The shades are its texture.
 fn bare_colors(camp: Camp, column: Column, level: Int) -> List<Rgb> {
   (stack, moisture) = (camp.hill.ground.stacks[column], camp.hill.water.columns[column])
-  soil = stack.soil_at(level) else return [rock_color]
   depth = stack.height() - 1 - level
+  is_running_off = depth == 0 and level < stack.clay_top() and moisture.has_spilled
+  if is_running_off and column % 3 == 0 { return [water_color.mix(white, 55)] }
+
+  soil = stack.soil_at(level) else return [rock_color]
   color = if depth == 0 and soil == :topsoil {
     grass_color(season_of(camp.day))
   } else {
@@ -165,6 +169,18 @@ test "rain that is still sinking isn't shown in the clay when the ground above i
   for _ in 0..6 { camp.pass_day() }
   camp.use_tool(:tent, 25)
   camp.use_tool(:dig, 12)
+  _ = check_cross_section(camp)
+}
+
+test "a spring is shown where the pool runs out over bare clay" {
+  var camp = Camp.new(1)
+  for _ in 0..3 {
+    for tool in [tools.Tool.dig, :tent, :clear] { camp.use_tool(tool, 72) }
+  }
+
+  for _ in 0..12 { camp.pass_day() }
+  stack = camp.hill.ground.stacks[72]
+  expect stack.height() == stack.clay_top() and camp.hill.water.columns[72].has_spilled
   _ = check_cross_section(camp)
 }
 

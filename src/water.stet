@@ -16,7 +16,8 @@ const seep_resistance = 7000
 const leak_divisor = 25
 
 // `sinking` has the rain of the last few days, newest first, so an index is also a depth in cells.
-pub data Moisture { sinking: List<Size> = [], pool: Size = 0 }
+// `has_spilled` says whether water has run out of the column today.
+pub data Moisture { sinking: List<Size> = [], pool: Size = 0, has_spilled: Bool = false }
 
 // All the water that has left the hill, by the way that it went.
 pub data Outflow {
@@ -48,9 +49,11 @@ pub fn Water.table_mm(self, ground: Ground, column: Column) -> Int {
 
 pub fn Water.pool_mm(self, column: Column) -> Size { @columns[column].pool / ml_per_pool_mm }
 
-// Whether the pool has reached the surface, and is running out as a spring.
+// Whether the pool has reached the surface, and is running out as a spring. Bare clay or rock holds
+// no pool, so there it's whether any water has run out today.
 pub fn Water.is_spring(self, ground: Ground, column: Column) -> Bool {
-  @columns[column].pool >= max(capacity(ground.stacks[column]), 1)
+  (moisture, room) = (@columns[column], capacity(ground.stacks[column]))
+  if room > 0 { moisture.pool >= room } else { moisture.has_spilled }
 }
 
 fn capacity(stack: Stack) -> Int {
@@ -141,10 +144,16 @@ pub fn Water.ml_above(self, ground: Ground, column: Column, level: Int) -> Size 
 pub fn Water.overflow(edit self, ground: Ground) {
   claim has_only_overflowed(ground, old self, self)
 
+  // A spring shows wherever any ran out.
+  claim every column in 0..width {
+    if @columns[column].pool < (old @columns)[column].pool { @is_spring(ground, column) }
+  }
+
   for column, stack in ground.stacks {
     ml = max(@columns[column].pool - capacity(stack), 0)
     @columns[column].pool -= ml
     @gone.by_springs += ml
+    if ml > 0 { @columns[column].has_spilled = true }
   }
 }
 
@@ -168,7 +177,8 @@ fn Water.leak(edit self, column: Column) {
   @gone.through_clay += ml
 }
 
-// Adds today's rain at the top, and moves whatever has passed `dry_cells` into the pool.
+// Starts a column's day. Adds the rain at the top, and moves whatever has passed `dry_cells` into
+// the pool.
 fn Water.sink(edit self, column: Column, rain_ml: Size, dry_cells: Int) {
   spec sunk = [rain_ml] + (old @columns)[column].sinking
   claim @columns[column].sinking == sunk[..min(max(dry_cells, 0), sunk.size)]
@@ -176,6 +186,7 @@ fn Water.sink(edit self, column: Column, rain_ml: Size, dry_cells: Int) {
   claim @fallen == old @fallen + rain_ml and @gone == old @gone
 
   edit moisture = @columns[column]
+  moisture.has_spilled = false
   moisture.sinking.insert(0, rain_ml)
   while moisture.sinking.size > max(dry_cells, 0) {
     moisture.pool += moisture.sinking.pop() else panic("the list isn't empty")

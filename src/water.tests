@@ -51,11 +51,7 @@ test "a flood comes out as a spring" {
   expect water.is_spring(flat, 20)
 }
 
-fn Water.has_spring(self, slope: Ground) -> Bool {
-  any column in 0..width { @is_spring(slope, column) }
-}
-
-test "whenever a litre runs out of a hill on a dry day, a spring shows, however deep it was cut" (
+test "whenever water runs out of a hill, a spring shows, however deep it was cut" (
   seed: u32,
   first: Column,
   storm_mm: u8,
@@ -67,12 +63,11 @@ test "whenever a litre runs out of a hill on a dry day, a spring shows, however 
     for _ in 0..min(slope.stacks[column].soil.size, cells) { slope.dig(column) }
   }
 
-  water.pass_day(slope, storm_mm)
-  for _ in 0..20 {
-    morning = copy water
-    water.pass_day(slope, 0)
-    if water.gone.by_springs - morning.gone.by_springs >= 1000 {
-      expect morning.has_spring(slope) or water.has_spring(slope)
+  for day in 0..20 {
+    spilled = water.gone.by_springs
+    water.pass_day(slope, if day == 0 { storm_mm } else { 0 })
+    if water.gone.by_springs > spilled {
+      expect any column in 0..width { water.is_spring(slope, column) }
     }
   }
 }
