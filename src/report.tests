@@ -97,3 +97,19 @@ test "the charts show the rain that fell and is to come, and each day's pool and
   expect after("Rain ", text).trim_end() == rain.trim_end() and not rain.trim_end().ends_with("│")
   expect text.contains("Pool {pool}│") and text.contains("Risk {risk}│")
 }
+
+fn neglected_camp(seed: u32, day: Size) -> Camp {
+  var camp = Camp.new(seed)
+  while camp.day < day { camp.pass_day() }
+  camp
+}
+
+test "a slab that would stand if it were dry isn't said to move because it's too steep" {
+  text = Screen(App { camp: neglected_camp(14, 229) }).text
+  expect text.contains("0.99, MOVING") and not text.contains("too steep")
+}
+
+test "an old slide isn't blamed when the water has taken twice as much" {
+  text = Screen(App { camp: neglected_camp(0, 221) }).text
+  expect text.contains("Pooled water took 24%")
+}
