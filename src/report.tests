@@ -1,6 +1,8 @@
 import ./app { App }
 import ./samples
 import ./screens { Screen }
+import ./stability { Survey }
+import ./water { Water }
 
 // Returns the rest of the first line that has this label.
 fn after(label: Str, text: Str) -> Str {
@@ -112,4 +114,36 @@ test "a slab that would stand if it were dry isn't said to move because it's too
 test "an old slide isn't blamed when the water has taken twice as much" {
   text = Screen(App { camp: neglected_camp(0, 221) }).text
   expect text.contains("Pooled water took 24%")
+}
+
+test "the reason that is given for any slab stands up when its causes are taken away" {
+  set_time_limit(120s)
+  var blamed = Set<Text>()
+  for camp in [1, 2, 3].flat_map(seed => samples.snapshots(u32(seed))) {
+    site = camp.hill
+    surveys = [
+      Survey.new(site.ground, Water.new(), site.works, site.slickness),
+      Survey.new(site.ground, site.water, site.works),
+      Survey.new(site.ground, Water.new(), site.works),
+    ]
+    for slab in site.survey().slabs() {
+      [dried, healed, both] = surveys.filter_map(survey => survey.weigh(slab.surface)?.forces)
+        else panic("it's still a slab")
+      said = reason(slab, camp)
+      blamed.add(said.cut(' ').0)
+      if said.contains("Pooled water") {
+        expect dried.grip() > slab.forces.grip() and dried.grip() >= healed.grip()
+      } else if said.contains("Sliding") {
+        expect healed.grip() > dried.grip()
+      } else if said.contains("too steep") {
+        expect 10 * both.grip() < 11 * both.drive
+        expect (both.drive > both.grip()) == slab.is_overloaded()
+      } else {
+        expect said.contains("nearly dry") and 10 * slab.forces.grip() >= 11 * slab.forces.drive
+        expect 4 * slab.forces.water < slab.forces.friction
+      }
+    }
+  }
+
+  expect blamed == Set.of(["Pooled", "Sliding", "It's", "Its"])
 }
