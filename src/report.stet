@@ -2,9 +2,11 @@
 import extra/term_ui as ui
 import extra/tui { Run, Style }
 import ./camp { Camp }
+import ./hill { Hill }
 import ./picture { Rgb, rgb }
 import ./scene
-import ./stability { Forces, Slab }
+import ./stability { Forces, Slab, Survey }
+import ./water { Water }
 
 const bar_columns = 30
 const past_days = 21
@@ -45,14 +47,33 @@ fn outlook(safety: Int) -> Str {
   if safety < 1000 { "MOVING" } else if safety < scene.close_safety { "close" } else { "holding" }
 }
 
+// Water and sliding go unmentioned below this, unless the outlook would be better without them.
+const notable_percent = 5
+
+// Names whichever has cost the slab more grip.
 fn reason(slab: Slab, camp: Camp) -> Text {
-  forces = slab.forces
+  (hill, forces) = (camp.hill, slab.forces)
   water_percent = 100 * forces.water / (forces.grip() + forces.water)
-  slickness = camp.hill.slickness[slab.surface]
-  if slickness >= 5 { return "Sliding took {slickness}% of its friction." }
-  if water_percent >= 5 { return "Pooled water took {water_percent}% of its grip." }
-  if slab.safety() < scene.close_safety { return "It's too steep, even when dry." }
-  "Its base is nearly dry."
+  slickness = hill.slickness[slab.surface]
+  if max(water_percent, slickness) < notable_percent {
+    if slab.safety() >= scene.close_safety { return "Its base is nearly dry." }
+    if outlook(healed(slab, hill, Water.new()).safety()) == outlook(slab.safety()) {
+      return "It's too steep, even when dry."
+    }
+  }
+
+  if healed(slab, hill, hill.water).forces.grip() - forces.grip() > forces.water {
+    return "Sliding took {slickness}% of its friction."
+  }
+
+  share = if water_percent > 0 { "{water_percent}%" } else { "<1%" }
+  "Pooled water took {share} of its grip."
+}
+
+// Returns the slab as it would be with this water, if nothing had slid on its surface.
+fn healed(slab: Slab, hill: Hill, water: Water) -> Slab {
+  Survey.new(hill.ground, water, hill.works).weigh(slab.surface)
+    else panic("neither water nor sliding changes where a slab is, or what drives it")
 }
 
 fn balance(forces: Forces) {

@@ -1,8 +1,6 @@
 import ./app { App }
 import ./samples
 import ./screens { Screen }
-import ./stability { Survey }
-import ./water { Water }
 
 // Returns the rest of the first line that has this label.
 fn after(label: Str, text: Str) -> Str {
@@ -38,11 +36,14 @@ fn check_report(text: Str, slab: Slab, slickness: Int) {
   said = after(": safety", text)
   expect said.contains("MOVING") == (drive > grip)
   expect said.contains("holding") == (10 * grip >= 11 * drive)
-  if slickness >= 5 {
+  if said.contains("Sliding") {
     check_figure("Sliding took", said, F64(slickness), 1.0)
-  } else if 20 * water >= dry_grip {
+  } else if said.contains("Pooled water took <1%") {
+    expect 0 < 100 * water < dry_grip
+  } else if said.contains("Pooled water") {
     check_figure("Pooled water took", said, 100.0 * F64(water) / F64(dry_grip), 1.0)
   } else {
+    expect slickness < 5 and 20 * water < dry_grip
     expect said.contains(if said.contains("holding") { "nearly dry" } else { "too steep" })
   }
 
@@ -119,7 +120,18 @@ test "an old slide isn't blamed when the water has taken twice as much" {
 test "the reason that is given for any slab stands up when its causes are taken away" {
   set_time_limit(120s)
   var blamed = Set<Text>()
-  for camp in [1, 2, 3].flat_map(seed => samples.snapshots(u32(seed))) {
+
+  // Slides have left this hill steep in places.
+  scarred = [228, 229, 260, 305].map(day => neglected_camp(14, day))
+
+  // A prop's grip dwarfs what the water takes from a thin slab.
+  propped = [50, 58, 62, 66, 72].map(column => {
+    var camp = neglected_camp(1, 10)
+    camp.use_tool(:prop, column) catch _ { panic("there's room for a prop") }
+    camp
+  })
+
+  for camp in scarred + propped + [1, 2, 3].flat_map(seed => samples.snapshots(u32(seed))) {
     site = camp.hill
     surveys = [
       Survey.new(site.ground, Water.new(), site.works, site.slickness),
@@ -140,7 +152,7 @@ test "the reason that is given for any slab stands up when its causes are taken 
         expect (both.drive > both.grip()) == slab.is_overloaded()
       } else {
         expect said.contains("nearly dry") and 10 * slab.forces.grip() >= 11 * slab.forces.drive
-        expect 4 * slab.forces.water < slab.forces.friction
+        expect 10 * slab.forces.water < slab.forces.friction + slab.forces.cohesion
       }
     }
   }
