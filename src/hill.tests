@@ -1,6 +1,7 @@
 import random
 import ./calendar
 import ./hillside
+import ./works { Kind }
 
 fn sample_hill(seed: Int) -> Hill {
   var rng = random.new(seed)
@@ -262,4 +263,30 @@ test "a prop that is renewed on filled ground still holds the slabs that the old
   hill.check_support(:prop, 40)
   expect hill.works.fixtures.map(fixture => fixture.kind)
     == [:prop(Pile { tip: top - 10, top: top + 1 })]
+}
+
+// Returns a flooded hill on the eve of its first slide, and the slab that is about to go.
+fn eve_of_slide() -> (Hill, Slab) {
+  var eve = sample_hill(1)
+  loop {
+    var morning = copy eve
+    if morning.pass_day(250).first_where(movement => movement.has_slid) is some(slide) {
+      return (eve, slide.slab)
+    }
+
+    eve = morning
+  }
+}
+
+test "a slide leaves a prop that is buried beneath it, and a pipe that hangs above it" {
+  var (hill, slab) = eve_of_slide()
+  base = slab.bases()[slab.toe - slab.head]
+  air = hill.ground.height(slab.toe)
+  kind = each(
+    Kind.prop(Pile { tip: base - 3, top: base }),
+    Kind.drain(Pipe { level: air, inlet: slab.toe }),
+  )
+  hill.works.add(Fixture { kind, column: slab.toe })
+  expect hill.pass_day(250).any(movement => movement.has_slid and movement.slab.covers(slab.toe))
+  expect hill.works.fixtures.map(fixture => fixture.kind) == [kind]
 }
