@@ -4,7 +4,7 @@ import ./stability { Slab, Slickness, Survey, never_slid, weakest_of }
 import ./surfaces
 import ./tools { Refusal, Tool }
 import ./water { Outflow, Water, has_only_overflowed, ml_below, ml_per_rain_mm }
-import ./works { Fixture, Pile, Pipe, Works, has_tent, tent_reach, tree_reach }
+import ./works { Fixture, Pile, Pipe, Works, has_tent, is_in_slab, tent_reach, tree_reach }
 
 // A slide polishes the surface that it runs on, so one that has started tends to run for days. The
 // surface gets a percent of its friction back each day.
@@ -318,6 +318,15 @@ fn Hill.give_way(edit self, slab: Slab) -> Movement {
   }
 
   claim keeps_tents([result], old @works, @works)
+
+  // Just those props and drains are lost that were in a slab that slid.
+  claim every fixture in (old @works).fixtures {
+    if fixture.kind is :prop(_) | :drain(_) {
+      @works.fixtures.has(fixture)
+        != (result.has_slid and is_in_slab(fixture, old @ground, slab.head, slab.bases()))
+    }
+  }
+
   claim every column in 0..width {
     if column < slab.head or column > slab.toe + 1 {
       @ground.stacks[column] == (old @ground).stacks[column]

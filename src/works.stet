@@ -1,6 +1,6 @@
 // The things that have been put on the hill or into it, and what the moving ground does to them.
 import ./calendar { days_per_year }
-import ./ground { Column }
+import ./ground { Column, Ground }
 
 pub type Kind =
   | tent
@@ -38,6 +38,20 @@ pub fn Fixture.blocks(self, first: Int, last: Int) -> Bool {
   match @kind {
     :tent | :pole(_) | :tree => @touches(first, last)
     :wreck | :drain(_) | :prop(_) => false
+  }
+}
+
+// Whether a pile or a pipe takes up any of a slab's cells.
+pub spec fn is_in_slab(fixture: Fixture, ground: Ground, head: Int, bases: [Int]) -> Bool {
+  any offset, base in bases {
+    column = head + offset
+    ground.stacks.get(column) is some(stack) and any level in base..stack.height() {
+      match fixture.kind {
+        :prop(pile) => column == fixture.column and pile.tip <= level < pile.top
+        :drain(pipe) => level == pipe.level and pipe.inlet <= column <= fixture.column
+        else => false
+      }
+    }
   }
 }
 
