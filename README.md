@@ -24,7 +24,7 @@ Drains and props work at once, and wear out in four years. Roots need about thre
 ## What's proved, and where each proof stops
 - **Soil.** Digging, filling, cutting platforms and sliding keep the exact number of cells of each kind of soil, counting those carted away.
 - **Tools.** A tool changes no ground, and takes away nothing built, outside its own columns. Digging and filling take or add one top cell, a platform is cut level with its lowest column, and no other tool moves soil.
-- **Movement.** A slab creeps or slides only when its driving weight exceeds its grip, as worked out for the hill at that moment, and if any slab is overloaded, something moves. A passing day changes no column outside a slab that slid and the one that it spilled onto. Each slide leaves the cells beneath it where they were, and wrecks no tent that it doesn't reach. How fast a slab moves is only tested.
+- **Movement.** A slab creeps or slides only when its driving weight exceeds its grip, as worked out for the hill at that moment, and if any slab is overloaded, something moves. A passing day changes no column outside a slab that slid and the one that it spilled onto. Each slide leaves the cells beneath it where they were, wrecks no tent that it doesn't reach, and takes just the props and drains that are in its slab. How fast a slab moves is only tested.
 - **The weakest slab.** No slab in the fixed set has less grip for its driving weight than the one that the overlay is given as the weakest. Drawing it, and printing its figures, is only tested.
 - **Water, roots and props.** On any ground, however it has been dug or has slid, deeper pools never give a slab more grip, further trees and props never give it less, and neither changes what drives it. These proofs compare two hills. That the Tree and Prop tools weaken nothing, as when one prop replaces another, is only tested.
 - **Rain.** The rain counted in is all that the weather has brought since day 0, and it equals the water in the hill plus the water counted out. It sinks one cell a day until it meets the pool, or the clay.

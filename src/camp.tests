@@ -87,7 +87,7 @@ test "nobody pays for a tent that is wrecked by the soil that spills from a slid
   var works = Works.new()
   works.add(Fixture { kind: :tent, column })
   if has_slid {
-    works.slide(slab.head, [5; 21])
+    works.slide(camp.hill.ground, slab.head, [5; 21])
     expect (works.tent_count() == 1) == pays
   }
 

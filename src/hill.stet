@@ -341,8 +341,8 @@ fn Hill.give_way(edit self, slab: Slab) -> Movement {
   if has_slid {
     for edit each in crept { each = 0 }
     @slickness[slab.surface] = slickness_after_slide
+    @works.slide(@ground, slab.head, slab.bases())
     @ground.slide(slab.head, slab.bases())
-    @works.slide(slab.head, slab.bases())
     @water.overflow(@ground)
   }
 

@@ -1,6 +1,6 @@
 // The things that have been put on the hill or into it, and what the moving ground does to them.
 import ./calendar { days_per_year }
-import ./ground { Column, Ground }
+import ./ground { Column, Ground, width }
 
 pub type Kind =
   | tent
@@ -163,30 +163,44 @@ pub fn Works.creep(edit self, head: Column, toe: Column, mm: Size) {
   }
 }
 
-pub fn Works.slide(edit self, head: Column, bases: [Int]) {
+// `ground` is as it lay before the slide.
+pub fn Works.slide(edit self, ground: Ground, head: Column, bases: [Int]) {
+  require head + bases.size < width
   claim every column: Column {
     is_clear = column + tent_reach < head or column - tent_reach > head + bases.size
     has_tent(self, column) == (has_tent(old self, column) and is_clear)
   }
 
-  @fixtures = @fixtures.filter_map(fixture => after_slide(fixture, head, bases))
+  claim every fixture in old @fixtures {
+    if fixture.kind is :prop(_) | :drain(_) {
+      @fixtures.has(fixture) != is_in_slab(fixture, ground, head, bases)
+    }
+  }
+
+  @fixtures = @fixtures.filter_map(fixture => after_slide(fixture, ground, head, bases))
 }
 
 // Whatever stands on the slab rides down with it, and a pipe or a pile in it is sheared off.
 // Returns none for what is lost.
-fn after_slide(fixture: Fixture, head: Column, bases: [Int]) -> Fixture? {
+fn after_slide(fixture: Fixture, ground: Ground, head: Column, bases: [Int]) -> Fixture? {
   toe = head + bases.size - 1
   is_carried = head <= fixture.column <= toe
   column = if is_carried { fixture.column + 1 } else { fixture.column }
   match fixture.kind {
     :drain(pipe) => {
       is_sheared = any offset, base in bases {
-        pipe.inlet <= head + offset <= fixture.column and base <= pipe.level
+        pipe.inlet <= head + offset <= fixture.column
+          and base <= pipe.level < ground.height(head + offset)
       }
 
       if is_sheared { none } else { fixture }
     }
-    :prop(_) => if is_carried { none } else { fixture }
+    :prop(pile) => {
+      is_snapped = is_carried
+        and max(pile.tip, bases[fixture.column - head])
+          < min(pile.top, ground.height(fixture.column))
+      if is_snapped { none } else { fixture }
+    }
     _ if not fixture.touches(head, toe + 1) => fixture
     :tent | :wreck => Fixture { ..fixture, kind: :wreck, column }
     :pole(_) => if is_carried { Fixture { ..fixture, column } } else { none }
