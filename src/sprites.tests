@@ -48,3 +48,11 @@ test "a pole is drawn upright at first, and leans ever farther downhill as its g
   in_order = leans.sorted().map(((_, across)) => across)
   expect in_order.is_sorted() and in_order.first() == 0 and in_order.last() == 4
 }
+
+test "the poles show that the opening storm has set the hill creeping, however slightly" {
+  var camp = Camp.new(24)
+  for _ in 0..28 { camp.pass_day() }
+  screen = Screen(App { camp, overlay: :hidden, tool: :clear, cursor: 0, beat: 160 })
+  expect camp.hill.works.fixtures.any(fixture => fixture.column == 38 and fixture.kind == :pole(40))
+  expect drawn_lean(screen, 38, camp.hill.ground.height(38)) == 1
+}
