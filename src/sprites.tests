@@ -44,7 +44,7 @@ test "a pole is drawn upright at first, and leans ever farther downhill as its g
     camp.pass_day()
   }
 
-  for (crept_mm, across) in leans { expect (across > 0) == (crept_mm > 40) }
+  for (crept_mm, across) in leans { expect (across > 0) == (crept_mm > 0) }
   in_order = leans.sorted().map(((_, across)) => across)
   expect in_order.is_sorted() and in_order.first() == 0 and in_order.last() == 4
 }
