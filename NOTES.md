@@ -18,7 +18,7 @@
 - Slabs only move downhill, to the right. A surface that meets the bedrock, or never comes back out of the ground, has no slab.
 - A slab shifts by at most one column a day. Its top cells then tumble to even out spikes, and its surface loses a fifth of its friction, which comes back over 20 days.
 - A slide carries trees and poles along, sets a tree back by half its age, and buries one that is just below its toe. It snaps the props in it and the drains that run through it. Losing a tent pauses the game.
-- A pole leans a degree for each centimetre that it creeps, up to 60°. The picture shows that from 5°.
+- A pole leans a degree for each centimetre that it creeps, rounded up, to at most 60°. The picture shows even the slightest lean.
 - The overlay blames water or a recent slide, whichever has cost the slab more grip. It says "too steep" only if the slab would be moving, or close, just the same without either.
 - Each game opens with a storm that is sized to start that hill creeping. The seven-day forecast is always right.
 - A platform is cut down to the lowest of its five columns. Digging and filling stop at a step of two cells, and can't be done under a tent, a tree or a pole. Filling brings back the cell that was carted away last.

@@ -121,9 +121,13 @@ fn paint_wreck(edit canvas: Picture, ground: Ground, column: Int, cloth: Rgb) {
   }
 }
 
-fn paint_pole(edit canvas: Picture, column: Int, level: Int, lean: Int) {
+// The least lean that moves a pole's top pixel.
+const visible_degrees = 5
+
+// The lean is drawn a little larger than it is, so that even the slightest shows.
+fn paint_pole(edit canvas: Picture, column: Int, level: Int, degrees: Int) {
+  lean = if degrees > 0 { max(degrees, visible_degrees) } else { 0 }
   for along in 0..5 {
-    // The lean is drawn a little larger than it is, so that a few degrees move the top pixel.
     across = (along * lean + 50) / 70
     up = along - along * lean / 150
     canvas.paint(
