@@ -290,3 +290,14 @@ test "a slide leaves a prop that is buried beneath it, and a pipe that hangs abo
   expect hill.pass_day(250).any(movement => movement.has_slid and movement.slab.covers(slab.toe))
   expect hill.works.fixtures.map(fixture => fixture.kind) == [kind]
 }
+
+test "a drain that is too silted up to take any water isn't shown flowing" {
+  var hill = sample_hill(1)
+  hill.apply(:drain, 45)
+  for _ in 0..425 { hill.works.pass_day() }
+  _ = hill.weather([60, 60, 60], 7)
+  taken = hill.water.gone.by_drains
+  _ = hill.weather([], 1)
+  expect hill.water.gone.by_drains == taken
+  expect not hill.is_flowing(hill.works.fixtures[0])
+}
