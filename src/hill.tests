@@ -301,3 +301,28 @@ test "a drain that is too silted up to take any water isn't shown flowing" {
   expect hill.water.gone.by_drains == taken
   expect not hill.is_flowing(hill.works.fixtures[0])
 }
+
+fn Hill.check_flow(self) {
+  var drained = copy self
+  drained.run_drains()
+  expect @is_flowing(@works.fixtures[0]) == (drained.water != @water)
+}
+
+test "at every age, and as its pool runs down, a drain is shown flowing just when it takes water" {
+  var hill = sample_hill(1)
+  hill.apply(:drain, 45)
+  _ = hill.weather([60, 60, 60], 7)
+
+  var aging = copy hill
+  for _ in 0..4 * calendar.days_per_year {
+    aging.check_flow()
+    aging.works.pass_day()
+  }
+
+  for _ in 0..100 {
+    hill.check_flow()
+    hill.run_drains()
+  }
+
+  expect not hill.is_flowing(hill.works.fixtures[0])
+}
