@@ -233,15 +233,17 @@ fn Hill.run_drains(edit self) {
   for fixture in @works.fixtures {
     :drain(pipe) = fixture.kind else continue
     for column in pipe.inlet..=fixture.column {
-      @water.drain(@ground, column, pipe.level, drain_percent * fixture.health_percent() / 100)
+      @water.drain(@ground, column, pipe.level, daily_percent(fixture))
     }
   }
 }
 
+fn daily_percent(drain: Fixture) -> Size { drain_percent * drain.health_percent() / 100 }
+
 pub fn Hill.is_flowing(self, fixture: Fixture) -> Bool {
   :drain(pipe) = fixture.kind else return false
-  fixture.health_percent() > 0 and any column in pipe.inlet..fixture.column + 1 {
-    @water.ml_above(@ground, column, pipe.level) > 0
+  any column in pipe.inlet..fixture.column + 1 {
+    @water.ml_drained(@ground, column, pipe.level, daily_percent(fixture)) > 0
   }
 }
 

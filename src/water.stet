@@ -116,7 +116,7 @@ pub fn Water.drain(edit self, ground: Ground, column: Column, level: Int, percen
   claim changes_only_pool(column, old self, self)
   claim @gone == Outflow { ..old @gone, by_drains: @gone.by_drains }
 
-  ml = @ml_above(ground, column, level) * percent / 100
+  ml = @ml_drained(ground, column, level, percent)
   @columns[column].pool -= ml
   @gone.by_drains += ml
 }
@@ -133,11 +133,11 @@ pub spec fn changes_only_pool(column: Int, before: Water, after: Water) -> Bool 
   }
 }
 
-// A pipe that is sealed in the clay gets nothing.
-pub fn Water.ml_above(self, ground: Ground, column: Column, level: Int) -> Size {
+// What `drain` would take. A pipe that is sealed in the clay gets nothing.
+pub fn Water.ml_drained(self, ground: Ground, column: Column, level: Int, percent: Size) -> Size {
   cells_below = level - ground.stacks[column].clay_top()
   if cells_below < 0 { return 0 }
-  max(@columns[column].pool - cells_below * cell_mm * ml_per_pool_mm, 0)
+  max(@columns[column].pool - cells_below * cell_mm * ml_per_pool_mm, 0) * percent / 100
 }
 
 // Lets out whatever no longer fits under the surface.
