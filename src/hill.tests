@@ -1,6 +1,7 @@
 import random
 import ./calendar
 import ./hillside
+import ./stability { Forces }
 import ./works { Kind }
 
 fn sample_hill(seed: Int) -> Hill {
@@ -325,4 +326,62 @@ test "at every age, and as its pool runs down, a drain is shown flowing just whe
   }
 
   expect not hill.is_flowing(hill.works.fixtures[0])
+}
+
+test "a slab creeps faster the more grip it lacks, from a centimetre a day up to a cell" {
+  speeds = List.filled_by(1000, short => {
+    forces = Forces { drive: 1000, friction: 999 - short }
+    daily_creep_mm(Slab { surface: 0, head: 20, toe: 40, forces })
+  })
+
+  expect speeds.is_sorted()
+
+  // These are 0.1%, 1%, 5%, 15% and 100% short.
+  expect [0, 9, 49, 149, 999].map(short => speeds[short]) == [10, 17, 85, 500, 500]
+}
+
+fn Hill.poles(self) -> List<(Int, Int)> {
+  @works.fixtures.filter_map(fixture => {
+    if fixture.kind is :pole(mm) { (Int(fixture.column), Int(mm)) } else { none }
+  })
+}
+
+test "creep adds up, leans just the poles on its slab, and makes a slide at half a metre" {
+  var hill = sample_hill(each(1..4))
+  for column in 0..width by 3 { hill.apply(:pole, column) }
+
+  var crept = List.filled(width, 0), poles = hill.poles(), slid_on = Map<Int, Int>()
+  var creeps = 0
+  for day in 0..90 {
+    for movement in hill.pass_day(if day % 30 < 3 { 70 + day } else { 0 }) {
+      slab = movement.slab
+      expect movement.mm == daily_creep_mm(slab)
+      for column in slab.head..=slab.toe { crept[column] += movement.mm }
+      for edit pole in poles {
+        if slab.covers(pole.0) { pole.1 += movement.mm }
+      }
+
+      average_mm = crept[slab.head..slab.toe + 1].sum() / (slab.toe + 1 - slab.head)
+      expect movement.has_slid == (average_mm >= 500)
+      if not movement.has_slid {
+        creeps += 1
+        continue
+      }
+
+      slid_on[slab.surface] = day
+      for column in slab.head..=slab.toe { crept[column] = 0 }
+      poles.retain(pole => pole.0 != slab.toe + 1)
+      for edit pole in poles {
+        if slab.covers(pole.0) { pole.0 += 1 }
+      }
+    }
+
+    expect hill.poles() == poles
+    for surface, percent in hill.slickness {
+      expect percent
+        == if slid_on.get(surface) is some(then) { max(20 - (day - then), 0) } else { 0 }
+    }
+  }
+
+  expect creeps >= 5 and not slid_on.is_empty()
 }
