@@ -3,7 +3,7 @@ import random
 import ./calendar { days_per_game }
 import ./campers { Night, Party, Reputation, is_on_the_move }
 import ./ground { Column, has_same_soil, width }
-import ./hill { Hill, Movement, is_earthwork_of }
+import ./hill { Hill, Movement, is_earthwork_of, is_work_of }
 import ./hillside
 import ./tools { Refusal, Tool }
 import ./water { ml_per_rain_mm }
@@ -88,6 +88,7 @@ pub fn Camp.use_tool(edit self, tool: Tool, column: Column) {
       and (old @hill).refusal(tool, column) is none)
   claim if succeeds {
     is_earthwork_of(tool, column, (old @hill).ground, @hill.ground)
+      and is_work_of(tool, column, (old @hill).works, @hill.works)
   }
 
   if @is_over() { fail Refusal.game_over }

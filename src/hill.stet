@@ -4,7 +4,9 @@ import ./stability { Slab, Slickness, Survey, never_slid, weakest_of }
 import ./surfaces
 import ./tools { Refusal, Tool }
 import ./water { Outflow, Water, has_only_overflowed, ml_below, ml_per_rain_mm }
-import ./works { Fixture, Pile, Pipe, Works, has_tent, is_in_slab, tent_reach, tree_reach }
+import ./works {
+  Fixture, Pile, Pipe, Works, has_tent, is_in_slab, keeps_standing, tent_reach, tree_reach,
+}
 
 // A slide polishes the surface that it runs on, so one that has started tends to run for days. The
 // surface gets a percent of its friction back each day.
@@ -140,10 +142,29 @@ pub spec fn is_earthwork_of(tool: Tool, column: Int, before: Ground, after: Grou
   }
 }
 
+// Whether the player has got what this tool builds, and has lost no tent, tree or pole by it.
+// Clearing takes away one thing, and digging and filling take none.
+pub spec fn is_work_of(tool: Tool, column: Int, before: Works, after: Works) -> Bool {
+  match tool {
+    :clear => after.fixtures.size == before.fixtures.size - 1
+    :dig | :fill => after == before
+    else => keeps_standing(before, after) and any fixture in after.fixtures {
+      fixture.column == column
+        and fixture.age_days == 0
+        and (tool, fixture.kind) is (:tent, :tent)
+          | (:drain, :drain(_))
+          | (:tree, :tree)
+          | (:prop, :prop(_))
+          | (:pole, :pole(0))
+    }
+  }
+}
+
 pub fn Hill.apply(edit self, tool: Tool, column: Column) {
   claim fails == ((old self).refusal(tool, column) is not none)
   claim if fails { identical(self, old self) }
   claim if succeeds { is_earthwork_of(tool, column, old @ground, @ground) }
+  claim if succeeds { is_work_of(tool, column, old @works, @works) }
   claim if succeeds { has_only_overflowed(@ground, old @water, @water) }
 
   // Whatever stands clear of the tool's columns is still there.
@@ -175,6 +196,7 @@ pub fn Hill.apply(edit self, tool: Tool, column: Column) {
 fn Hill.pitch_tent(edit self, column: Column) {
   require tent_reach <= column < width - tent_reach
   claim is_earthwork_of(:tent, column, old @ground, @ground)
+  claim is_work_of(:tent, column, old @works, @works)
 
   // The platform is level, and is no lower than the lowest ground that it covers.
   claim every cut in column - tent_reach..=column + tent_reach {

@@ -98,6 +98,13 @@ pub spec fn has_tent(works: Works, column: Int) -> Bool {
   any fixture in works.fixtures { fixture.kind is :tent and fixture.column == column }
 }
 
+// Whether every tent, tree and pole is still there.
+pub spec fn keeps_standing(before: Works, after: Works) -> Bool {
+  every fixture in before.fixtures {
+    if fixture.kind is :tent | :tree | :pole(_) { after.fixtures.has(fixture) }
+  }
+}
+
 pub fn Works.tent_count(self) -> Size { @fixtures.count(fixture => fixture.kind is :tent) }
 
 pub fn Works.has_room(self, first: Int, last: Int) -> Bool {
@@ -114,6 +121,8 @@ pub fn Works.root_depth(self, column: Column) -> Size {
 }
 
 pub fn Works.add(edit self, fixture: Fixture) {
+  claim @fixtures.has(fixture)
+  claim keeps_standing(old self, self)
   claim every other in old @fixtures {
     other.touches(fixture.column - fixture.reach(), fixture.column + fixture.reach())
       or @fixtures.has(other)
@@ -130,6 +139,7 @@ fn replaces(new: Kind, former: Kind) -> Bool {
 }
 
 pub fn Works.remove(edit self, column: Column) {
+  claim if (old self).find(column) is not none { @fixtures.size == (old @fixtures).size - 1 }
   claim every other in old @fixtures { other.touches(column, column) or @fixtures.has(other) }
 
   if @find(column) is some(index) { @fixtures.remove(index) }
