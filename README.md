@@ -11,26 +11,26 @@ It needs a color terminal of at least 80 by 24, and doubles its picture from 160
 | Key | Does |
 |-|-|
 | ← → or h l | Move the cursor. With Shift, in strides |
-| ↑ ↓, j k or 1 to 8 | Choose a tool. Its price, its outline and its effect on safety show before you buy |
+| ↑ ↓, j k or 1 to 8 | Choose a tool. Its price, what it builds and its effect on safety show before you buy |
 | Enter | Use the tool |
 | Space, f, n | Play or pause, fast or slow, one day on |
 | o | Overlay: the weakest slab, the slab at the cursor, or none |
 | ?, q | Instructions, quit |
 
-To see the problem, press Enter and then Space, and watch the first storm sink to the red clay. The overlay traces the weakest slab above 680 fixed slip surfaces. Its *safety* is its grip divided by its driving weight. Below 1.00 it creeps, the poles lean and the campers won't pay. After half a metre it slides, and wrecks the tents on it.
+To see the problem, press Enter and then Space, and watch the first storm sink to the red clay. The overlay tries 680 fixed slip surfaces, each with at most one slab, and traces the weakest. Its *safety* is its grip divided by its driving weight. Below 1.00 it creeps, the poles lean and the campers won't pay. After half a metre it slides, and wrecks the tents on it.
 
 Drains and props work at once, and wear out in four years. Roots need about three to get below a deep slab, and then last. Carting soil from a slab's head to its toe helps too.
 
 ## What's proved, and where each proof stops
 - **Soil.** Digging, filling, cutting platforms and sliding keep the exact number of cells of each kind of soil, counting those carted away.
-- **Tools.** A tool changes no ground, and takes away nothing built, outside its own columns. Digging and filling take or add one top cell, a platform is cut level with its lowest column, and no other tool moves soil.
-- **Movement.** A slab creeps or slides only when its driving weight exceeds its grip, as worked out for the hill at that moment, and if any slab is overloaded, something moves. A passing day changes no column outside a slab that slid and the one that it spilled onto. Each slide leaves the cells beneath it where they were, wrecks no tent that it doesn't reach, and takes just the props and drains that are in its slab. How fast a slab moves is only tested.
-- **The weakest slab.** No slab in the fixed set has less grip for its driving weight than the one that the overlay is given as the weakest. Drawing it, and printing its figures, is only tested.
+- **Tools.** A tool changes no ground, and takes away nothing built, outside its own columns. Digging and filling take or add one top cell, a platform is cut level with its lowest column, and no other tool moves soil. A tool that builds leaves a new thing of its kind at its column, and only Clear takes away a tent, a tree or a pole. How far a pipe or a pile reaches is only tested.
+- **Movement.** A slab creeps or slides only when its driving weight exceeds its grip, as worked out for the hill at that moment, and if any slab in the fixed set is overloaded, something moves. A passing day changes no column outside a slab that slid and the one that it spilled onto. Each slide leaves the cells beneath it where they were, wrecks no tent that it doesn't reach, and takes just the props and drains that are in its slab. How fast a slab moves, when creep becomes a slide, and which poles lean are only tested.
+- **The weakest slab.** No slab in the fixed set has less grip for its driving weight than the one that the overlay is given as the weakest. The set has only the stretch through the middle of each surface (see NOTES.md). Drawing the slab, and printing its figures and the reason for them, is only tested.
 - **Water, roots and props.** On any ground, however it has been dug or has slid, deeper pools never give a slab more grip, further trees and props never give it less, and neither changes what drives it. These proofs compare two hills. That the Tree and Prop tools weaken nothing, as when one prop replaces another, is only tested.
-- **Rain.** The rain counted in is all that the weather has brought since day 0, and it equals the water in the hill plus the water counted out. It sinks one cell a day until it meets the pool, or the clay.
+- **Rain.** The rain counted in is all that the weather has brought since day 0, and it equals the water in the hill plus the water counted out. It sinks one cell a day until it meets the pool, or the clay that lies on the bedrock.
 - **Ways out for water.** Drains lower a pool only where a pipe runs through it, and never below that pipe. A leak takes a 25th of a pool, rounded up. A spring takes just what doesn't fit in the ground, and seepage leaves only from the last column. That a day runs each of these as often as it should, and the speed of seepage, are only tested.
-- **Money.** Cash never falls below zero. Work costs exactly its price, and refused work changes nothing.
-- **Rent.** Only a standing tent that isn't waterlogged is booked, and no rent comes from one that fell in the night or whose ground changed. Given the night's movements, just those campers pay whose tent no slab moved under or spilled onto. That a night of creep is passed on to this rule is only tested.
+- **Money.** Cash never falls below zero. Work costs exactly its price, and refused work changes nothing. Which work is refused is only tested.
+- **Rent.** Only a standing tent with no spring under any part of it is booked, and no rent comes from one that fell in the night or whose ground changed. Given the night's movements, just those campers pay whose tent no slab moved under or spilled onto. That a night of creep is passed on to this rule, and that any rent comes in at all, are only tested.
 
 The proofs cover calls that return. Indexes and arithmetic that the compiler doesn't prove safe are checked at run time.
 
@@ -38,6 +38,8 @@ The proofs cover calls that return. Indexes and arithmetic that the compiler doe
 Several of these use three whole games with earthworks, trees, props, drains and slides, from src/samples.tests.
 - Where each slab lies, and the forces on it, against a calculation by hand and the textbook method of slices.
 - Each day's pools, and the water lost by each way out, against a plain model.
+- Creep, slides, the poles' lean and the healing of a slip surface, against a plain model.
+- That water running out of a cut hill shows as a spring, and that a drain is shown flowing just when it takes water.
 - That standing tents stay level, how drains, roots and props age, the bookings, and that careful play beats greedy play.
 - The screen, which is read back and compared with the hill: the traced slab and its figures, the charts, the soil, water, roots, props and pipes in each cell, the poles' lean, and waterlogged tents.
 - The keys, and that the same seed and moves give the same six years, whether they're stepped by hand, run by the clock or played with no screen. The compiler also keeps the game's rules from reading a clock or unseeded random numbers.
