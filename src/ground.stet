@@ -110,6 +110,8 @@ pub fn Ground.slide(edit self, head: Column, bases: [Int]) {
 
   for offset, base in reverse bases {
     invariant every column in 0..head + offset { @stacks[column] == (old @stacks)[column] }
+
+    // The columns that have moved so far have kept their beds.
     invariant every done in offset..bases.size {
       is_same_below(bases[done], (old @stacks)[head + done], @stacks[head + done])
     }

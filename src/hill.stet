@@ -198,6 +198,11 @@ fn Hill.pitch_tent(edit self, column: Column) {
   claim is_earthwork_of(:tent, column, old @ground, @ground)
   claim is_work_of(:tent, column, old @works, @works)
 
+  // Whatever stands clear of the platform is still there.
+  claim every fixture in (old @works).fixtures {
+    fixture.touches(column - tent_reach, column + tent_reach) or @works.fixtures.has(fixture)
+  }
+
   // The platform is level, and is no lower than the lowest ground that it covers.
   claim every cut in column - tent_reach..=column + tent_reach {
     @ground.height(cut) == @ground.height(column)
