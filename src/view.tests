@@ -156,12 +156,15 @@ test "any keys can be drawn, and the same keys give the same game" (choices: [u8
   expect first.app.camp.readings == second.app.camp.readings
 }
 
-fn Player.make(edit self, move: samples.Move) {
-  away = move.column - @app.cursor
+// Walks to the column, chooses the tool and presses Enter.
+fn Player.use_tool(edit self, tool: Tool, column: Column) -> Text {
+  away = column - @app.cursor
   (far, near) = if away < 0 { ("H", "h") } else { ("L", "l") }
   walk = far.repeat(away.abs() / stride) + near.repeat(away.abs() % stride)
-  _ = @press("{walk}{key_for(move.tool)}\r")
+  @press("{walk}{key_for(tool)}\r")
 }
+
+fn Player.make(edit self, move: samples.Move) { _ = @use_tool(move.tool, move.column) }
 
 type Pace = by_hand | by_clock
 
@@ -197,4 +200,41 @@ test "the same moves give the same six years, slides and all, however they're pl
   _ = player.press("r")
   for move in samples.moves(u32(seed)).filter(move => move.day == 0) { player.make(move) }
   expect player.app.camp == opening
+}
+
+// Starts as `--seed 2` does, and closes the instructions.
+fn Player.on_hill_2() -> Player {
+  var player = Player { ..Player(), app: App.new(2) }
+  _ = player.press("\r")
+  player
+}
+
+test "Enter twice pays for one drain, which can be renewed once it reads 1% silted up" {
+  var player = Player.on_hill_2()
+  _ = player.use_tool(:drain, 64)
+  screen = player.press("\r")
+  expect player.app.camp.cash == 450
+  expect screen.contains("$250: That one is still as good as new.")
+
+  expect player.press("nnnn\r").contains("$250: That one is still as good as new.")
+  expect player.app.camp.cash == 468
+  expect player.press("n").contains("Drain, 1% silted up") and player.app.camp.cash == 469
+  expect player.press("\r").contains("Drain, 0% silted up") and player.app.camp.cash == 219
+}
+
+test "Enter twice pays for one prop" {
+  var player = Player.on_hill_2()
+  _ = player.press("n".repeat(30))
+  expect player.app.camp.cash == 800
+  _ = player.use_tool(:prop, 43)
+  screen = player.press("\r")
+  expect player.app.camp.cash == 400
+  expect screen.contains("$400: That one is still as good as new.")
+}
+
+test "a new drain can be swapped for one that lies a cell lower" {
+  var player = Player.on_hill_2()
+  for tool in [Tool.drain, :dig, :drain] { _ = player.use_tool(tool, 64) }
+  expect player.app.camp.cash == 190
+  expect player.app.camp.hill.works.fixtures.count(fixture => fixture.kind is :drain(_)) == 1
 }
