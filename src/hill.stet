@@ -5,7 +5,8 @@ import ./surfaces
 import ./tools { Refusal, Tool }
 import ./water { Outflow, Water, has_only_overflowed, ml_below, ml_per_rain_mm }
 import ./works {
-  Fixture, Pile, Pipe, Works, has_tent, is_in_slab, keeps_standing, tent_reach, tree_reach,
+  Fixture, Pile, Pipe, Works, has_tent, has_unworn, is_in_slab, keeps_standing, tent_reach,
+  tree_reach,
 }
 
 // A slide polishes the surface that it runs on, so one that has started tends to run for days. The
@@ -142,8 +143,8 @@ pub spec fn is_earthwork_of(tool: Tool, column: Int, before: Ground, after: Grou
   }
 }
 
-// Whether the player has got what this tool builds, and has lost no tent, tree or pole by it.
-// Clearing takes away one thing, and digging and filling take none.
+// Whether the player has got what this tool builds, didn't have it already, and has lost no tent,
+// tree or pole by it. Clearing takes away one thing, and digging and filling take none.
 pub spec fn is_work_of(tool: Tool, column: Int, before: Works, after: Works) -> Bool {
   match tool {
     :clear => after.fixtures.size == before.fixtures.size - 1
@@ -151,6 +152,7 @@ pub spec fn is_work_of(tool: Tool, column: Int, before: Works, after: Works) -> 
     else => keeps_standing(before, after) and any fixture in after.fixtures {
       fixture.column == column
         and fixture.age_days == 0
+        and not has_unworn(before, fixture)
         and (tool, fixture.kind) is (:tent, :tent)
           | (:drain, :drain(_))
           | (:tree, :tree)
@@ -195,6 +197,7 @@ pub fn Hill.apply(edit self, tool: Tool, column: Column) {
 
 fn Hill.pitch_tent(edit self, column: Column) {
   require tent_reach <= column < width - tent_reach
+  proved require @works.has_room(column - tent_reach, column + tent_reach)
   claim is_earthwork_of(:tent, column, old @ground, @ground)
   claim is_work_of(:tent, column, old @works, @works)
 

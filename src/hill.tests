@@ -266,6 +266,52 @@ test "a prop that is renewed on filled ground still holds the slabs that the old
     == [:prop(Pile { tip: top - 10, top: top + 1 })]
 }
 
+// Returns the newest fixture's cells, as columns and levels.
+fn Hill.newest_cells(self) -> List<(Int, Int)> {
+  newest = @works.fixtures.last() else panic("something was built")
+  match newest.kind {
+    :drain(pipe) =>
+      List.filled_by(newest.column + 1 - pipe.inlet, at => (pipe.inlet + at, pipe.level))
+    :prop(pile) => List.filled_by(pile.top - pile.tip, at => (Int(newest.column), pile.tip + at))
+    else => panic("it's a drain or a prop")
+  }
+}
+
+type Nearby = Int where -6 <= it <= 1
+type Days = Int where 0 <= it <= 6
+
+test "a renewal is refused just when it would swap an unworn drain or prop for the same" (
+  seed: u32,
+  column: Column,
+  meanwhile: [(Tool, Nearby); 2],
+  days: Days,
+) {
+  tool = each(Tool.drain, Tool.prop)
+  var hill = sample_hill(seed)
+  hill.apply(:dig, 0)  // This gives Fill something to bring back.
+  hill.apply(tool, column) catch _ { return }
+  cells = hill.newest_cells()
+  kind = hill.works.fixtures[0].kind
+  for (other, offset) in meanwhile.filter(work => work.0 != tool) {
+    hill.apply(other, Column.of(column + offset) else continue) catch _ {}
+  }
+
+  for _ in 0..days { hill.works.pass_day() }
+  is_unworn = hill.works.fixtures.any(fixture => {
+    fixture.kind == kind and fixture.description().contains(" 0%")
+  })
+
+  // Once everything has some wear, the same work shows where the new one would lie.
+  var worn = copy hill
+  for _ in 0..5 { worn.works.pass_day() }
+  worn.apply(tool, column) catch reason {
+    expect hill.refusal(tool, column) == reason and reason is :no_depth | :bedrock
+    return
+  }
+
+  expect (hill.refusal(tool, column) is none) != (is_unworn and worn.newest_cells() == cells)
+}
+
 // Returns a flooded hill on the eve of its first slide, and the slab that is about to go.
 fn eve_of_slide() -> (Hill, Slab) {
   var eve = sample_hill(1)

@@ -98,6 +98,13 @@ pub spec fn has_tent(works: Works, column: Int) -> Bool {
   any fixture in works.fixtures { fixture.kind is :tent and fixture.column == column }
 }
 
+// Whether the same thing is there in the same cells, with no wear to show.
+pub spec fn has_unworn(works: Works, like: Fixture) -> Bool {
+  any fixture in works.fixtures {
+    fixture.kind == like.kind and fixture.column == like.column and fixture.health_percent() == 100
+  }
+}
+
 // Whether every tent, tree and pole is still there.
 pub spec fn keeps_standing(before: Works, after: Works) -> Bool {
   every fixture in before.fixtures {
