@@ -7,14 +7,13 @@
 - Should a thin pool count for less? The first millimetre on the clay puts all the clay beneath it under water, so safety can drop by 0.08 in that one day.
 - Should a drain stop when fill or a slide buries its outlet? It keeps working.
 - Should clay that has been tipped or has slid on top of other soil hold water? Only the clay that lies on the bedrock does.
-- Should renewing a drain or a prop that is still new be refused? It's charged in full, so Enter pressed twice pays twice.
 
 ## Rules that must always hold
 1. No soil appears or vanishes. What is in the hill and what was carted away always add up to what I started with.
 2. The ground only creeps or slides when a slab's driving weight exceeds its grip, and then only that slab moves.
 3. The overlay tells the truth: no slab in the fixed set is closer to slipping than the one that it calls the weakest.
 4. Rain takes days to reach the clay, and every drop is accounted for. Water never strengthens the ground, roots and props never weaken it, and a drain only takes water out.
-5. I never pay for work that is refused, and never spend money that I don't have.
+5. I never pay for work that is refused, or to swap a drain or a prop that is as good as new for the same again. I never spend money that I don't have.
 6. The same seed and the same moves give the same game.
 7. Nobody pays for a night on the move: one in which a slab crept or slid under any part of their tent, or spilled onto it. Everyone else who stayed pays.
 
@@ -29,7 +28,8 @@
 - A platform is cut down to the lowest of its five columns. Digging and filling stop at a step of two cells, and can't be done under a tent, a tree or a pole. Filling brings back the cell that was carted away last.
 - Rain that is still sinking keeps its depth below the surface when a column is dug, filled or slides.
 - A drain takes a quarter of the water above it each day when new, and less as it silts up. It's drawn flowing just when there is water that it can still take.
-- A new drain or prop replaces one in the same column, and the new prop goes at least as deep as the old. Overlapping roots count once.
+- A new drain or prop replaces one in the same column, and the new prop goes at least as deep as the old. It's refused if the old one reads 0% silted up or rotten and the new one would take up exactly the same cells. Any other reason to refuse it comes first.
+- Overlapping roots count once.
 - Rent rises with a tent's height. Bookings follow the season and the camp's reputation, which quiet nights raise, and which creep and wrecks lower. Nobody books a waterlogged tent, which is one with a spring under any part of it.
 - A spring is where the pool has reached the surface. On bare clay or rock, it's wherever any water has run off that day.
 - Walkers pay $1 a day, so a camp can always recover. The final rank depends only on the savings.

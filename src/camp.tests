@@ -31,6 +31,18 @@ test "work is refused without the money for it" {
   expect camp.cash == 0
 }
 
+test "other refusals come before that of a drain or a prop that is as good as new" {
+  (tool, column) = each((Tool.drain, 64), (Tool.prop, 43))
+  var camp = Camp.new(2)
+  camp.use_tool(tool, column)
+  camp.cash = tool.price
+  expect camp.use_tool(tool, column) fails :as_good_as_new
+  camp.cash -= 1
+  expect camp.use_tool(tool, column) fails :too_costly
+  camp.day = days_per_game - 1
+  expect camp.use_tool(tool, column) fails :game_over
+}
+
 test "campers pay for each quiet night, and a good name brings more of them" {
   // The opening storm is over by then.
   var settled = Camp.new(1)

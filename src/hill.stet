@@ -5,7 +5,7 @@ import ./surfaces
 import ./tools { Refusal, Tool }
 import ./water { Outflow, Water, has_only_overflowed, ml_below, ml_per_rain_mm }
 import ./works {
-  Fixture, Pile, Pipe, Works, has_tent, has_unworn, is_in_slab, keeps_standing, tent_reach,
+  Fixture, Kind, Pile, Pipe, Works, has_tent, has_unworn, is_in_slab, keeps_standing, tent_reach,
   tree_reach,
 }
 
@@ -49,15 +49,23 @@ pub fn Hill.survey(self) -> Survey { Survey.new(@ground, @water, @works, @slickn
 pub fn Hill.refusal(self, tool: Tool, column: Column) -> Refusal? {
   match tool {
     :tent => @tent_refusal(column)
-    :drain => if column - @pipe_from(column).inlet < min_pipe_cells { :no_depth } else { none }
+    :drain if column - @pipe_from(column).inlet < min_pipe_cells => :no_depth
+    :drain => @renewal_refusal(:drain(@pipe_from(column)), column)
     :tree if not @works.has_room(column - tree_reach, column + tree_reach) => :in_the_way
-    :tree | :prop => if @ground.stacks[column].soil.is_empty() { :bedrock } else { none }
+    :tree | :prop if @ground.stacks[column].soil.is_empty() => :bedrock
+    :prop => @renewal_refusal(:prop(@pile_at(column)), column)
     :pole | :dig | :fill if not @works.has_room(column, column) => :in_the_way
-    :pole => none
+    :tree | :pole => none
     :dig => @dig_refusal(column)
     :fill => @fill_refusal(column)
     :clear => if @works.find(column) is none { :nothing_here } else { none }
   }
+}
+
+// Two pipes or piles of the same `kind`, in one column, take up the same cells.
+fn Hill.renewal_refusal(self, kind: Kind, column: Column) -> Refusal? {
+  former = @works.fixtures.filter(fixture => fixture.column == column and fixture.kind == kind)
+  if former.any(fixture => fixture.health_percent() == 100) { :as_good_as_new } else { none }
 }
 
 fn Hill.tent_refusal(self, column: Column) -> Refusal? {

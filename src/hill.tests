@@ -2,7 +2,6 @@ import random
 import ./calendar
 import ./hillside
 import ./stability { Forces }
-import ./works { Kind }
 
 fn sample_hill(seed: Int) -> Hill {
   var rng = random.new(seed)

@@ -22,4 +22,5 @@ pub table Refusal | message: Str {
   too_steep       | "The sides would be too steep to stand."
   too_high        | "The cart can't climb any higher."
   cart_empty      | "No soil has been carted away. Dig some first."
+  as_good_as_new  | "That one is still as good as new."
 }
