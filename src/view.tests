@@ -238,3 +238,42 @@ test "a new drain can be swapped for one that lies a cell lower" {
   expect player.app.camp.cash == 190
   expect player.app.camp.hill.works.fixtures.count(fixture => fixture.kind is :drain(_)) == 1
 }
+
+fn Player.resize(edit self, size: (Int, Int)) -> Text {
+  @session.resize(size)
+  @press("")
+}
+
+const question = "Leave the campsite?"
+
+test "q asks in a window that is too small, where Enter stays and a second q quits" {
+  var player = Player.on_hill_2()
+  _ = player.press("n".repeat(30))
+  _ = player.resize((70, 20))
+  screen = player.press("q")
+  expect not player.session.has_quit() and screen.starts_with(question)
+
+  _ = player.press("\r")
+  hill = player.resize((80, 24))
+  expect hill.contains("Year 1, summer 3 ") and hill.contains("$800")
+  expect not hill.contains(question)
+
+  _ = player.resize((70, 20))
+  _ = player.press("qq")
+  expect player.session.has_quit()
+}
+
+test "q asks on the first day once a tool has been used, even a free one" {
+  (tool, column) = each((Tool.drain, 64), (Tool.clear, 21))
+  var player = Player.on_hill_2()
+  _ = player.use_tool(tool, column)
+  screen = player.press("q")
+  expect not player.session.has_quit() and screen.contains(question)
+}
+
+test "q quits an untouched game at once, and a refusal doesn't touch it" {
+  var player = Player.on_hill_2()
+  if each(false, true) { expect player.use_tool(:tree, 33).contains("in the way") }
+  _ = player.press("q")
+  expect player.session.has_quit()
+}
