@@ -277,3 +277,78 @@ test "q quits an untouched game at once, and a refusal doesn't touch it" {
   _ = player.press("q")
   expect player.session.has_quit()
 }
+
+table Window | size: (Int, Int) {
+  standard   | (80, 24)
+  doubled    | (160, 40)
+  narrow     | (79, 24)
+  short      | (80, 23)
+  tiny       | (20, 2)
+  one_cell   | (1, 1)
+  empty      | (0, 0)
+}
+
+table Press | keys: Str {
+  enter     | "\r"
+  quit      | "q"
+  escape    | "\x1b"
+  space     | " "
+  help      | "?"
+  one_day   | "n"
+  next_tool | "j"
+  last_tool | "k"
+  stride    | "H"
+  replay    | "r"
+}
+
+type Step = press(Press) | resize(Window)
+
+test "whatever came before, q only ends a game that is untouched, or that it has asked about" (
+  window: Window,
+  steps: [Step; 12],
+) {
+  set_time_limit(120s)
+  var player = Player { ..Player(window.size), app: App.new(2) }
+  opening = copy player.app.camp.hill
+  var is_touched = false, has_asked = false, shown = window
+  for step in steps {
+    if step == :press(:quit) and (has_asked or not is_touched) { continue }
+    screen = match step {
+      :press(key) => player.press(key.keys)
+      :resize(other) => player.resize(other.size)
+    }
+
+    if step is :resize(other) { shown = other }
+    if step is :press(:quit) { has_asked = true }
+    if step is :press(:enter | :escape | :space) { has_asked = false }
+    if player.app.camp.day > 0 or player.app.camp.hill != opening { is_touched = true }
+    expect not player.session.has_quit()
+    if shown.size.0 >= question.size { expect screen.contains(question) == has_asked }
+
+    var leaver = copy player
+    _ = leaver.press("q")
+    expect leaver.session.has_quit() == (has_asked or not is_touched)
+  }
+}
+
+test "in any window, q asks until the last day, and then not again until a replay is touched" {
+  set_time_limit(120s)
+  var eve = Player.on_hill_2()
+  _ = eve.use_tool(:drain, 64)
+  while eve.app.camp.day < calendar.days_per_game - 2 { eve.app.pass_day() }
+  for window in Window.all {
+    for (keys, is_asked) in [
+      ("", true),
+      ("n", false),
+      ("n\r", false),
+      ("nr", false),
+      ("na\r", true),
+    ] {
+      var player = copy eve
+      _ = player.press(keys)
+      _ = player.resize(window.size)
+      _ = player.press("q")
+      expect player.session.has_quit() != is_asked
+    }
+  }
+}
