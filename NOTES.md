@@ -16,6 +16,7 @@
 5. I never pay for work that is refused, or to swap a drain or a prop that is as good as new for the same again. I never spend money that I don't have.
 6. The same seed and the same moves give the same game.
 7. Nobody pays for a night on the move: one in which a slab crept or slid under any part of their tent, or spilled onto it. Everyone else who stayed pays.
+8. One press of q never ends a game that is under way.
 
 ## Other rules
 - A cell is half a metre square, and a year has four seasons of 28 days.
@@ -33,3 +34,5 @@
 - Rent rises with a tent's height. Bookings follow the season and the camp's reputation, which quiet nights raise, and which creep and wrecks lower. Nobody books a waterlogged tent, which is one with a spring under any part of it.
 - A spring is where the pool has reached the surface. On bare clay or rock, it's wherever any water has run off that day.
 - Walkers pay $1 a day, so a camp can always recover. The final rank depends only on the savings.
+- A game is under way once a day has passed or any tool has been used, even a free one, and until the six years are over. A refusal doesn't count.
+- While a game is under way, q asks first at any size of window, in plain text if it's too small for the hill. A second q quits, and Enter, Esc or Space stays. The question stays open through a resize. A game that is untouched or over quits at once, and Ctrl-C always does.

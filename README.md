@@ -15,7 +15,7 @@ It needs a color terminal of at least 80 by 24, and doubles its picture from 160
 | Enter | Use the tool |
 | Space, f, n | Play or pause, fast or slow, one day on |
 | o | Overlay: the weakest slab, the slab at the cursor, or none |
-| ?, q | Instructions, quit |
+| ?, q | Instructions, quit. It asks first if a game is under way |
 
 To see the problem, press Enter and then Space, and watch the first storm sink to the red clay. The overlay tries 680 fixed slip surfaces, each with at most one slab, and traces the weakest. Its *safety* is its grip divided by its driving weight. Below 1.00 it creeps, the poles lean and the campers won't pay. After half a metre it slides, and wrecks the tents on it.
 

@@ -43,6 +43,7 @@ pub type Camp {
   pub readonly tally: Night = Night { sleepers: 0, disturbed: 0, wrecks: 0 },
   pub readonly news: List<News> = [],
   pub readonly readings: List<Reading> = [],
+  has_used_tool: Bool = false,
 }
   claim @cash >= 0
   // The rain that the hill has counted in is the rain that the weather has brought.
@@ -78,10 +79,13 @@ fn is_moved_by(hill: Hill, daily_mm: [Size]) -> Bool {
 
 pub fn Camp.is_over(self) -> Bool { @day + 1 >= days_per_game }
 
+pub fn Camp.is_under_way(self) -> Bool { (@day > 0 or @has_used_tool) and not @is_over() }
+
 pub fn Camp.rain_mm(self) -> Size { @weather.rain_mm(@day) }
 
 pub fn Camp.use_tool(edit self, tool: Tool, column: Column) {
   claim if fails { identical(self, old self) } else { @cash == old @cash - tool.price }
+  claim if succeeds { @is_under_way() }
   claim succeeds
     == (not (old self).is_over()
       and tool.price <= old @cash
@@ -95,11 +99,14 @@ pub fn Camp.use_tool(edit self, tool: Tool, column: Column) {
   if tool.price > @cash { fail Refusal.too_costly }
   @hill.apply(tool, column)
   @cash -= tool.price
+  @has_used_tool = true
 }
 
 pub fn Camp.parties(self) -> List<Party> { campers.parties(@hill, @reputation, @seed, @day) }
 
 pub fn Camp.pass_day(edit self) {
+  claim @is_under_way() or @is_over()
+
   // Only the player spends money.
   claim @cash >= old @cash
 

@@ -44,16 +44,32 @@ fn help(edit app: App) {
 
 // Games aren't saved, so this asks before one that is under way is thrown away.
 pub fn request_quit(edit app: App) {
-  if app.camp.day == 0 or app.camp.is_over() { ui.quit() } else { app.dialog = :quit }
+  claim if (old app).camp.is_under_way() and (old app).dialog != :quit {
+    ui.quit never called and app.dialog == :quit
+  } else {
+    ui.quit called
+  }
+
+  if app.camp.is_under_way() and app.dialog != :quit { app.dialog = :quit } else { ui.quit() }
 }
 
 fn confirm_quit(edit app: App) {
   ui.dialog("quit", "Leave the campsite?", () => {
     ui.text("This game won't be saved.")
     prompt("q quits, and Enter stays.")
-    if ui.is_pressed(:char('q')) { ui.quit() }
-    if is_dismissed() { app.dialog = none }
+    answer_quit(edit app)
   })
+}
+
+// This is for a window that may have no room for a box.
+pub fn confirm_quit_in_plain_text(edit app: App) {
+  ui.text("Leave the campsite? This game won't be saved.\nq quits, and Enter stays.")
+  answer_quit(edit app)
+}
+
+fn answer_quit(edit app: App) {
+  if ui.is_pressed(:char('q')) { request_quit(edit app) }
+  if is_dismissed() { app.dialog = none }
 }
 
 fn result(edit app: App) {
@@ -61,7 +77,7 @@ fn result(edit app: App) {
     ui.text(summary(app.camp))
     prompt("r replays it, a tries another, Enter looks, q quits.")
     if is_dismissed() { app.dialog = none }
-    if ui.is_pressed(:char('q')) { ui.quit() }
+    if ui.is_pressed(:char('q')) { request_quit(edit app) }
     offer_new_game(edit app)
   })
 }

@@ -32,6 +32,15 @@ test "Ctrl-C isn't a success" {
   expect main() == 130
 }
 
+test "Ctrl-C doesn't ask about a game that is under way, or wait for an answer" {
+  run_as_written()
+  keys = each("\rn", "\rnq")
+  Stdin.after(1s, keys)
+  Stdin.after(2s, "\x03")
+  expect main() == 130
+  expect screen_text().contains("Leave the campsite?") == keys.ends_with("q")
+}
+
 test "the terminal is put back after SIGTERM" {
   run_as_written()  // If the signal were lost, the program would rightly keep running.
   Signals.after(1s, :term)

@@ -28,9 +28,13 @@ const news_days = 6
 
 // This runs again after every key or timer, so it changes the state only inside a handler.
 pub fn show(edit app: App) {
+  // Every way out goes through the function that asks first.
+  claim never uses ui.quit except [dialogs.request_quit]
+
   ui.with_size((columns, rows) => {
     if columns < width or rows < min_rows {
-      if ui.is_pressed(:char('q')) { ui.quit() }
+      if app.dialog == :quit { return dialogs.confirm_quit_in_plain_text(edit app) }
+      if ui.is_pressed(:char('q')) { dialogs.request_quit(edit app) }
       return ui.text("The campsite needs a terminal of at least {width} by {min_rows}. q quits.")
     }
 
