@@ -5,8 +5,8 @@ import ./surfaces
 import ./tools { Refusal, Tool }
 import ./water { Outflow, Water, has_only_overflowed, ml_below, ml_per_rain_mm }
 import ./works {
-  Fixture, Kind, Pile, Pipe, Works, has_tent, has_unworn, is_in_slab, keeps_standing, tent_reach,
-  tree_reach,
+  Fixture, Kind, Pile, Pipe, Works, has_tent, has_unworn, is_in_slab, keeps_standing,
+  lacks_just_newest, tent_reach, tree_reach,
 }
 
 // A slide polishes the surface that it runs on, so one that has started tends to run for days. The
@@ -152,10 +152,11 @@ pub spec fn is_earthwork_of(tool: Tool, column: Int, before: Ground, after: Grou
 }
 
 // Whether the player has got what this tool builds, didn't have it already, and has lost no tent,
-// tree or pole by it. Clearing takes away one thing, and digging and filling take none.
+// tree or pole by it. Clearing takes away just the newest thing at the column, and digging and
+// filling take nothing.
 pub spec fn is_work_of(tool: Tool, column: Int, before: Works, after: Works) -> Bool {
   match tool {
-    :clear => after.fixtures.size == before.fixtures.size - 1
+    :clear => lacks_just_newest(column, before, after)
     :dig | :fill => after == before
     else => keeps_standing(before, after) and any fixture in after.fixtures {
       fixture.column == column

@@ -239,6 +239,26 @@ test "a new drain can be swapped for one that lies a cell lower" {
   expect player.app.camp.hill.works.fixtures.count(fixture => fixture.kind is :drain(_)) == 1
 }
 
+test "Clear takes a new prop from under a tent, and leaves the tent" {
+  var player = Player.on_hill_2()
+  expect player.use_tool(:prop, 31).contains("Prop, 0% rotten")
+  expect player.press("").contains("Weakest slab: safety 1.45")
+  screen = player.use_tool(:clear, 31)
+  expect screen.contains("Tent, $3 a night: the Lindqvists")
+  expect screen.contains("Weakest slab: safety 1.37") and player.app.camp.cash == 300
+}
+
+test "Clear takes what the caption names, from the newest thing at a column to the oldest" {
+  tools = each([Tool.drain, :prop, :tree], [Tool.tree, :drain, :prop], [Tool.prop, :tree, :drain])
+  var player = Player.on_hill_2()
+  for tool in tools { _ = player.use_tool(tool, 64) }
+  for built, tool in reverse tools {
+    expect player.press("").contains("{tool.title}, ")
+    expect not player.use_tool(:clear, 64).contains("{tool.title}, ")
+    expect player.app.camp.hill.works.fixtures.count(fixture => fixture.column == 64) == built
+  }
+}
+
 fn Player.resize(edit self, size: (Int, Int)) -> Text {
   @session.resize(size)
   @press("")

@@ -90,6 +90,7 @@ pub fn Fixture.description(self) -> Text {
   }
 }
 
+// `fixtures` are in the order in which they were built.
 pub type Works { pub readonly fixtures: List<Fixture> = [] }
 
 pub fn Works.new() -> Works { Works {} }
@@ -109,6 +110,16 @@ pub spec fn has_unworn(works: Works, like: Fixture) -> Bool {
 pub spec fn keeps_standing(before: Works, after: Works) -> Bool {
   every fixture in before.fixtures {
     if fixture.kind is :tent | :tree | :pole(_) { after.fixtures.has(fixture) }
+  }
+}
+
+// Whether the newest thing at this column has gone, and all the rest are as they were.
+pub spec fn lacks_just_newest(column: Int, before: Works, after: Works) -> Bool {
+  any index, gone in before.fixtures {
+    (older, newer) = (before.fixtures[..index], before.fixtures[index + 1..])
+    gone.touches(column, column)
+      and after.fixtures == older + newer
+      and every other in newer { not other.touches(column, column) }
   }
 }
 
@@ -146,7 +157,7 @@ fn replaces(new: Kind, former: Kind) -> Bool {
 }
 
 pub fn Works.remove(edit self, column: Column) {
-  claim if (old self).find(column) is not none { @fixtures.size == (old @fixtures).size - 1 }
+  claim if (old self).find(column) is not none { lacks_just_newest(column, old self, self) }
   claim every other in old @fixtures { other.touches(column, column) or @fixtures.has(other) }
 
   if @find(column) is some(index) { @fixtures.remove(index) }
