@@ -46,7 +46,25 @@ pub fn Hill.new(take ground: Ground) -> Hill { Hill { ground } }
 
 pub fn Hill.survey(self) -> Survey { Survey.new(@ground, @water, @works, @slickness) }
 
+// Whether digging or filling here would leave a step of more than two cells to a neighbor.
+spec fn would_overstep(tool: Tool, column: Int, ground: Ground) -> Bool {
+  any beside in 0..width {
+    rise = ground.height(column) - ground.height(beside)
+    (beside - column).abs() == 1 and match tool {
+      :dig => rise - 1 < -2
+      :fill => rise + 1 > 2
+      else => false
+    }
+  }
+}
+
 pub fn Hill.refusal(self, tool: Tool, column: Column) -> Refusal? {
+  claim if would_overstep(tool, column, @ground) {
+    result is not none
+  } else {
+    result != :too_steep
+  }
+
   match tool {
     :tent => @tent_refusal(column)
     :drain if column - @pipe_from(column).inlet < min_pipe_cells => :no_depth

@@ -259,6 +259,14 @@ test "Clear takes what the caption names, from the newest thing at a column to t
   }
 }
 
+test "filling stops at a step of two cells" {
+  var player = Player.on_hill_2()
+  _ = player.use_tool(:fill, 76)
+  screen = player.press("\r\r")
+  expect screen.contains("The sides would be too steep to stand.") and player.app.camp.cash == 680
+  expect screen.contains("698 here + 3 carted away = 701")
+}
+
 fn Player.resize(edit self, size: (Int, Int)) -> Text {
   @session.resize(size)
   @press("")
