@@ -31,7 +31,7 @@
 - A drain takes a quarter of the water above it each day when new, and less as it silts up. It's drawn flowing just when there is water that it can still take.
 - A new drain or prop replaces one in the same column, and the new prop goes at least as deep as the old. It's refused if the old one reads 0% silted up or rotten and the new one would take up exactly the same cells. Any other reason to refuse it comes first.
 - Clear takes the thing that the caption names, which is the newest at that column.
-- Overlapping roots count once.
+- A tree needs its own column and both neighbors clear of tents, trees and poles, and then takes up all three. Overlapping roots count once.
 - Rent rises with a tent's height. Bookings follow the season and the camp's reputation, which quiet nights raise, and which creep and wrecks lower. Nobody books a waterlogged tent, which is one with a spring under any part of it.
 - A spring is where the pool has reached the surface. On bare clay or rock, it's wherever any water has run off that day.
 - Walkers pay $1 a day, so a camp can always recover. The final rank depends only on the savings.

@@ -5,7 +5,7 @@ import ./surfaces
 import ./tools { Refusal, Tool }
 import ./water { Outflow, Water, has_only_overflowed, ml_below, ml_per_rain_mm }
 import ./works {
-  Fixture, Kind, Pile, Pipe, Works, has_tent, has_unworn, is_in_slab, keeps_standing,
+  Fixture, Kind, Pile, Pipe, Works, has_tent, has_unworn, is_in_slab, is_taken, keeps_standing,
   lacks_just_newest, tent_reach, tree_reach,
 }
 
@@ -63,6 +63,12 @@ pub fn Hill.refusal(self, tool: Tool, column: Column) -> Refusal? {
     result is not none
   } else {
     result != :too_steep
+  }
+
+  // A tree needs its own column and both neighbors.
+  claim if tool == :tree {
+    (result == :in_the_way)
+      == (is_taken(@works, column - 1) or is_taken(@works, column) or is_taken(@works, column + 1))
   }
 
   match tool {

@@ -267,6 +267,13 @@ test "filling stops at a step of two cells" {
   expect screen.contains("698 here + 3 carted away = 701")
 }
 
+test "a tree needs a clear column between it and a tent" {
+  var player = Player.on_hill_2()
+  expect player.use_tool(:tree, 33).contains("Something is in the way.")
+  expect player.app.camp.cash == 700
+  expect player.use_tool(:tree, 34).contains("Tree, roots 1") and player.app.camp.cash == 660
+}
+
 fn Player.resize(edit self, size: (Int, Int)) -> Text {
   @session.resize(size)
   @press("")

@@ -99,6 +99,19 @@ pub spec fn has_tent(works: Works, column: Int) -> Bool {
   any fixture in works.fixtures { fixture.kind is :tent and fixture.column == column }
 }
 
+// Whether a tent, a tree or a pole takes up this column.
+pub spec fn is_taken(works: Works, column: Int) -> Bool {
+  any fixture in works.fixtures {
+    distance = (fixture.column - column).abs()
+    match fixture.kind {
+      :tent => distance <= 2
+      :tree => distance <= 1
+      :pole(_) => distance == 0
+      else => false
+    }
+  }
+}
+
 // Whether the same thing is there in the same cells, with no wear to show.
 pub spec fn has_unworn(works: Works, like: Fixture) -> Bool {
   any fixture in works.fixtures {
