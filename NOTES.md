@@ -1,16 +1,11 @@
 # Notes
 
 ## Open questions
-- SPEC.md has campers creeping downhill, and also says that a slab moves only when its driving weight exceeds its grip. Creep is taken to be movement too: a slab that is barely overloaded creeps by centimetres, and one that holds doesn't move at all.
-- SPEC.md gives no goal, prices or ending, so those are this program's own.
-- Should a slip surface carry more than one slab? Where it comes out of the ground and goes back in, only the stretch through its middle is weighed. The others never move or show in the overlay, though some are overloaded: on most days a sliver of a few columns, usually a tent's bank, and on about one day in a hundred a stretch of eight or more while the overlay says that the hill holds. Weighing them all would have those banks give way on a dry first day, so the soils would need retuning.
-- Should a thin pool count for less? The first millimetre on the clay puts all the clay beneath it under water, so safety can drop by 0.08 in that one day.
-- Should a drain stop when fill or a slide buries its outlet? It keeps working.
-- Should clay that has been tipped or has slid on top of other soil hold water? Only the clay that lies on the bedrock does.
+None.
 
 ## Rules that must always hold
 1. No soil appears or vanishes. What is in the hill and what was carted away always add up to what I started with.
-2. The ground only creeps or slides when a slab's driving weight exceeds its grip, and then only that slab moves.
+2. The ground only creeps or slides when a slab's driving weight exceeds its grip, and then only that slab moves. Creep is movement too, so a slab that holds doesn't move at all.
 3. The overlay tells the truth: no slab in the fixed set is closer to slipping than the one that it calls the weakest.
 4. Rain takes days to reach the clay, and every drop is accounted for. Water never strengthens the ground, roots and props never weaken it, and a drain only takes water out.
 5. I never pay for work that is refused, or to swap a drain or a prop that is as good as new for the same again. I never spend money that I don't have.
@@ -20,20 +15,23 @@
 
 ## Other rules
 - A cell is half a metre square, and a year has four seasons of 28 days.
-- Slabs only move downhill, to the right. A surface's slab is the buried stretch through its middle. It has none if its middle is in the air, or if that stretch meets the bedrock or never comes back out of the ground.
+- Slabs only move downhill, to the right. Each slip surface carries one slab, the buried stretch through its middle, and its other stretches are outside the fixed set. It has none if its middle is in the air, or if that stretch meets the bedrock or never comes back out of the ground.
 - A slab creeps from 1 cm to 50 cm a day, faster the more grip it lacks. It shifts by one column once its columns have crept half a metre on average, and at most once a day. Its top cells then tumble to even out spikes, and its surface loses a fifth of its friction, which comes back over 20 days.
 - A slide carries trees and poles along, sets a tree back by half its age, and buries one that is just below its toe. It snaps the props in it and the drains that run through it. Losing a tent pauses the game.
 - A pole leans a degree for each centimetre that it creeps, rounded up, to at most 60°. The picture shows even the slightest lean.
 - The overlay blames water or a recent slide, whichever has cost the slab more grip. It says "too steep" only if the slab would be moving, or close, just the same without either.
 - Each game opens with a storm that is sized to start that hill creeping. The seven-day forecast is always right.
 - A platform is cut down to the lowest of its five columns. Digging and filling stop at a step of two cells, and can't be done under a tent, a tree or a pole. Filling brings back the cell that was carted away last.
+- Only the clay that lies on the bedrock holds water. A thin pool counts in full: its first millimetre puts all the clay beneath it under water.
 - Rain that is still sinking keeps its depth below the surface when a column is dug, filled or slides.
-- A drain takes a quarter of the water above it each day when new, and less as it silts up. It's drawn flowing just when there is water that it can still take.
+- A drain takes a quarter of the water above it each day when new, and less as it silts up. It works on when its outlet is buried. It's drawn flowing just when there is water that it can still take.
 - A new drain or prop replaces one in the same column, and the new prop goes at least as deep as the old. It's refused if the old one reads 0% silted up or rotten and the new one would take up exactly the same cells. Any other reason to refuse it comes first.
 - Clear takes the thing that the caption names, which is the newest at that column.
 - A tree needs its own column and both neighbors clear of tents, trees and poles, and then takes up all three. Overlapping roots count once.
 - Rent rises with a tent's height. Bookings follow the season and the camp's reputation, which quiet nights raise, and which creep and wrecks lower. Nobody books a waterlogged tent, which is one with a spring under any part of it.
 - A spring is where the pool has reached the surface. On bare clay or rock, it's wherever any water has run off that day.
-- Walkers pay $1 a day, so a camp can always recover. The final rank depends only on the savings.
+- The goal is to save all that you can, from $700. The game ends after six years, and the final rank depends only on the savings.
+- A tent costs $120, a drain $250, a tree $40, a prop $400 and a pole $5. Digging or filling a cell costs $10, and Clear is free.
+- Walkers pay $1 a day, so a camp can always recover.
 - A game is under way once a day has passed or any tool has been used, even a free one, and until the six years are over. A refusal doesn't count.
 - While a game is under way, q asks first at any size of window, in plain text if it's too small for the hill. A second q quits, and Enter, Esc or Space stays. The question stays open through a resize. A game that is untouched or over quits at once, and Ctrl-C always does.

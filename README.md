@@ -21,11 +21,18 @@ To see the problem, press Enter and then Space, and watch the first storm sink t
 
 Drains and props work at once, and wear out in four years. Roots need about three to get below a deep slab, and then last. Carting soil from a slab's head to its toe helps too.
 
+## Limits of the model
+The game's hill is simpler than a real one.
+- **One slab to a slip surface.** Where a surface comes out of the ground and goes back in, only the stretch through its middle is weighed. The other stretches never move or show in the overlay, however steep or wet they are.
+- **A thin pool counts in full.** The first millimetre of water on the clay soaks all the clay beneath it, so safety can drop sharply in one day.
+- **A buried drain still works.** Covering its outlet with fill or a slide doesn't block it.
+- **Only the clay that lies on the bedrock holds water.** Rain sinks through clay that was tipped, or has slid, on top of other soil.
+
 ## What's proved, and where each proof stops
 - **Soil.** Digging, filling, cutting platforms and sliding keep the exact number of cells of each kind of soil, counting those carted away.
 - **Tools.** A tool changes no ground, and takes away nothing built, outside its own columns. Digging and filling take or add one top cell, a platform is cut level with its lowest column, and no other tool moves soil. A tool that builds leaves a new thing of its kind at its column, and only Clear takes away a tent, a tree or a pole. How far a pipe or a pile reaches is only tested.
 - **Movement.** A slab creeps or slides only when its driving weight exceeds its grip, as worked out for the hill at that moment, and if any slab in the fixed set is overloaded, something moves. A passing day changes no column outside a slab that slid and the one that it spilled onto. Each slide leaves the cells beneath it where they were, wrecks no tent that it doesn't reach, and takes just the props and drains that are in its slab. How fast a slab moves, when creep becomes a slide, and which poles lean are only tested.
-- **The weakest slab.** No slab in the fixed set has less grip for its driving weight than the one that the overlay is given as the weakest. The set has only the stretch through the middle of each surface (see NOTES.md). Drawing the slab, and printing its figures and the reason for them, is only tested.
+- **The weakest slab.** No slab in the fixed set has less grip for its driving weight than the one that the overlay is given as the weakest. The set has only the stretch through the middle of each surface. Drawing the slab, and printing its figures and the reason for them, is only tested.
 - **Water, roots and props.** On any ground, however it has been dug or has slid, deeper pools never give a slab more grip, further trees and props never give it less, and neither changes what drives it. These proofs compare two hills. That the Tree and Prop tools weaken nothing, as when one prop replaces another, is only tested.
 - **Rain.** The rain counted in is all that the weather has brought since day 0, and it equals the water in the hill plus the water counted out. It sinks one cell a day until it meets the pool, or the clay that lies on the bedrock.
 - **Ways out for water.** Drains lower a pool only where a pipe runs through it, and never below that pipe. A leak takes a 25th of a pool, rounded up. A spring takes just what doesn't fit in the ground, and seepage leaves only from the last column. That a day runs each of these as often as it should, and the speed of seepage, are only tested.
