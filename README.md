@@ -30,15 +30,15 @@ The game's hill is simpler than a real one.
 
 ## What's proved, and where each proof stops
 - **Soil.** Digging, filling, cutting platforms and sliding keep the exact number of cells of each kind of soil, counting those carted away.
-- **Tools.** A tool changes no ground, and takes away nothing built, outside its own columns. Digging and filling take or add one top cell, a platform is cut level with its lowest column, and no other tool moves soil. A tool that builds leaves a new thing of its kind at its column, and only Clear takes away a tent, a tree or a pole. Clear takes just the newest thing at its column. That the caption names that thing, and how far a pipe or a pile reaches, are only tested.
+- **Tools.** A tool changes no ground, and takes away nothing built, outside its own columns. Digging and filling take or add one top cell, a platform is cut level with its lowest column, and no other tool moves soil. A tool that builds leaves a new thing of its kind at its column, and only Clear takes away a tent, a tree or a pole. Clear takes just the last thing listed at its column. That this is the newest, that the caption names it, and how far a pipe or a pile reaches, are only tested.
 - **Movement.** A slab creeps or slides only when its driving weight exceeds its grip, as worked out for the hill at that moment, and if any slab in the fixed set is overloaded, something moves. A passing day changes no column outside a slab that slid and the one that it spilled onto. Each slide leaves the cells beneath it where they were, wrecks no tent that it doesn't reach, and takes just the props and drains that are in its slab. How fast a slab moves, when creep becomes a slide, and which poles lean are only tested.
 - **The weakest slab.** No slab in the fixed set has less grip for its driving weight than the one that the overlay is given as the weakest. The set has only the stretch through the middle of each surface. Drawing the slab, and printing its figures and the reason for them, is only tested.
 - **Water, roots and props.** On any ground, however it has been dug or has slid, deeper pools never give a slab more grip, further trees and props never give it less, and neither changes what drives it. These proofs compare two hills. That the Tree and Prop tools weaken nothing, as when one prop replaces another, is only tested.
 - **Rain.** The rain counted in is all that the weather has brought since day 0, and it equals the water in the hill plus the water counted out. It sinks one cell a day until it meets the pool, or the clay that lies on the bedrock.
 - **Ways out for water.** Drains lower a pool only where a pipe runs through it, and never below that pipe. A leak takes a 25th of a pool, rounded up. A spring takes just what doesn't fit in the ground, and seepage leaves only from the last column. That a day runs each of these as often as it should, and the speed of seepage, are only tested.
 - **Money.** Cash never falls below zero. Work costs exactly its price, and refused work changes nothing. Paid work never swaps a drain or a prop with 0% wear for another in the same cells. That other renewals are allowed is only tested.
-- **Refusals.** Digging or filling is refused if it would leave its column more than two cells below or above a neighbor, and is called too steep only then. Something is in a tree's way just when a tent, a tree or a pole takes up its column or either neighbor. The hill's other refusals, and their order, are only tested.
-- **Quitting.** Using a tool or passing a day leaves a game under way, unless it's over. The screen has one way to quit, apart from Ctrl-C, and it only ends such a game if the question is already open. That the question shows at each size of window, and that one press of q can't both open and answer it, are only tested.
+- **Refusals.** Digging is refused if it would leave its column more than two cells below a neighbor, and filling if more than two above. Nothing else is called too steep. Something is in a tree's way just when a tent, a tree or a pole takes up its column or either neighbor. The hill's other refusals, and their order, are only tested.
+- **Quitting.** Using a tool or passing a day leaves a game under way, unless it's over. The screen has one way to quit, apart from Ctrl-C, and it only ends such a game if the question is already open. That the question shows at each size of window, that one press of q can't both open and answer it, and that a game that's untouched or over quits at once, are only tested.
 - **Rent.** Only a standing tent with no spring under any part of it is booked, and no rent comes from one that fell in the night or whose ground changed. Given the night's movements, just those campers pay whose tent no slab moved under or spilled onto. That a night of creep is passed on to this rule, and that any rent comes in at all, are only tested.
 
 The proofs cover calls that return. Indexes and arithmetic that the compiler doesn't prove safe are checked at run time.
