@@ -12,6 +12,8 @@ None.
 6. The same seed and the same moves give the same game.
 7. Nobody pays for a night on the move: one in which a slab crept or slid under any part of their tent, or spilled onto it. Everyone else who stayed pays.
 8. One press of q never ends a game that is under way.
+9. The outlook is never wrong. If I use no tool, just what it foretold happens, on those days and to those tents. If I buy, the low becomes the one that the advice showed.
+10. Looking ahead changes nothing: not the hill, the weather or the money.
 
 ## Other rules
 - A cell is half a metre square, and a year has four seasons of 28 days.
@@ -35,3 +37,10 @@ None.
 - Walkers pay $1 a day, so a camp can always recover.
 - A game is under way once a day has passed or any tool has been used, even a free one, and until the six years are over. A refusal doesn't count.
 - While a game is under way, q asks first at any size of window, in plain text if it's too small for the hill. A second q quits, and Enter, Esc or Space stays. The question stays open through a resize. A game that is untouched or over quits at once, and Ctrl-C always does.
+- The outlook covers the seven days from tomorrow, as they'll be if no more tools are used. It stops at the game's last day, and a finished game has none. Every day and every tool updates it.
+- The low is the least safety that the weakest slab will read at the end of any of those days. A slide can leave the hill safer than it found it, so an outlook can have a slide and a low above 1.00.
+- A standing tent is marked if it will have a night on the move, booked or not. Its mark and its caption give a wreck if there will be one, and otherwise its first such night.
+- Every tool's advice gives the low without and with it, and Tree's also gives today's safety with every tree full grown. "Safety" shows only if the tool changes it. A refusal has figures only if the price is the one reason for it. The description is shortened when the line wouldn't fit.
+- A passing day pauses the game if it brings movement into an outlook that had none just before, or a wreck into one that had none. If it brings both, the wreck is the reason given. A tool never pauses the game.
+- The reason for such a pause shows after n too. It stays until Space, the next day, or a tool that takes that danger out of the outlook.
+- Text in the picture goes on the bedrock, apart from the news. A tent's mark is just above it, or lower down if the news is there. On ground that has been raised right up behind the news, the news covers both tent and mark.
