@@ -1,7 +1,7 @@
 // One game: the hill, its weather, the money and the days that have passed.
 import random
 import ./calendar { days_per_game }
-import ./campers { Night, Party, Reputation, is_on_the_move }
+import ./campers { Night, Party, Reputation, drift_mm, is_on_the_move }
 import ./ground { Column, has_same_soil, width }
 import ./hill { Hill, Movement, is_earthwork_of, is_work_of }
 import ./hillside
@@ -29,6 +29,13 @@ pub data News { day: Size, text: Text, is_alarming: Bool }
 
 // A day's average depth of water on the clay, and the safety of its weakest slab.
 pub data Reading { pool_mm: Int, safety: Int? }
+
+pub fn Reading.new(hill: Hill) -> Reading {
+  Reading {
+    pool_mm: List.filled_by(width, column => hill.water.pool_mm(column)).sum() / width,
+    safety: hill.safety(),
+  }
+}
 
 pub type Camp {
   pub readonly seed: u32,
@@ -123,10 +130,7 @@ pub fn Camp.pass_day(edit self) {
   wrecks = tents - @hill.works.tent_count()
   @settle_up(staying, movements, wrecks)
   @report_night(staying, movements, wrecks)
-  @readings.push(Reading {
-    pool_mm: List.filled_by(width, column => @hill.water.pool_mm(column)).sum() / width,
-    safety: @hill.survey().weakest()?.safety(),
-  })
+  @readings.push(Reading.new(@hill))
 }
 
 spec fn is_pitch_intact(column: Int, before: Hill, after: Hill) -> Bool {
@@ -140,10 +144,10 @@ spec fn is_pitch_intact(column: Int, before: Hill, after: Hill) -> Bool {
 fn Camp.settle_up(edit self, staying: [Party], movements: [Movement], wrecks: Size) {
   claim @takings
     == trail_fee
-      + staying.sum(party => if is_on_the_move(party, movements) { 0 } else { party.rent })
+      + staying.sum(party => if is_on_the_move(party.column, movements) { 0 } else { party.rent })
   claim @cash == old @cash + @takings
 
-  sleepers = staying.filter(party => party.drift_mm(movements) == 0)
+  sleepers = staying.filter(party => drift_mm(party.column, movements) == 0)
   night = Night { sleepers: sleepers.size, disturbed: staying.size - sleepers.size, wrecks }
   @takings = trail_fee + sleepers.sum(party => party.rent)
   @cash += @takings
@@ -159,8 +163,9 @@ fn Camp.report_night(edit self, staying: [Party], movements: [Movement], wrecks:
     @report("Landslide! It wrecks {wrecks.with_noun("tent", "tents")}.", is_alarming: true)
   } else if movements.any(movement => movement.has_slid) {
     @report("The ground slides half a metre!", is_alarming: true)
-  } else if staying.first_where(party => party.drift_mm(movements) > 0) is some(party) {
-    @report("The {party.family} woke {party.drift_mm(movements) / 10} cm downhill, and won't pay.")
+  } else if staying.first_where(party => drift_mm(party.column, movements) > 0) is some(party) {
+    cm = drift_mm(party.column, movements) / 10
+    @report("The {party.family} woke {cm} cm downhill, and won't pay.")
   } else {
     @report("The ground creeps {farthest_mm / 10} cm.")
   }

@@ -58,21 +58,21 @@ pub fn parties(hill: Hill, reputation: Reputation, seed: u32, day: Size) -> List
   })
 }
 
-// Whether a slab moved under any part of the party's tent, or spilled onto it.
-pub spec fn is_on_the_move(party: Party, movements: [Movement]) -> Bool {
-  (left, right) = (party.column - tent_reach, party.column + tent_reach)
+// Whether a slab moved under any part of the tent at this column, or spilled onto it.
+pub spec fn is_on_the_move(tent: Column, movements: [Movement]) -> Bool {
+  (left, right) = (tent - tent_reach, tent + tent_reach)
   any each in movements {
     (each.slab.head <= right and left <= each.slab.toe)
       or (each.has_slid and left <= each.slab.toe + 1 <= right)
   }
 }
 
-// Returns how far the ground at the party's tent moved in the night.
-pub fn Party.drift_mm(self, movements: [Movement]) -> Size {
-  claim (result > 0) == is_on_the_move(self, movements)
+// Returns how far the ground moved in the night, for the tent at this column.
+pub fn drift_mm(tent: Column, movements: [Movement]) -> Size {
+  claim (result > 0) == is_on_the_move(tent, movements)
 
   movements
-      .filter(each => each.slab.head - tent_reach <= @column <= each.last_column() + tent_reach)
+      .filter(each => each.slab.head - tent_reach <= tent <= each.last_column() + tent_reach)
       .map(each => each.mm)
       .max()
     else 0

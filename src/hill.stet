@@ -46,6 +46,9 @@ pub fn Hill.new(take ground: Ground) -> Hill { Hill { ground } }
 
 pub fn Hill.survey(self) -> Survey { Survey.new(@ground, @water, @works, @slickness) }
 
+// Returns the safety of the weakest slab, or none if there's no slab.
+pub fn Hill.safety(self) -> Int? { @survey().weakest()?.safety() }
+
 // Whether digging or filling here would leave a step of more than two cells to a neighbor.
 spec fn would_overstep(tool: Tool, column: Int, ground: Ground) -> Bool {
   any beside in 0..width {

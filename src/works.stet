@@ -138,6 +138,10 @@ pub spec fn lacks_just_newest(column: Int, before: Works, after: Works) -> Bool 
 
 pub fn Works.tent_count(self) -> Size { @fixtures.count(fixture => fixture.kind is :tent) }
 
+pub fn Works.tent_columns(self) -> List<Column> {
+  @fixtures.filter(fixture => fixture.kind is :tent).map(tent => tent.column)
+}
+
 pub fn Works.has_room(self, first: Int, last: Int) -> Bool {
   not @fixtures.any(fixture => fixture.blocks(first, last))
 }

@@ -1,0 +1,88 @@
+import ./camp { Camp }
+import ./ground { Ground, Stack, width }
+import ./samples
+
+fn outlook_of(camp: Camp) -> Outlook { Outlook.new(camp.hill, camp.weather, camp.day) }
+
+fn stands(camp: Camp, column: Column) -> Bool {
+  camp.hill.works.fixtures.any(fixture => fixture.kind is :tent and fixture.column == column)
+}
+
+// Passes a real day, and returns what happened, going by the news and the tally where they tell.
+fn live_a_day(edit camp: Camp) -> List<Event> {
+  eve = copy camp
+  camp.pass_day()
+  var events = List<Event>(), twin = copy eve.hill
+  for item in camp.news[eve.news.size..] {
+    events.push(:movement)
+    if item.is_alarming { events.push(:slide) }
+  }
+
+  if camp.tally.wrecks > eve.tally.wrecks { events.push(:wreck) }
+  movements = twin.pass_day(camp.rain_mm())
+  for tent in 0..width {
+    if not stands(eve, tent) { continue }
+    is_undermined = any under in tent - 2..tent + 3 {
+      movements.any(each => each.slab.covers(under))
+    }
+
+    if is_undermined or not stands(camp, tent) { events.push(:movement_of(tent)) }
+    if not stands(camp, tent) { events.push(:wreck_of(tent)) }
+  }
+
+  events
+}
+
+// Expects the next week of the real game to bring just what was foretold, and returns the outlook.
+fn check_week(start: Camp) -> Outlook {
+  foretold = outlook_of(start)
+  var camp = copy start, week = List<List<Event>>()
+  while week.size < 7 and not camp.is_over() { week.push(live_a_day(edit camp)) }
+
+  readings = camp.readings[start.readings.size..]
+  expect foretold.days.map(day => day.reading) == readings
+  expect foretold.low() == readings.filter_map(reading => reading.safety).sorted().first()
+  expect foretold.wrecks() == camp.tally.wrecks - start.tally.wrecks
+
+  var events: List<Event> = [:movement, :slide, :wreck]
+  for tent in 0..width { events.extend([Event.movement_of(tent), :wreck_of(tent)]) }
+  for event in events {
+    expect foretold.days_until(event) == week.find_where(day => day.has(event)).map(at => at + 1)
+  }
+
+  foretold
+}
+
+test "just what was foretold happens, through whole games with works that wear and grow" {
+  set_time_limit(120s)
+  seed = u32(each(1..4))
+  plan = samples.moves(seed)
+  var camp = Camp.new(seed), seen = List<Outlook>()
+  while not camp.is_over() {
+    for move in plan.filter(move => move.day == camp.day) {
+      camp.use_tool(move.tool, move.column) catch _ {}
+    }
+
+    if camp.day % 6 == 0 { seen.push(check_week(camp)) }
+    camp.pass_day()
+  }
+
+  expect seen.any(week => week.has(:wreck)) and seen.any(week => not week.has(:movement))
+  expect seen.any(week => week.has(:movement) and not week.has(:slide))
+  expect seen.any(week => week.days.count(day => day.has(:slide)) > 1)
+}
+
+test "the outlook stops at the game's last day" {
+  var camp = Camp.new(2)
+  while camp.day < days_per_game - 9 { camp.pass_day() }
+  for days in [7, 7, 6, 5, 4, 3, 2, 1, 0, 0] {
+    expect check_week(camp).days.size == days and camp.is_over() == (days == 0)
+    camp.pass_day()
+  }
+}
+
+test "bare rock has no low, and holds" {
+  rock = Hill.new(Ground.new(List.filled(width, Stack { rock: 1, soil: [] })))
+  week = Outlook.new(rock, Camp.new(2).weather, 0)
+  expect week.days.size == 7 and week.low() is none and not week.has(:movement)
+}
