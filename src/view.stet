@@ -19,7 +19,12 @@ const min_levels = 32
 const max_levels = 44
 const min_rows = text_rows + min_levels / 2
 
-const key_summary = "←→ move  ↑↓ tool  Enter use  Space play  n day  f fast  o overlay  ? help"
+const key_summary = [
+  "←→ move  ↑↓ tool",
+  "Enter use  Space play",
+  "n day  f fast  o overlay  ? help",
+]
+
 const ghost_percent = 45
 const stride = 6
 const beat_length = 100ms
@@ -60,8 +65,7 @@ fn campsite(edit app: App, levels: Size, zoom: Int) {
     scene.paint_cursor(edit canvas, app.camp.hill.ground, app.cursor)
     canvas.draw(edit frame, zoom)
     draw_news(edit frame, app.camp)
-    draw_description(edit frame, app)
-    draw_soil_count(edit frame, app.camp.hill.ground)
+    draw_captions(edit frame, app)
   })
 
   report.show(
@@ -71,7 +75,6 @@ fn campsite(edit app: App, levels: Size, zoom: Int) {
   )
   toolbar(app.tool)
   advice(app)
-  ui.label(key_summary, style: Style { dim: true })
   handle_keys(edit app)
   run_clock(edit app)
 }
@@ -178,17 +181,22 @@ fn draw_news(edit frame: Frame, camp: Camp) {
   }
 }
 
-// This and the soil count go on the bedrock.
-fn draw_description(edit frame: Frame, app: App) {
-  works = app.camp.hill.works
-  fixture = works.fixtures[works.find(app.cursor) else return]
-  text = if fixture.kind is :tent {
-    tent_status(app.camp, fixture.column)
-  } else {
-    fixture.description()
+// These go on the bedrock, which narrows toward the top. From the bottom up, its rows have room for
+// 62, 48, 40, 32, 26 and 21 characters on any hill.
+fn draw_captions(edit frame: Frame, app: App) {
+  (bottom, style) = (frame.rows - 1, caption_style(scene.rock_color))
+  for row, keys in key_summary {
+    frame.put(1, bottom - 5 + row, keys, Style { ..style, dim: true })
   }
 
-  frame.put(1, frame.rows - 2, text, caption_style(scene.rock_color))
+  frame.put(1, bottom - 1, soil_count(app.camp.hill.ground), style)
+  if description(app) is some(text) { frame.put(1, bottom, text, style) }
+}
+
+fn description(app: App) -> Text? {
+  works = app.camp.hill.works
+  fixture = works.fixtures[try works.find(app.cursor)]
+  if fixture.kind is :tent { tent_status(app.camp, fixture.column) } else { fixture.description() }
 }
 
 fn tent_status(camp: Camp, column: Column) -> Text {
@@ -200,10 +208,9 @@ fn tent_status(camp: Camp, column: Column) -> Text {
   if campers.is_waterlogged(camp.hill, column) { "{tent}: waterlogged" } else { "{tent}: vacant" }
 }
 
-fn draw_soil_count(edit frame: Frame, ground: Ground) {
+fn soil_count(ground: Ground) -> Text {
   (in_hill, carted) = (ground.cells_in_hill(), ground.carted.size)
-  text = "Soil cells: {in_hill} here + {carted} carted away = {in_hill + carted}"
-  frame.put(1, frame.rows - 1, text, caption_style(scene.rock_color))
+  "Soil cells: {in_hill} here + {carted} carted away = {in_hill + carted}"
 }
 
 fn caption_style(background: Rgb) -> Style {

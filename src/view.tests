@@ -387,3 +387,16 @@ test "in any window, q asks until the last day, and then not again until a repla
     }
   }
 }
+
+test "the keys and the captions show on any hill, and hide no soil" {
+  set_time_limit(120s)
+  camp = Camp.new(u32(each(0..30)))
+  screen = Screen(App { camp, cursor: 48 })
+  for text in ["←→ move", "Space play", "? help", "Soil cells", "a night"] {
+    expect screen.text.contains(text)
+  }
+
+  for column, stack in camp.hill.ground.stacks {
+    for level in stack.rock..stack.height() { expect screen.pixel(column, level) is not none }
+  }
+}
