@@ -1,25 +1,34 @@
 // The state of the interface. This module knows nothing about the screen.
 import ./camp { Camp }
 import ./ground { Column, width }
+import ./outlook { Outlook }
 import ./stability { Slab }
 import ./tools { Tool }
+
+const starting_cursor = 43
 
 pub type Overlay = weakest | at_cursor | hidden
 pub type Dialog = help | quit | result
 
-pub data App {
-  camp: Camp,
-  cursor: Column = 43,
-  tool: Tool = Tool.all[0],
-  overlay: Overlay = :weakest,
-  dialog: Dialog? = :help,
-  is_paused: Bool = true,
-  is_fast: Bool = false,
+pub type App {
+  pub readonly camp: Camp,
+  pub readonly cursor: Column,
+  pub readonly tool: Tool,
+  // This is kept because it's too slow to work out for every frame.
+  pub readonly outlook: Outlook,
+  pub overlay: Overlay = :weakest,
+  pub dialog: Dialog? = :help,
+  pub is_paused: Bool = true,
+  pub is_fast: Bool = false,
   // Counts the frames of the rain and the other animations.
-  beat: Size = 0,
+  pub beat: Size = 0,
 }
 
-pub fn App.new(seed: u32) -> App { App { camp: Camp.new(seed) } }
+pub fn App.new(seed: u32) -> App { App.for_camp(Camp.new(seed), Tool.all[0], starting_cursor) }
+
+pub fn App.for_camp(take camp: Camp, tool: Tool, cursor: Column) -> App {
+  App { outlook: Outlook.new(camp.hill, camp.weather, camp.day), camp, cursor, tool }
+}
 
 pub fn App.restart(edit self, seed: u32) { self = App { ..App.new(seed), dialog: none } }
 
@@ -33,6 +42,7 @@ pub fn App.day_length(self) -> Duration {
 pub fn App.pass_day(edit self) {
   wrecks = @camp.tally.wrecks
   @camp.pass_day()
+  @outlook = Outlook.new(@camp.hill, @camp.weather, @camp.day)
   if @camp.tally.wrecks > wrecks { @is_paused = true }
   if @camp.is_over() { @dialog = :result }
 }
@@ -59,8 +69,10 @@ pub fn App.slab(self) -> Slab? {
   if @overlay == :at_cursor { survey.weakest_around(@cursor) } else { survey.weakest() }
 }
 
+pub fn App.choose_tool(edit self, tool: Tool) { @tool = tool }
+
 pub fn App.cycle_tool(edit self, step: Int) {
-  @tool = Tool.all[(Int(@tool) + step).floor_mod(Tool.all.size)]
+  @choose_tool(Tool.all[(Int(@tool) + step).floor_mod(Tool.all.size)])
 }
 
 pub fn App.use_tool(edit self) {
@@ -68,7 +80,8 @@ pub fn App.use_tool(edit self) {
   claim identical(@camp, old @camp) or @camp.cash == (old @camp).cash - @tool.price
 
   // The preview is already showing the reason for a refusal.
-  @camp.use_tool(@tool, @cursor) catch _ {}
+  @camp.use_tool(@tool, @cursor) catch _ { return }
+  @outlook = Outlook.new(@camp.hill, @camp.weather, @camp.day)
 }
 
 // Returns the camp as it would be if the tool were used now, or fails with the reason why it can't

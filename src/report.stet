@@ -1,8 +1,10 @@
 // The text under the cross section: why a slab holds or slips, and charts of the last few weeks.
 import extra/term_ui as ui
 import extra/tui { Run, Style }
+import ./calendar { in_days }
 import ./camp { Camp }
 import ./hill { Hill }
+import ./outlook { Outlook }
 import ./picture { Rgb, rgb }
 import ./scene
 import ./stability { Forces, Slab, Survey }
@@ -22,8 +24,9 @@ const friction_color = rgb(0xc4a06a)
 const root_color = rgb(0x5cc05a)
 const prop_color = rgb(0xd88ae8)
 
-pub fn show(camp: Camp, title: Str, slab: Slab?) {
+pub fn show(camp: Camp, outlook: Outlook, title: Str, slab: Slab?) {
   if slab is some(shown) { verdict(title, shown, camp) } else { ui.label("{title}: none.") }
+  ahead(outlook)
   ui.row(height: :fixed(3), () => {
     ui.column(width: :fill, () => if slab is some(shown) { balance(shown.forces) })
     ui.column(() => charts(camp))
@@ -35,19 +38,48 @@ fn verdict(title: Str, slab: Slab, camp: Camp) {
   style = Style { color: scene.danger_color(safety).color(), bold: true }
   line([
     Run { text: "{title}: " },
-    Run { text: "safety {safety_text(safety)}, {outlook(safety)}. ", style },
+    Run { text: "safety {safety_text(safety)}, {condition(safety)}. ", style },
     Run { text: reason(slab, camp) },
   ])
 }
 
+// A finished game leaves this row blank.
+fn ahead(outlook: Outlook) {
+  if outlook.days.is_empty() { return ui.label("") }
+  color = if outlook.has(:slide) {
+    scene.red
+  } else if outlook.has(:movement) {
+    scene.amber
+  } else {
+    scene.green
+  }
+
+  ui.label(ahead_text(outlook), style: Style { color: color.color(), bold: true })
+}
+
+fn ahead_text(outlook: Outlook) -> Text {
+  var text = "Ahead: low {safety_or_none(outlook.low())}"
+  first_movement = outlook.days_until(:movement) else return "{text}, holds"
+  text.add(", moves {in_days(first_movement)}")
+  if outlook.days_until(:slide) is some(days) { text.add(", slides {in_days(days)}") }
+  if outlook.has(:wreck) {
+    text.add(", wrecks {outlook.wrecks().with_noun("tent", "tents")}")
+  }
+
+  text
+}
+
+pub fn safety_or_none(safety: Int?) -> Text { safety_text(safety else return "none") }
+
 // This rounds down, so a slab that is moving never reads 1.00.
 pub fn safety_text(safety: Int) -> Text { "{safety / 1000}.{(safety % 1000 / 10).zero_pad(2)}" }
 
-fn outlook(safety: Int) -> Str {
+fn condition(safety: Int) -> Str {
   if safety < 1000 { "MOVING" } else if safety < scene.close_safety { "close" } else { "holding" }
 }
 
-// Water and sliding go unmentioned below this, unless the outlook would be better without them.
+// Water and sliding go unmentioned below this, unless the slab's condition would be better without
+// them.
 const notable_percent = 5
 
 // Names whichever has cost the slab more grip.
@@ -57,7 +89,7 @@ fn reason(slab: Slab, camp: Camp) -> Text {
   slickness = hill.slickness[slab.surface]
   if max(water_percent, slickness) < notable_percent {
     if slab.safety() >= scene.close_safety { return "Its base is nearly dry." }
-    if outlook(healed(slab, hill, Water.new()).safety()) == outlook(slab.safety()) {
+    if condition(healed(slab, hill, Water.new()).safety()) == condition(slab.safety()) {
       return "It's too steep, even when dry."
     }
   }

@@ -1,6 +1,7 @@
-import ./app { App }
+import ./app { Overlay }
+import ./ground { Ground, Stack }
 import ./samples
-import ./screens { Screen }
+import ./screens { Screen, app_for }
 
 // Returns the rest of the first line that has this label.
 fn after(label: Str, text: Str) -> Str {
@@ -64,9 +65,9 @@ test "the figures, the bars and the reason are those of the overlay's slab, thro
   var seen = List<Slab>()
   for camp in [1, 2, 3].flat_map(seed => samples.snapshots(u32(seed))) {
     for app in [
-      App { camp },
-      App { camp, overlay: :at_cursor },
-      App { camp, overlay: :at_cursor, cursor: 22 },
+      app_for(camp),
+      app_for(camp, overlay: :at_cursor),
+      app_for(camp, overlay: :at_cursor, cursor: 22),
     ] {
       slab = app.slab() else panic("there's a slab")
       check_report(Screen(app).text, slab, camp.hill.slickness[slab.surface])
@@ -93,7 +94,7 @@ test "the charts show the rain that fell and is to come, and each day's pool and
 
     if day == 21 {
       rain.add("│")
-      text = Screen(App { camp }).text
+      text = Screen(app_for(camp)).text
     }
   }
 
@@ -108,12 +109,12 @@ fn neglected_camp(seed: u32, day: Size) -> Camp {
 }
 
 test "a slab that would stand if it were dry isn't said to move because it's too steep" {
-  text = Screen(App { camp: neglected_camp(14, 229) }).text
+  text = Screen(app_for(neglected_camp(14, 229))).text
   expect text.contains("0.99, MOVING") and not text.contains("too steep")
 }
 
 test "an old slide isn't blamed when the water has taken twice as much" {
-  text = Screen(App { camp: neglected_camp(0, 221) }).text
+  text = Screen(app_for(neglected_camp(0, 221))).text
   expect text.contains("Pooled water took 24%")
 }
 
@@ -158,4 +159,22 @@ test "the reason that is given for any slab stands up when its causes are taken 
   }
 
   expect blamed == Set.of(["Pooled", "Sliding", "It's", "Its"])
+}
+
+test "the outlook has its line in every overlay, in one color each for holding, creeping and sliding" {
+  (day, text, color) = each(
+    (0, "Ahead: low 1.21, holds\n", rgb(0x7df0b0)),
+    (3, "Ahead: low 0.97, moves in 7 days\n", rgb(0xffc020)),
+    (213, "Ahead: low 0.90, moves tomorrow, slides tomorrow\n", rgb(0xff4040)),
+  )
+  camp = neglected_camp(2, day)
+  for overlay in Overlay.all {
+    screen = Screen(app_for(camp, overlay))
+    expect screen.text.contains(text) and screen.styles_from("Ahead")[0].color == color.color()
+  }
+}
+
+test "the low is none where there will be no slab" {
+  rock = Hill.new(Ground.new(List.filled(80, Stack { rock: 1, soil: [] })))
+  expect ahead_text(Outlook.new(rock, Camp.new(2).weather, 0)) == "Ahead: low none, holds"
 }

@@ -48,14 +48,12 @@ pub fn paint(camp: Camp, slab: Slab?, levels: Size, beat: Size) -> Picture {
 // A slab with less safety than this is called close to slipping.
 pub const close_safety = 1100
 
+pub const red = rgb(0xff4040)
+pub const amber = rgb(0xffc020)
+pub const green = rgb(0x7df0b0)
+
 pub fn danger_color(safety: Int) -> Rgb {
-  if safety < 1000 {
-    rgb(0xff4040)
-  } else if safety < close_safety {
-    rgb(0xffc020)
-  } else {
-    rgb(0x7df0b0)
-  }
+  if safety < 1000 { red } else if safety < close_safety { amber } else { green }
 }
 
 // Washes the slab with its color, and traces its underside.

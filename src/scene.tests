@@ -1,7 +1,7 @@
 // These tests read the picture back from the whole screen, through sample games.
 import ./app { App }
 import ./samples
-import ./screens { Screen, distance }
+import ./screens { Screen, app_for, distance }
 import ./surfaces
 import ./tools
 
@@ -10,7 +10,9 @@ fn exact_safety(slab: Slab) -> F64 { F64(slab.forces.grip()) / F64(slab.forces.d
 // Expects the overlay to tint the slab's cells and no others, and to trace its underside in red if
 // it's moving, amber if it's close and green if it holds. Returns that color.
 fn check_trace(app: App, slab: Slab?, zoom: Int) -> Rgb {
-  (traced, plain) = (Screen(app, zoom), Screen(App { ..app, overlay: :hidden }, zoom))
+  var untraced = copy app
+  untraced.overlay = :hidden
+  (traced, plain) = (Screen(app, zoom), Screen(untraced, zoom))
   safety = slab.map(each => exact_safety(each)) else F64.infinity()
   color = rgb(if safety < 1.0 { 0xff4040 } else if safety < 1.1 { 0xffc020 } else { 0x7df0b0 })
   for column in 0..width {
@@ -37,7 +39,7 @@ test "the overlay traces the weakest slab, in the color of its danger" {
   var colors = List<Rgb>()
   for camp in samples.snapshots(u32(seed)) {
     weakest = camp.hill.survey().slabs().min_by(slab => exact_safety(slab))
-    colors.push_unique(check_trace(App { camp }, weakest, zoom))
+    colors.push_unique(check_trace(app_for(camp), weakest, zoom))
   }
 
   expect colors.size >= 2
@@ -49,7 +51,7 @@ test "the overlay at the cursor traces the weakest slab that is centered there, 
     for cursor in [0, 22, 43, 60] {
       near = camp.hill.survey().slabs().filter(slab => -4 <= slab.head + slab.toe - 2 * cursor <= 5)
       _ = check_trace(
-        App { camp, cursor, overlay: :at_cursor },
+        app_for(camp, overlay: :at_cursor, cursor: cursor),
         near.min_by(slab => exact_safety(slab)),
         1,
       )
@@ -137,7 +139,7 @@ fn check_cell(camp: Camp, column: Column, level: Int, pixel: Rgb) -> Seen {
 
 fn check_cross_section(camp: Camp) -> List<Seen> {
   // This tool has no outline to show.
-  screen = Screen(App { camp, overlay: :hidden, tool: :clear, cursor: 0 })
+  screen = Screen(app_for(camp, overlay: :hidden, tool: :clear, cursor: 0))
   var seen = List<Seen>()
   for column, stack in camp.hill.ground.stacks {
     for level in 0..stack.height() {

@@ -1,26 +1,48 @@
 // Renders the real view for other tests, and reads its text and its picture back.
 import extra/term_ui as ui
 import extra/tui { Frame }
-import ./app { App }
-import ./ground { width }
+import ./app { App, Overlay }
+import ./camp { Camp }
+import ./ground { Column, width }
 import ./picture { Rgb }
+import ./tools { Tool }
 import ./view
 
+// Returns the interface as it would be on this camp, with no dialog open.
+pub fn app_for(
+  take camp: Camp,
+  overlay: Overlay = :weakest,
+  tool: Tool = :tent,
+  cursor: Column = 43,
+  beat: Size = 0,
+) -> App {
+  var app = App.for_camp(camp, tool, cursor)
+  (app.overlay, app.beat, app.dialog) = (overlay, beat, none)
+  app
+}
+
 // `pixels` has a row for each level, from the bottom. A pixel is none where text covers it.
-pub type Screen { pub readonly text: Text, pixels: List<List<Rgb?>> }
+pub type Screen { pub readonly text: Text, pixels: List<List<Rgb?>>, frame: Frame }
 
 const levels = 32
 
 // Uses the smallest terminal that has this zoom.
 pub fn Screen.new(take app: App, zoom: Int = 1) -> Screen {
   var session = ui.Session.new((width * zoom, 8 + levels * zoom / 2))
-  var shown = App { ..app, dialog: none }
-  frame = session.render((edit provider) => with ui.View = edit provider { view.show(edit shown) })
-  Screen { text: frame.text(), pixels: read_picture(frame, zoom) }
+  frame = session.render((edit provider) => with ui.View = edit provider { view.show(edit app) })
+  Screen { text: frame.text(), pixels: read_picture(frame, zoom), frame }
 }
 
 pub fn Screen.pixel(self, column: Int, level: Int) -> Rgb? {
   try (try @pixels.get(level)).get(column)
+}
+
+// Returns the style of each character in the first line that has this label, from the label on.
+pub fn Screen.styles_from(self, label: Str) -> List<tui.Style> {
+  lines = @text.lines()
+  row = lines.find_where(line => line.contains(label)) else panic("the screen has no {label}")
+  styles = @frame.runs()[row].flat_map(run => List.filled(run.text.char_count(), run.style))
+  copy styles[lines[row].cut_text(label).0.char_count()..]
 }
 
 // The picture starts below the header.

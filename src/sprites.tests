@@ -1,6 +1,5 @@
-import ./app { App }
 import ./camp { Camp }
-import ./screens { Screen }
+import ./screens { Screen, app_for }
 
 const pole_colors = [rgb(0xd8261c), rgb(0xffffff)]
 
@@ -32,7 +31,7 @@ test "a pole is drawn upright at first, and leans ever farther downhill as its g
   while not camp.is_over() {
     if camp.day == 0 or camp.news.last()?.day == camp.day {
       // On this beat no cloud, which is as white as a stripe, is behind the highest pole.
-      screen = Screen(App { camp, overlay: :hidden, tool: :clear, cursor: 0, beat: 160 })
+      screen = Screen(app_for(camp, overlay: :hidden, tool: :clear, cursor: 0, beat: 160))
       for pole in camp.hill.works.fixtures {
         :pole(crept_mm) = pole.kind else continue
         leans.push(
@@ -52,7 +51,7 @@ test "a pole is drawn upright at first, and leans ever farther downhill as its g
 test "the poles show that the opening storm has set the hill creeping, however slightly" {
   var camp = Camp.new(24)
   for _ in 0..28 { camp.pass_day() }
-  screen = Screen(App { camp, overlay: :hidden, tool: :clear, cursor: 0, beat: 160 })
+  screen = Screen(app_for(camp, overlay: :hidden, tool: :clear, cursor: 0, beat: 160))
   expect camp.hill.works.fixtures.any(fixture => fixture.column == 38 and fixture.kind == :pole(40))
   expect drawn_lean(screen, 38, camp.hill.ground.height(38)) == 1
 }

@@ -70,6 +70,7 @@ fn campsite(edit app: App, levels: Size, zoom: Int) {
 
   report.show(
     app.camp,
+    app.outlook,
     if app.overlay == :at_cursor { "Slab at the cursor" } else { "Weakest slab" },
     slab,
   )
@@ -102,7 +103,7 @@ fn handle_keys(edit app: App) {
   if ui.is_pressed(:char('q')) { dialogs.request_quit(edit app) }
   if app.camp.is_over() { dialogs.offer_new_game(edit app) }
   for tool in Tool.all {
-    if ui.is_pressed(:char(tool_key(tool))) { app.tool = tool }
+    if ui.is_pressed(:char(tool_key(tool))) { app.choose_tool(tool) }
   }
 }
 

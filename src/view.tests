@@ -1,11 +1,11 @@
 // A Session runs the view with no terminal.
 import ./samples
-import ./screens { Screen }
+import ./screens { Screen, app_for }
 
 type Player { app: App, session: ui.Session }
 
 fn Player.new(size: (Int, Int) = (80, 24)) -> Player {
-  Player { app: App { ..App.new(1), dialog: none }, session: ui.Session.new(size) }
+  Player { app: app_for(Camp.new(1)), session: ui.Session.new(size) }
 }
 
 // Returns the text on the screen after these keys are typed.
@@ -100,7 +100,7 @@ test "a tent goes unbooked and unlit for just as long as it's waterlogged" {
       if is_booked and turned_away.has(column) { booked_since += 1 }
       if not is_full and camp.day % 28 != 0 { continue }
 
-      screen = Screen(App { camp, cursor: column })
+      screen = Screen(app_for(camp, cursor: column))
       expect screen.text.contains("a night: waterlogged") == is_full
       expect screen.text.contains("a night: the ") == is_booked
       expect (screen.pixel(column, camp.hill.ground.height(column)) == rgb(0xfffbd0)) == is_booked
@@ -186,7 +186,7 @@ test "the same moves give the same six years, slides and all, however they're pl
   (opening, ending) = (unwatched[0], unwatched[unwatched.size - 1])
   expect ending.tally.wrecks > 0
 
-  var player = Player { ..Player(size), app: App { ..App.new(u32(seed)), dialog: none } }
+  var player = Player { ..Player(size), app: app_for(Camp.new(u32(seed))) }
   for move in samples.moves(u32(seed)) {
     player.reach_day(move.day, pace)
     player.make(move)
@@ -391,7 +391,7 @@ test "in any window, q asks until the last day, and then not again until a repla
 test "the keys and the captions show on any hill, and hide no soil" {
   set_time_limit(120s)
   camp = Camp.new(u32(each(0..30)))
-  screen = Screen(App { camp, cursor: 48 })
+  screen = Screen(app_for(camp, cursor: 48))
   for text in ["←→ move", "Space play", "? help", "Soil cells", "a night"] {
     expect screen.text.contains(text)
   }
@@ -399,4 +399,23 @@ test "the keys and the captions show on any hill, and hide no soil" {
   for column, stack in camp.hill.ground.stacks {
     for level in stack.rock..stack.height() { expect screen.pixel(column, level) is not none }
   }
+}
+
+test "the outlook is about the days to come, and not today" {
+  var player = Player.on_hill_2()
+  expect player.press("n".repeat(9)).contains("Ahead: low 0.97, moves tomorrow\n")
+  screen = player.press("nnn")
+  expect screen.contains("safety 0.99, MOVING") and screen.contains("Ahead: low 1.00, holds\n")
+}
+
+test "the outlook ends with the game" {
+  set_time_limit(120s)
+  var player = Player.on_hill_2()
+  eve = player.press("n".repeat(670))
+  expect eve.contains("Year 6, winter 27") and eve.contains("Ahead: low 1.18, holds\n")
+
+  result = player.press("n")
+  expect result.contains("Savings              $1,976") and not result.contains("Ahead")
+  expect not player.press("\r").contains("Ahead")
+  expect player.press("r").contains("Ahead: low 1.21, holds\n")
 }
