@@ -2,7 +2,7 @@
 import extra/term_ui as ui
 import extra/tui { Run, Style }
 import ./calendar { in_days }
-import ./camp { Camp }
+import ./camp { Camp, Reading }
 import ./hill { Hill }
 import ./outlook { Outlook }
 import ./picture { Rgb, rgb }
@@ -12,7 +12,6 @@ import ./water { Water }
 
 const bar_columns = 30
 const past_days = 21
-const forecast_days = 7
 
 // The values at which the charts are full.
 const full_rain_mm = 50
@@ -23,13 +22,15 @@ const full_risk_safety = 1000
 const friction_color = rgb(0xc4a06a)
 const root_color = rgb(0x5cc05a)
 const prop_color = rgb(0xd88ae8)
+const rain_color = rgb(0x9cc4f0)
+const to_come_color = rgb(0x262a33)
 
 pub fn show(camp: Camp, outlook: Outlook, title: Str, slab: Slab?) {
   if slab is some(shown) { verdict(title, shown, camp) } else { ui.label("{title}: none.") }
-  ahead(outlook)
+  ahead_line(outlook)
   ui.row(height: :fixed(3), () => {
     ui.column(width: :fill, () => if slab is some(shown) { balance(shown.forces) })
-    ui.column(() => charts(camp))
+    ui.column(() => charts(camp, outlook))
   })
 }
 
@@ -44,7 +45,7 @@ fn verdict(title: Str, slab: Slab, camp: Camp) {
 }
 
 // A finished game leaves this row blank.
-fn ahead(outlook: Outlook) {
+fn ahead_line(outlook: Outlook) {
   if outlook.days.is_empty() { return ui.label("") }
   color = if outlook.has(:slide) {
     scene.red
@@ -145,31 +146,39 @@ fn bar(name: Str, kg: Int, shares: [Share], full_kg: Int) {
 fn tonnes(kg: Int) -> Text { "{kg / 1000}.{kg % 1000 / 100}" }
 
 // The three charts share their days, which shows how far the danger lags behind the rain.
-fn charts(camp: Camp) {
-  readings = camp.readings.last_items(past_days)
-  rain = List.filled_by(past_days + forecast_days, index => {
-    spark(camp.weather.rain_mm(camp.day + 1 - past_days + index), full_rain_mm)
+fn charts(camp: Camp, outlook: Outlook) {
+  (past, ahead) = (camp.readings.last_items(past_days), outlook.days.map(day => day.reading))
+  rain = List.filled_by(past_days + ahead.size, index => {
+    rain_bar(camp.weather.rain_mm(camp.day + 1 - past_days + index))
   })
 
-  line([
-    Run { text: "Rain " },
-    colored(rain[..past_days].join(""), rgb(0x9cc4f0)),
-    Run { text: "│" },
-    colored(rain[past_days..].join(""), rgb(0x9cc4f0)),
-  ])
+  chart("Rain", rain[..past_days], rain[past_days..])
+  chart("Pool", past.map(pool_bar), ahead.map(pool_bar))
+  chart("Risk", past.map(risk_bar), ahead.map(risk_bar))
+}
 
-  padding = " ".repeat(past_days - readings.size)
-  var pool: List<Run> = [Run { text: "Pool {padding}" }]
-  var risk: List<Run> = [Run { text: "Risk {padding}" }]
-  for reading in readings {
-    safety = reading.safety else no_risk_safety
-    pool.push(colored(spark(reading.pool_mm, full_pool_mm), scene.water_color))
-    risk_spark = spark(no_risk_safety - safety, no_risk_safety - full_risk_safety)
-    risk.push(colored(risk_spark, scene.danger_color(safety)))
+fn chart(name: Str, past: [Run], to_come: [Run]) {
+  var runs: List<Run> = [Run { text: "{name} {" ".repeat(past_days - past.size)}" }]
+  runs.extend(past)
+  runs.push(Run { text: "│" })
+  for day in to_come {
+    style = Style { ..day.style, background: to_come_color.color(), dim: true }
+    runs.push(Run { text: day.text, style })
   }
 
-  line(pool + [Run { text: "│to come", style: Style { dim: true } }])
-  line(risk + [Run { text: "│", style: Style { dim: true } }])
+  line(runs)
+}
+
+fn rain_bar(mm: Size) -> Run { colored(spark(mm, full_rain_mm), rain_color) }
+
+fn pool_bar(reading: Reading) -> Run {
+  colored(spark(reading.pool_mm, full_pool_mm), scene.water_color)
+}
+
+fn risk_bar(reading: Reading) -> Run {
+  safety = reading.safety else no_risk_safety
+  height = spark(no_risk_safety - safety, no_risk_safety - full_risk_safety)
+  colored(height, scene.danger_color(safety))
 }
 
 fn spark(value: Int, full: Int) -> Str {

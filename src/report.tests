@@ -85,21 +85,25 @@ test "the charts show the rain that fell and is to come, and each day's pool and
     fallen = camp.hill.water.fallen
     camp.pass_day()
     rain.add(spark((camp.hill.water.fallen - fallen) / (80 * 500), 50))
-    if day <= 21 {
-      pool.add(spark(camp.hill.water.columns.sum(each => each.pool / 50) / 80, 2400))
-      risk.add(
-        spark(1320 - (camp.hill.survey().weakest()?.safety() else panic("there are slabs")), 320)
-      )
-    }
+    pool.add(spark(camp.hill.water.columns.sum(each => each.pool / 50) / 80, 2400))
+    risk.add(
+      spark(1320 - (camp.hill.survey().weakest()?.safety() else panic("there are slabs")), 320)
+    )
 
     if day == 21 {
-      rain.add("│")
+      (rain, pool, risk) = ("{rain}│", "{pool}│", "{risk}│")
       text = Screen(app_for(camp)).text
     }
   }
 
   expect after("Rain ", text).trim_end() == rain.trim_end() and not rain.trim_end().ends_with("│")
-  expect text.contains("Pool {pool}│") and text.contains("Risk {risk}│")
+  expect after("Pool ", text) == pool and after("Risk ", text) == risk
+}
+
+test "days to come look different from days past, even with no colors" {
+  days = Screen(app_for(neglected_camp(2, 30))).styles_from(each("Rain ", "Pool ", "Risk "))
+  expect days[5..26].all(style => not style.dim and style.background == :usual)
+  expect days[27..34].all(style => style.dim and style.background != :usual)
 }
 
 fn neglected_camp(seed: u32, day: Size) -> Camp {

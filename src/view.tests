@@ -408,14 +408,26 @@ test "the outlook is about the days to come, and not today" {
   expect screen.contains("safety 0.99, MOVING") and screen.contains("Ahead: low 1.00, holds\n")
 }
 
+data Chart { past: Text, to_come: Text }
+
+fn chart(name: Str, screen: Str) -> Chart {
+  line = (screen.cut_text(" {name} ").1 else panic("there's no {name} chart")).cut('\n').0
+  (past, some(to_come)) = line.cut_text("│") else panic("a chart has a bar for today")
+  Chart { past, to_come }
+}
+
 test "the outlook ends with the game" {
   set_time_limit(120s)
   var player = Player.on_hill_2()
   eve = player.press("n".repeat(670))
   expect eve.contains("Year 6, winter 27") and eve.contains("Ahead: low 1.18, holds\n")
+  for name in ["Pool", "Risk"] { expect chart(name, eve).to_come.char_count() == 1 }
+  expect chart("Rain", eve).to_come.char_count() <= 1
 
   result = player.press("n")
   expect result.contains("Savings              $1,976") and not result.contains("Ahead")
-  expect not player.press("\r").contains("Ahead")
+  behind = player.press("\r")
+  expect not behind.contains("Ahead")
+  for name in ["Rain", "Pool", "Risk"] { expect chart(name, behind).to_come == "" }
   expect player.press("r").contains("Ahead: low 1.21, holds\n")
 }
