@@ -64,3 +64,11 @@ pub fn Outlook.days_until(self, event: Event) -> Int? {
 }
 
 pub fn Outlook.has(self, event: Event) -> Bool { @days_until(event) is not none }
+
+pub type Danger = movement | wreck
+
+// Returns the worst that will happen to the tent at this column, and how many days off that is.
+pub fn Outlook.danger_to(self, tent: Column) -> (Danger, Int)? {
+  if @days_until(:wreck_of(tent)) is some(days) { return (:wreck, days) }
+  (:movement, try @days_until(:movement_of(tent)))
+}

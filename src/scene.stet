@@ -1,7 +1,9 @@
 // Paints the cross section.
+import extra/tui { Run, Style }
 import ./calendar { Season, season_of }
 import ./camp { Camp }
 import ./ground { Column, Ground, Soil, cell_mm, width }
+import ./outlook { Danger }
 import ./picture { Picture, Rgb, rgb }
 import ./sprites
 import ./stability { Slab }
@@ -54,6 +56,16 @@ pub const green = rgb(0x7df0b0)
 
 pub fn danger_color(safety: Int) -> Rgb {
   if safety < 1000 { red } else if safety < close_safety { amber } else { green }
+}
+
+// What goes over a tent that is at risk.
+pub fn mark(danger: Danger) -> Run {
+  (text, ink, paper) = match danger {
+    :movement => ("!", black, amber)
+    :wreck => ("X", white, red)
+  }
+
+  Run { text, style: Style { color: ink.color(), background: paper.color(), bold: true } }
 }
 
 // Washes the slab with its color, and traces its underside.

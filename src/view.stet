@@ -3,7 +3,7 @@ import extra/term_ui as ui
 import extra/tui { Frame, Run, Style }
 import ./app { App }
 import ./calendar
-import ./camp { Camp }
+import ./camp { Camp, News }
 import ./campers
 import ./dialogs
 import ./ground { Column, Ground, width }
@@ -12,6 +12,7 @@ import ./report
 import ./scene
 import ./sprites
 import ./tools { Tool }
+import ./works { tent_reach }
 
 // The rows that aren't part of the cross section.
 const text_rows = 8
@@ -64,7 +65,9 @@ fn campsite(edit app: App, levels: Size, zoom: Int) {
     paint_ghost(edit canvas, app)
     scene.paint_cursor(edit canvas, app.camp.hill.ground, app.cursor)
     canvas.draw(edit frame, zoom)
-    draw_news(edit frame, app.camp)
+    news = recent_news(app.camp)
+    draw_marks(edit frame, app, news, zoom)
+    draw_news(edit frame, news)
     draw_captions(edit frame, app)
   })
 
@@ -172,14 +175,37 @@ fn advice(app: App) {
   ui.label(text)
 }
 
-// The latest news goes in the sky, which is empty above the foot of the hill.
-fn draw_news(edit frame: Frame, camp: Camp) {
-  recent = camp.news.last_items(news_rows).filter(item => camp.day - item.day < news_days)
-  for row, item in recent {
-    text = " {item.text} "
+fn recent_news(camp: Camp) -> List<News> {
+  camp.news.last_items(news_rows).filter(item => camp.day - item.day < news_days)
+}
+
+// The news goes in the sky, which is empty above the foot of the hill.
+fn draw_news(edit frame: Frame, news: [News]) {
+  for row, item in news {
     background = if item.is_alarming { rgb(0xa82020) } else { rgb(0x20242c) }
-    frame.put(frame.columns - text.char_count(), row, text, caption_style(background))
+    frame.put(news_start(item, frame), row, " {item.text} ", caption_style(background))
   }
+}
+
+fn news_start(item: News, frame: Frame) -> Int { frame.columns - item.text.char_count() - 2 }
+
+// A mark goes just above its tent. On raised ground it drops below the news, but never into the
+// soil.
+fn draw_marks(edit frame: Frame, app: App, news: [News], zoom: Int) {
+  for tent in app.camp.hill.works.tent_columns() {
+    (danger, _) = app.outlook.danger_to(tent) else continue
+    (mark, floor) = (scene.mark(danger), app.camp.hill.ground.height(tent))
+    var row = max(row_above(floor + tent_reach, frame, zoom), 0)
+    while news.get(row) is some(item) and news_start(item, frame) <= tent * zoom { row += 1 }
+
+    lowest = row_above(floor - 1, frame, zoom)
+    frame.put(tent * zoom, min(row, lowest), mark.text.repeat(zoom), mark.style)
+  }
+}
+
+// Returns the lowest row of the picture that is wholly above this level.
+fn row_above(level: Int, frame: Frame, zoom: Int) -> Int {
+  frame.rows - 1 - ((level + 1) * zoom).ceil_div(2)
 }
 
 // These go on the bedrock, which narrows toward the top. From the bottom up, its rows have room for
@@ -197,7 +223,12 @@ fn draw_captions(edit frame: Frame, app: App) {
 fn description(app: App) -> Text? {
   works = app.camp.hill.works
   fixture = works.fixtures[try works.find(app.cursor)]
-  if fixture.kind is :tent { tent_status(app.camp, fixture.column) } else { fixture.description() }
+  if fixture.kind is not :tent { return fixture.description() }
+  status = tent_status(app.camp, fixture.column)
+  match app.outlook.danger_to(fixture.column) else return status {
+    (:movement, days) => "{status}, moves {calendar.in_days(days)}"
+    (:wreck, days) => "{status}, wrecked {calendar.in_days(days)}"
+  }
 }
 
 fn tent_status(camp: Camp, column: Column) -> Text {

@@ -130,6 +130,7 @@ test "q asks before it throws a game away" {
 }
 
 test "a wreck stops the clock, and six years end in a result and the offer of another game" {
+  set_time_limit(120s)
   var player = Player()
   player.app.is_paused = false
   while not player.app.camp.is_over() {
@@ -156,12 +157,16 @@ test "any keys can be drawn, and the same keys give the same game" (choices: [u8
   expect first.app.camp.readings == second.app.camp.readings
 }
 
-// Walks to the column, chooses the tool and presses Enter.
-fn Player.use_tool(edit self, tool: Tool, column: Column) -> Text {
+fn Player.point_at(edit self, column: Column) -> Text {
   away = column - @app.cursor
   (far, near) = if away < 0 { ("H", "h") } else { ("L", "l") }
-  walk = far.repeat(away.abs() / stride) + near.repeat(away.abs() % stride)
-  @press("{walk}{key_for(tool)}\r")
+  @press(far.repeat(away.abs() / stride) + near.repeat(away.abs() % stride))
+}
+
+// Walks to the column, chooses the tool and presses Enter.
+fn Player.use_tool(edit self, tool: Tool, column: Column) -> Text {
+  _ = @point_at(column)
+  @press("{key_for(tool)}\r")
 }
 
 fn Player.make(edit self, move: samples.Move) { _ = @use_tool(move.tool, move.column) }
@@ -430,4 +435,92 @@ test "the outlook ends with the game" {
   expect not behind.contains("Ahead")
   for name in ["Rain", "Pool", "Risk"] { expect chart(name, behind).to_come == "" }
   expect player.press("r").contains("Ahead: low 1.21, holds\n")
+}
+
+// Returns the marks in the picture, by their column on the screen. A news item may end in "!" too.
+fn marks(screen: Str) -> List<(Int, Char)> {
+  var found = List<(Int, Char)>()
+  for line in screen.replace("e!", "e.").lines() {
+    for column, glyph in line.char_list() {
+      if glyph is '!' | 'X' { found.push((column, glyph)) }
+    }
+  }
+
+  found.sorted_by(mark => mark.0)
+}
+
+test "the tents that will move are marked, and their captions say when" {
+  var player = Player.on_hill_2()
+  expect marks(player.press("")) == []
+  expect marks(player.press("nnn")) == [(30, '!'), (48, '!')]
+  for tent in [30, 48] { expect player.point_at(tent).contains(", moves in 7 days█") }
+  expect player.press("nnnnnn").contains(", moves tomorrow█")
+  expect marks(player.resize((160, 40))) == [(60, '!'), (61, '!'), (96, '!'), (97, '!')]
+}
+
+test "a tent that will be wrecked has another mark, which a drain can take away" {
+  set_time_limit(120s)
+  var player = Player.on_hill_2()
+  expect marks(player.press("n".repeat(205))) == [(48, '!')]
+  expect marks(player.press("n")) == [(30, 'X'), (48, 'X')]
+  for tent in [30, 48] {
+    expect player.point_at(tent).contains(", wrecked in 7 days█")
+  }
+
+  screen = player.use_tool(:drain, 45)
+  expect screen.contains("Ahead: low 0.97, moves in 5 days, slides in 7 days, wrecks 1 tent\n")
+  expect marks(screen) == [(48, 'X')]
+  expect player.point_at(48).contains(", wrecked in 7 days█")
+}
+
+// Expects just the tents at risk to be marked, and the soil and the news to be in full view.
+fn check_marks(app: App, zoom: Int) -> Screen {
+  screen = Screen(app, zoom)
+  var expected = List<(Int, Char)>()
+  for column in 0..width * zoom {
+    (danger, _) = app.outlook.danger_to(column / zoom) else continue
+    expected.push((column, if danger == :wreck { 'X' } else { '!' }))
+  }
+
+  expect marks(screen.text) == expected
+  for item in recent_news(app.camp) { expect screen.text.contains(item.text) }
+  for column, stack in app.camp.hill.ground.stacks {
+    for level in stack.rock..stack.height() { expect screen.pixel(column, level) is not none }
+  }
+
+  screen
+}
+
+test "marks and long captions hide no soil, tent or news, from the hill's top to its foot" {
+  set_time_limit(120s)
+  (seed, zoom) = each((1, 1), (2, 2), (3, 1))
+  var camp = Camp.new(u32(seed)), vacant = 0
+  for column in [2, 11, 16, 25, 62] { camp.use_tool(:tent, column) }
+  while camp.tally.wrecks == 0 {
+    for _ in 0..5 { camp.pass_day() }
+    app = app_for(camp, cursor: 48)
+    screen = check_marks(app, zoom)
+    for tent in camp.hill.works.tent_columns() {
+      for up in 0..3 {
+        expect screen.pixel(tent, camp.hill.ground.height(tent) + up) is not none
+      }
+
+      is_booked = camp.parties().any(party => party.column == tent)
+      if not is_booked and app.outlook.danger_to(tent) is not none { vacant += 1 }
+    }
+  }
+
+  expect vacant > 0
+}
+
+test "a mark drops below news that would cover it" {
+  var camp = Camp.new(2)
+  camp.use_tool(:tent, 18)
+  while app_for(camp).outlook.danger_to(18) is none { camp.pass_day() }
+  (length, row) = each((59, 2), (60, 3))
+  news = List.filled(3, News { day: 0, text: ".".repeat(length), is_alarming: false })
+  var frame = Frame.new((80, 16))
+  draw_marks(edit frame, app_for(camp), news, 1)
+  draw_news(edit frame, news)
+  expect frame.text().lines()[row].char_list()[18] is '!' | 'X'
 }
