@@ -1,4 +1,5 @@
 // The state of the interface. This module knows nothing about the screen.
+import ./advice { Advice }
 import ./camp { Camp }
 import ./ground { Column, width }
 import ./outlook { Outlook }
@@ -14,8 +15,9 @@ pub type App {
   pub readonly camp: Camp,
   pub readonly cursor: Column,
   pub readonly tool: Tool,
-  // This is kept because it's too slow to work out for every frame.
+  // These two are kept because they're too slow to work out for every frame.
   pub readonly outlook: Outlook,
+  pub readonly advice: Advice,
   pub overlay: Overlay = :weakest,
   pub dialog: Dialog? = :help,
   pub is_paused: Bool = true,
@@ -27,7 +29,9 @@ pub type App {
 pub fn App.new(seed: u32) -> App { App.for_camp(Camp.new(seed), Tool.all[0], starting_cursor) }
 
 pub fn App.for_camp(take camp: Camp, tool: Tool, cursor: Column) -> App {
-  App { outlook: Outlook.new(camp.hill, camp.weather, camp.day), camp, cursor, tool }
+  outlook = Outlook.new(camp.hill, camp.weather, camp.day)
+  advice = Advice.new(camp, outlook, tool, cursor)
+  App { camp, cursor, tool, outlook, advice }
 }
 
 pub fn App.restart(edit self, seed: u32) { self = App { ..App.new(seed), dialog: none } }
@@ -42,7 +46,7 @@ pub fn App.day_length(self) -> Duration {
 pub fn App.pass_day(edit self) {
   wrecks = @camp.tally.wrecks
   @camp.pass_day()
-  @outlook = Outlook.new(@camp.hill, @camp.weather, @camp.day)
+  @look_ahead()
   if @camp.tally.wrecks > wrecks { @is_paused = true }
   if @camp.is_over() { @dialog = :result }
 }
@@ -55,6 +59,7 @@ pub fn App.step_one_day(edit self) {
 
 pub fn App.move_cursor(edit self, columns: Int) {
   @cursor = (@cursor + columns).clamp(0, width - 1)
+  @advice = Advice.new(@camp, @outlook, @tool, @cursor)
 }
 
 pub fn App.next_overlay(edit self) {
@@ -69,7 +74,10 @@ pub fn App.slab(self) -> Slab? {
   if @overlay == :at_cursor { survey.weakest_around(@cursor) } else { survey.weakest() }
 }
 
-pub fn App.choose_tool(edit self, tool: Tool) { @tool = tool }
+pub fn App.choose_tool(edit self, tool: Tool) {
+  @tool = tool
+  @advice = Advice.new(@camp, @outlook, @tool, @cursor)
+}
 
 pub fn App.cycle_tool(edit self, step: Int) {
   @choose_tool(Tool.all[(Int(@tool) + step).floor_mod(Tool.all.size)])
@@ -81,13 +89,10 @@ pub fn App.use_tool(edit self) {
 
   // The preview is already showing the reason for a refusal.
   @camp.use_tool(@tool, @cursor) catch _ { return }
-  @outlook = Outlook.new(@camp.hill, @camp.weather, @camp.day)
+  @look_ahead()
 }
 
-// Returns the camp as it would be if the tool were used now, or fails with the reason why it can't
-// be.
-pub fn App.preview(self) -> Camp {
-  var trial = copy @camp
-  trial.use_tool(@tool, @cursor)
-  trial
+fn App.look_ahead(edit self) {
+  @outlook = Outlook.new(@camp.hill, @camp.weather, @camp.day)
+  @advice = Advice.new(@camp, @outlook, @tool, @cursor)
 }

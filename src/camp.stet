@@ -90,6 +90,11 @@ pub fn Camp.is_under_way(self) -> Bool { (@day > 0 or @has_used_tool) and not @i
 
 pub fn Camp.rain_mm(self) -> Size { @weather.rain_mm(@day) }
 
+pub fn Camp.refusal(self, tool: Tool, column: Column) -> Refusal? {
+  if @is_over() { return :game_over }
+  if tool.price > @cash { :too_costly } else { @hill.refusal(tool, column) }
+}
+
 pub fn Camp.use_tool(edit self, tool: Tool, column: Column) {
   claim if fails { identical(self, old self) } else { @cash == old @cash - tool.price }
   claim if succeeds { @is_under_way() }
@@ -102,8 +107,7 @@ pub fn Camp.use_tool(edit self, tool: Tool, column: Column) {
       and is_work_of(tool, column, (old @hill).works, @hill.works)
   }
 
-  if @is_over() { fail Refusal.game_over }
-  if tool.price > @cash { fail Refusal.too_costly }
+  if @refusal(tool, column) is some(reason) { fail reason }
   @hill.apply(tool, column)
   @cash -= tool.price
   @has_used_tool = true

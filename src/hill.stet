@@ -49,6 +49,11 @@ pub fn Hill.survey(self) -> Survey { Survey.new(@ground, @water, @works, @slickn
 // Returns the safety of the weakest slab, or none if there's no slab.
 pub fn Hill.safety(self) -> Int? { @survey().weakest()?.safety() }
 
+// The same, if every tree had its full roots today.
+pub fn Hill.grown_safety(self) -> Int? {
+  Survey.new(@ground, @water, @works.with_grown_trees(), @slickness).weakest()?.safety()
+}
+
 // Whether digging or filling here would leave a step of more than two cells to a neighbor.
 spec fn would_overstep(tool: Tool, column: Int, ground: Ground) -> Bool {
   any beside in 0..width {

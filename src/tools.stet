@@ -11,6 +11,18 @@ pub table Tool | title: Str | price: Size | purpose: Str {
   clear        | "Clear"    | 0           | "Take away what is here. There's no refund."
 }
 
+// This stands in for a tool's purpose where that would crowd out its figures.
+pub table short_purpose(tool: Tool) -> Str {
+  :tent  => "Cut a platform and pitch a tent."
+  :drain => "Drill a pipe in. It silts up."
+  :tree  => "Plant a tree. Its roots need years."
+  :prop  => "Drive a timber pile. It rots."
+  :pole  => "Set a pole, which leans with creep."
+  :dig   => "Cart off one cell."
+  :fill  => "Bring back one cell."
+  :clear => "Take this away, with no refund."
+}
+
 pub table Refusal | message: Str {
   game_over       | "The six years are over. r replays this hill, and a tries another."
   too_costly      | "You can't afford that yet."

@@ -1,6 +1,7 @@
 // What the screen shows, and what each key does.
 import extra/term_ui as ui
 import extra/tui { Frame, Run, Style }
+import ./advice { Advice, Change, Effect }
 import ./app { App }
 import ./calendar
 import ./camp { Camp, News }
@@ -8,10 +9,10 @@ import ./campers
 import ./dialogs
 import ./ground { Column, Ground, width }
 import ./picture { Picture, Rgb, rgb }
-import ./report
+import ./report { safety_or_none }
 import ./scene
 import ./sprites
-import ./tools { Tool }
+import ./tools { Tool, short_purpose }
 import ./works { tent_reach }
 
 // The rows that aren't part of the cross section.
@@ -78,18 +79,19 @@ fn campsite(edit app: App, levels: Size, zoom: Int) {
     slab,
   )
   toolbar(app.tool)
-  advice(app)
+  advice_line(app.tool, app.advice, width * zoom)
   handle_keys(edit app)
   run_clock(edit app)
 }
 
 // Shows faintly what the tool would build.
 fn paint_ghost(edit canvas: Picture, app: App) {
-  trial = app.preview() catch _ { return }
+  if app.advice.refusal is not none { return }
+  trial = app.advice.effect else return
   fixture = trial.hill.works.fixtures.last() else return
   if app.camp.hill.works.fixtures.has(fixture) { return }
   var finished = copy canvas
-  sprites.paint(edit finished, trial.hill, fixture, calendar.season_of(trial.day), app.beat)
+  sprites.paint(edit finished, trial.hill, fixture, calendar.season_of(app.camp.day), app.beat)
   canvas.blend(finished, ghost_percent)
 }
 
@@ -157,22 +159,33 @@ fn toolbar(chosen: Tool) {
 }
 
 // Says what the tool would do at the cursor, or why it can't be used there.
-fn advice(app: App) {
-  price = "${app.tool.price}"
-  trial = app.preview() catch refusal {
+fn advice_line(tool: Tool, advice: Advice, columns: Int) {
+  (price, figures) = ("${tool.price}", advice.effect.map(figures_text) else "")
+  if advice.refusal is some(refusal) {
     return ui.label(
-      if refusal == :game_over { refusal.message } else { "{price}: {refusal.message}" },
+      if refusal == :game_over { refusal.message } else { "{price}: {refusal.message}{figures}" },
       style: Style { color: :yellow },
     )
   }
 
-  var text = "{price}: {app.tool.purpose}"
-  if app.camp.hill.survey().weakest() is some(now) and trial.hill.survey().weakest() is some(then) {
-    (before, after) = (report.safety_text(now.safety()), report.safety_text(then.safety()))
-    if before != after { text.add(" Safety {before} → {after}") }
+  texts = ["{price}: {tool.purpose}{figures}", "{price}: {short_purpose(tool)}{figures}"]
+  ui.label(texts.first_where(text => text.char_count() <= columns) else "{price}:{figures}")
+}
+
+fn figures_text(effect: Effect) -> Text {
+  var text = ""
+  if (effect.safety.without_tool, effect.safety.with_tool) is (some(now), some(then))
+      and report.safety_text(now) != report.safety_text(then) {
+    text.add(change_text("Safety", effect.safety))
   }
 
-  ui.label(text)
+  text.add(change_text("Low", effect.low))
+  if effect.grown is some(grown) { text.add(change_text("Grown", grown)) }
+  text
+}
+
+fn change_text(name: Str, change: Change) -> Text {
+  "  {name} {safety_or_none(change.without_tool)} → {safety_or_none(change.with_tool)}"
 }
 
 fn recent_news(camp: Camp) -> List<News> {

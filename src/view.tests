@@ -432,7 +432,7 @@ test "the outlook ends with the game" {
   result = player.press("n")
   expect result.contains("Savings              $1,976") and not result.contains("Ahead")
   behind = player.press("\r")
-  expect not behind.contains("Ahead")
+  expect not behind.contains("Ahead") and not behind.contains("Low")
   for name in ["Rain", "Pool", "Risk"] { expect chart(name, behind).to_come == "" }
   expect player.press("r").contains("Ahead: low 1.21, holds\n")
 }
@@ -467,7 +467,8 @@ test "a tent that will be wrecked has another mark, which a drain can take away"
     expect player.point_at(tent).contains(", wrecked in 7 days█")
   }
 
-  screen = player.use_tool(:drain, 45)
+  expect player.advice_for(:drain, 45).contains("Low 0.83 → 0.97")
+  screen = player.press("\r")
   expect screen.contains("Ahead: low 0.97, moves in 5 days, slides in 7 days, wrecks 1 tent\n")
   expect marks(screen) == [(48, 'X')]
   expect player.point_at(48).contains(", wrecked in 7 days█")
@@ -523,4 +524,105 @@ test "a mark drops below news that would cover it" {
   draw_marks(edit frame, app_for(camp), news, 1)
   draw_news(edit frame, news)
   expect frame.text().lines()[row].char_list()[18] is '!' | 'X'
+}
+
+// Returns the screen's last line.
+fn Player.advice_for(edit self, tool: Tool, column: Column) -> Text {
+  _ = @point_at(column)
+  @press(key_for(tool)).trim_end().cut_last('\n').1 else panic("there are several lines")
+}
+
+test "the advice tells a drain that would hold the hill from one that wouldn't" {
+  var player = Player.on_hill_2()
+  _ = player.press("nnn")
+  expect player.advice_for(:drain, 20).ends_with("It slowly silts up.  Low 0.97 → 0.97")
+  expect player.advice_for(:drain, 43).ends_with("Low 0.97 → 0.98")
+  expect player.advice_for(:drain, 64).ends_with("Low 0.97 → 1.03")
+  expect player.advice_for(:prop, 43)
+    == "$400: Drive a timber pile. It rots.  Safety 1.37 → 1.45  Low 0.97 → 1.05"
+
+  foretold = player.use_tool(:drain, 64)
+  expect foretold.contains("Ahead: low 1.03, holds\n") and marks(foretold) == []
+  later = player.press("n".repeat(7))
+  expect player.app.camp.news.is_empty() and later.contains("safety 1.03")
+  for name in ["Pool", "Risk"] {
+    week = chart(name, foretold).to_come
+    expect week.char_count() == 7 and chart(name, later).past.ends_with(week)
+  }
+}
+
+test "a tree's advice gives the safety with every tree grown" {
+  var player = Player.on_hill_2()
+  expect player.advice_for(:tree, 70).ends_with("Low 1.21 → 1.21  Grown 1.37 → 1.37")
+  expect player.advice_for(:tree, 14).ends_with("Low 1.21 → 1.21  Grown 1.37 → 1.41")
+  _ = player.press("\r")
+  expect player.advice_for(:tree, 54).ends_with("Grown 1.41 → 1.45")
+}
+
+test "only trees are aged for the grown safety, so a prop still counts in full" {
+  var player = Player.on_hill_2()
+  _ = player.use_tool(:prop, 43)
+  expect player.advice_for(:tree, 70).ends_with("Grown 1.45 → 1.45")
+}
+
+test "figures follow a refusal only if the price is the one reason for it" {
+  var player = Player.on_hill_2()
+  _ = player.press("nnn")
+  for column in [20, 43] { _ = player.use_tool(:drain, column) }
+  expect player.advice_for(:drain, 64) == "$250: You can't afford that yet.  Low 0.98 → 1.04"
+  before = copy player.app
+  _ = player.press("\r")
+  expect player.app == before and before.camp.cash == 215
+
+  expect player.advice_for(:drain, 0) == "$250: You can't afford that yet."
+  expect player.advice_for(:drain, 43) == "$250: You can't afford that yet."
+  expect player.advice_for(:prop, 43).contains("yet.  Safety 1.37 → 1.45  Low 0.98 → ")
+  expect player.advice_for(:tree, 30) == "$40: Something is in the way."
+
+  // What can't be bought isn't sketched in the picture.
+  (prop, clear) = (app_for(before.camp, tool: :prop), app_for(before.camp, tool: :clear))
+  expect Screen(prop).pixel(43, 10) == Screen(clear).pixel(43, 10)
+}
+
+test "every tool's advice fits its line, and buying brings the low that it showed" {
+  set_time_limit(120s)
+  tool = each(Tool.all)
+  var bought = 0
+  for camp in samples.snapshots(2) {
+    for cursor in [21, 44, 60] {
+      var player = Player {
+        app: app_for(camp, :weakest, tool, cursor),
+        session: ui.Session.new((80, 24)),
+      }
+
+      said = player.advice_for(tool, cursor)
+      expect said.starts_with("${tool.price}: ") != camp.is_over() and not said.contains("…")
+      expect said.contains("Low")
+        == (not camp.is_over() and camp.hill.refusal(tool, cursor) is none)
+
+      without_tool = low_on(player.press(""))
+      with_tool = low_on(player.press("\r"))
+      if player.app.camp == camp { continue }
+      expect said.contains("Low {without_tool} → {with_tool}")
+      bought += 1
+    }
+  }
+
+  expect bought > 0
+}
+
+fn low_on(screen: Str) -> Text {
+  (screen.cut_text("Ahead: low ").1 else return "absent").cut(',').0
+}
+
+test "figures of any likely length crowd out the description, and aren't cut off" {
+  (tool, safety) = (each(Tool.all), each(1000, 99_000, 9_999_000, 999_999_000))
+  change = Change { without_tool: safety, with_tool: 2 * safety }
+  effect = Effect { hill: Camp.new(2).hill, safety: change, low: change, grown: none }
+  var session = ui.Session.new((80, 1))
+  frame = session.render((edit provider) => with ui.View = edit provider {
+    advice_line(tool, Advice { refusal: none, effect }, 80)
+  })
+
+  expect frame.text().starts_with("${tool.price}:") and frame.text().contains(figures_text(effect))
 }

@@ -155,6 +155,15 @@ pub fn Works.root_depth(self, column: Column) -> Size {
   @fixtures.map(fixture => fixture.root_depth(column)).max() else 0
 }
 
+pub fn Works.with_grown_trees(self) -> Works {
+  age_days = max_root_depth * days_per_root_cell
+  fixtures = @fixtures.map(fixture => {
+    if fixture.kind is :tree { Fixture { ..fixture, age_days } } else { fixture }
+  })
+
+  Works { fixtures }
+}
+
 pub fn Works.add(edit self, fixture: Fixture) {
   claim @fixtures.has(fixture)
   claim keeps_standing(old self, self)

@@ -1,0 +1,38 @@
+// What a tool would do, for the player to see before buying.
+import ./camp { Camp }
+import ./ground { Column }
+import ./hill { Hill }
+import ./outlook { Outlook }
+import ./tools { Refusal, Tool }
+
+// A safety without the tool and with it. Either is none if there's no slab.
+pub data Change { without_tool: Int?, with_tool: Int? }
+
+// `hill` is as the tool would leave it. Only a tree has `grown`, since a week says nothing about
+// one.
+pub data Effect { hill: Hill, safety: Change, low: Change, grown: Change? }
+
+// A tool that is refused only for its price still has an effect, to show what to save for.
+pub data Advice { refusal: Refusal?, effect: Effect? }
+
+// `outlook` is the camp's own.
+pub fn Advice.new(camp: Camp, outlook: Outlook, tool: Tool, column: Column) -> Advice {
+  refusal = camp.refusal(tool, column)
+  if camp.is_over() { return Advice { refusal, effect: none } }
+  var trial = copy camp.hill
+  trial.apply(tool, column) catch _ { return Advice { refusal, effect: none } }
+
+  safety = Change { without_tool: camp.hill.safety(), with_tool: trial.safety() }
+  low = Change {
+    without_tool: outlook.low(),
+    with_tool: Outlook.new(trial, camp.weather, camp.day).low(),
+  }
+
+  grown: Change? = if tool == :tree {
+    Change { without_tool: camp.hill.grown_safety(), with_tool: trial.grown_safety() }
+  } else {
+    none
+  }
+
+  Advice { refusal, effect: Effect { hill: trial, safety, low, grown } }
+}
