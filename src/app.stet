@@ -2,7 +2,7 @@
 import ./advice { Advice }
 import ./camp { Camp }
 import ./ground { Column, width }
-import ./outlook { Outlook }
+import ./outlook { Danger, Outlook }
 import ./stability { Slab }
 import ./tools { Tool }
 
@@ -18,6 +18,8 @@ pub type App {
   // These two are kept because they're too slow to work out for every frame.
   pub readonly outlook: Outlook,
   pub readonly advice: Advice,
+  // What today brought into the outlook, if that is why the game is paused.
+  pub readonly warning: Danger? = none,
   pub overlay: Overlay = :weakest,
   pub dialog: Dialog? = :help,
   pub is_paused: Bool = true,
@@ -38,16 +40,23 @@ pub fn App.restart(edit self, seed: u32) { self = App { ..App.new(seed), dialog:
 
 pub fn App.is_running(self) -> Bool { not @is_paused and @dialog is none and not @camp.is_over() }
 
+pub fn App.play_or_pause(edit self) {
+  @is_paused = not @is_paused
+  @warning = none
+}
+
 pub fn App.day_length(self) -> Duration {
   if @is_fast { 80ms } else { 400ms }
 }
 
-// The clock stops when tents are lost, to give the player time to respond.
+// The clock stops when tents are lost or a new danger comes into view, to give the player time to
+// respond.
 pub fn App.pass_day(edit self) {
-  wrecks = @camp.tally.wrecks
+  (wrecks, earlier) = (@camp.tally.wrecks, @outlook)
   @camp.pass_day()
   @look_ahead()
-  if @camp.tally.wrecks > wrecks { @is_paused = true }
+  @warning = @outlook.danger_since(earlier)
+  if @camp.tally.wrecks > wrecks or @warning is not none { @is_paused = true }
   if @camp.is_over() { @dialog = :result }
 }
 
@@ -87,9 +96,10 @@ pub fn App.use_tool(edit self) {
   // One key press buys the chosen tool once, or nothing at all.
   claim identical(@camp, old @camp) or @camp.cash == (old @camp).cash - @tool.price
 
-  // The preview is already showing the reason for a refusal.
+  // The advice is already showing the reason for a refusal.
   @camp.use_tool(@tool, @cursor) catch _ { return }
   @look_ahead()
+  if @warning is some(danger) and not @outlook.has(danger.event) { @warning = none }
 }
 
 fn App.look_ahead(edit self) {

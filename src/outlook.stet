@@ -65,7 +65,16 @@ pub fn Outlook.days_until(self, event: Event) -> Int? {
 
 pub fn Outlook.has(self, event: Event) -> Bool { @days_until(event) is not none }
 
-pub type Danger = movement | wreck
+pub table Danger | event: Event {
+  movement       | :movement
+  wreck          | :wreck
+}
+
+// Returns the worst danger that this outlook has and the earlier one didn't.
+pub fn Outlook.danger_since(self, earlier: Outlook) -> Danger? {
+  if @has(:wreck) and not earlier.has(:wreck) { return :wreck }
+  if @has(:movement) and not earlier.has(:movement) { :movement } else { none }
+}
 
 // Returns the worst that will happen to the tent at this column, and how many days off that is.
 pub fn Outlook.danger_to(self, tent: Column) -> (Danger, Int)? {

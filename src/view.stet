@@ -8,6 +8,7 @@ import ./camp { Camp, News }
 import ./campers
 import ./dialogs
 import ./ground { Column, Ground, width }
+import ./outlook { Danger }
 import ./picture { Picture, Rgb, rgb }
 import ./report { safety_or_none }
 import ./scene
@@ -113,7 +114,7 @@ fn handle_keys(edit app: App) {
 }
 
 fn run_clock(edit app: App) {
-  if ui.is_pressed(:char(' ')) { app.is_paused = not app.is_paused }
+  if ui.is_pressed(:char(' ')) { app.play_or_pause() }
   if ui.is_pressed(:char('f')) { app.is_fast = not app.is_fast }
   if ui.is_pressed(:char('n')) { app.step_one_day() }
   if app.is_running() and ui.every("day", app.day_length()) { app.pass_day() }
@@ -229,8 +230,17 @@ fn draw_captions(edit frame: Frame, app: App) {
     frame.put(1, bottom - 5 + row, keys, Style { ..style, dim: true })
   }
 
+  if app.warning is some(danger) {
+    frame.put(1, bottom - 2, " Paused: {pause_reason(danger)} ", scene.mark(danger).style)
+  }
+
   frame.put(1, bottom - 1, soil_count(app.camp.hill.ground), style)
   if description(app) is some(text) { frame.put(1, bottom, text, style) }
+}
+
+table pause_reason(danger: Danger) -> Str {
+  :movement => "the ground will soon move."
+  :wreck    => "a tent will soon be wrecked."
 }
 
 fn description(app: App) -> Text? {
