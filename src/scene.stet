@@ -11,7 +11,7 @@ import ./water { Water, ml_per_rain_mm }
 
 pub const rock_color = rgb(0x3a3a42)
 pub const water_color = rgb(0x2f7fe0)
-const cursor_color = rgb(0xff2fa0)
+pub const cursor_color = rgb(0xff2fa0)
 const black = rgb(0x000000)
 const white = rgb(0xffffff)
 
@@ -85,7 +85,9 @@ fn paint_slab(edit canvas: Picture, ground: Ground, slab: Slab) {
   }
 }
 
+// The arrow floats clear of whatever stands there, so the column's top cell is tinted too.
 pub fn paint_cursor(edit canvas: Picture, ground: Ground, column: Column) {
+  canvas.tint(column, ground.height(column) - 1, cursor_color, 80)
   tip = min(ground.height(column) + 6, canvas.levels - 2)
   canvas.paint(column, tip, cursor_color)
   for offset in -1..=1 { canvas.paint(column + offset, tip + 1, cursor_color) }

@@ -26,7 +26,9 @@ fn check_trace(app: App, slab: Slab?, zoom: Int) -> Rgb {
     for level in 0..32 {
       pixel = traced.pixel(column, level)
       expect (pixel != plain.pixel(column, level)) == (base <= level < height)
-      if base == level < height { expect pixel is some(line) and distance(line, color) < 40 }
+      is_under_cursor = column == app.cursor and level == height - 1
+      expected = if is_under_cursor { color.mix(cursor_color, 80) } else { color }
+      if base == level < height { expect pixel is some(line) and distance(line, expected) < 40 }
     }
   }
 
@@ -138,10 +140,11 @@ fn check_cell(camp: Camp, column: Column, level: Int, pixel: Rgb) -> Seen {
 }
 
 fn check_cross_section(camp: Camp) -> List<Seen> {
-  // This tool has no outline to show.
-  screen = Screen(app_for(camp, overlay: :hidden, tool: :clear, cursor: 0))
+  // This tool has no outline to show, and each column is read with the cursor elsewhere.
+  views = [0, 1].map(cursor => Screen(app_for(camp, :hidden, :clear, cursor)))
   var seen = List<Seen>()
   for column, stack in camp.hill.ground.stacks {
+    screen = views[if column == 0 { 1 } else { 0 }]
     for level in 0..stack.height() {
       if may_be_hidden(camp, column, level) { continue }
       pixel = screen.pixel(column, level) else {
@@ -191,5 +194,18 @@ test "the clay is the reddest soil, and no two kinds of ground look alike" {
   colors = Soil.all.map(soil => soil_color(soil)) + [rock_color, water_color]
   for index, color in colors {
     expect colors[..index].all(other => distance(color, other) > 40)
+  }
+}
+
+test "the cursor marks the top cell of its column, and gives that column's number" {
+  (cursor, zoom) = (each(0, 30, 43, 79), each(1, 2))
+  camp = Camp.new(2)
+  screen = Screen(app_for(camp, cursor: cursor), zoom)
+  expect screen.text.contains("Column {cursor}\n")
+  for column, stack in camp.hill.ground.stacks {
+    for level in stack.rock..stack.height() {
+      is_marked = screen.pixel(column, level) is some(color) and distance(color, cursor_color) < 50
+      expect is_marked == (column == cursor and level == stack.height() - 1)
+    }
   }
 }

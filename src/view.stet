@@ -79,7 +79,7 @@ fn campsite(edit app: App, levels: Size, zoom: Int) {
     if app.overlay == :at_cursor { "Slab at the cursor" } else { "Weakest slab" },
     slab,
   )
-  toolbar(app.tool)
+  toolbar(app.tool, app.cursor)
   advice_line(app.tool, app.advice, width * zoom)
   handle_keys(edit app)
   run_clock(edit app)
@@ -145,18 +145,18 @@ fn stars(reputation: campers.Reputation) -> Text {
 
 fn tool_key(tool: Tool) -> Char { Char(u8('1' + Int(tool))) }
 
-fn toolbar(chosen: Tool) {
-  ui.styled_text(
-    Tool.all.map(tool => {
-      label = "{tool_key(tool)} {tool.title}"
-      if tool == chosen {
-        Run { text: "[{label}]", style: Style { reverse: true } }
-      } else {
-        Run { text: " {label} " }
-      }
-    }),
-    wraps: false,
-  )
+fn toolbar(chosen: Tool, cursor: Column) {
+  choices = Tool.all.map(tool => {
+    label = "{tool_key(tool)} {tool.title}"
+    if tool == chosen {
+      Run { text: "[{label}]", style: Style { reverse: true } }
+    } else {
+      Run { text: " {label} " }
+    }
+  })
+
+  place = Run { text: "  Column {cursor}", style: Style { color: scene.cursor_color.color() } }
+  ui.styled_text(choices + [place], wraps: false)
 }
 
 // Says what the tool would do at the cursor, or why it can't be used there.
