@@ -3,15 +3,18 @@ import extra/term_ui as ui
 import extra/tui { Run, Style }
 import ./calendar { in_days }
 import ./camp { Camp, Reading }
+import ./ground { width }
 import ./hill { Hill }
-import ./outlook { Outlook }
+import ./outlook { Outlook, days_ahead }
 import ./picture { Rgb, rgb }
 import ./scene
 import ./stability { Forces, Slab, Survey }
 import ./water { Water }
 
-const bar_columns = 30
 const past_days = 21
+
+// What a row needs for the names of its bar and its chart, and for the gaps and today's line.
+const label_columns = 22
 
 // The values at which the charts are full.
 const full_rain_mm = 50
@@ -25,12 +28,15 @@ const prop_color = rgb(0xd88ae8)
 const rain_color = rgb(0x9cc4f0)
 const to_come_color = rgb(0x262a33)
 
-pub fn show(camp: Camp, outlook: Outlook, title: Str, slab: Slab?) {
+pub fn show(camp: Camp, outlook: Outlook, title: Str, slab: Slab?, zoom: Int) {
   if slab is some(shown) { verdict(title, shown, camp) } else { ui.label("{title}: none.") }
   ahead_line(outlook)
   ui.row(height: :fixed(3), () => {
-    ui.column(width: :fill, () => if slab is some(shown) { balance(shown.forces) })
-    ui.column(() => charts(camp, outlook))
+    ui.column(width: :fill, () => if slab is some(shown) {
+      balance(shown.forces, bar_columns(zoom))
+    })
+
+    ui.column(() => charts(camp, outlook, zoom))
   })
 }
 
@@ -109,7 +115,10 @@ fn healed(slab: Slab, hill: Hill, water: Water) -> Slab {
     else panic("neither water nor sliding changes where a slab is, or what drives it")
 }
 
-fn balance(forces: Forces) {
+// Each day of a chart takes `zoom` columns, and the bars get the rest of the picture's width.
+fn bar_columns(zoom: Int) -> Int { (width - past_days - days_ahead) * zoom - label_columns }
+
+fn balance(forces: Forces, columns: Int) {
   full = max(forces.drive, forces.grip() + forces.water)
   dry = forces.friction + forces.cohesion
   weight_bar = [Share { kg: forces.drive, glyph: "█", color: rgb(0xd8d8d8) }]
@@ -119,8 +128,8 @@ fn balance(forces: Forces) {
     Share { kg: forces.props, glyph: "▒", color: prop_color },
     Share { kg: forces.water, glyph: "░", color: scene.water_color },
   ]
-  bar("Drive", forces.drive, weight_bar, full)
-  bar("Grip", forces.grip(), grip_bar, full)
+  bar("Drive", forces.drive, weight_bar, full, columns)
+  bar("Grip", forces.grip(), grip_bar, full, columns)
   line([
     colored("soil {tonnes(dry)}", friction_color),
     colored(" -water {tonnes(forces.water)}", scene.water_color),
@@ -131,11 +140,11 @@ fn balance(forces: Forces) {
 
 data Share { kg: Int, glyph: Str, color: Rgb }
 
-fn bar(name: Str, kg: Int, shares: [Share], full_kg: Int) {
+fn bar(name: Str, kg: Int, shares: [Share], full_kg: Int, columns: Int) {
   var runs: List<Run> = [Run { text: "{name.pad_end(5)}{tonnes(kg).pad_start(5)} t " }], start = 0
   for share in shares {
     end = start + share.kg
-    length = end * bar_columns / full_kg - start * bar_columns / full_kg
+    length = end * columns / full_kg - start * columns / full_kg
     runs.push(colored(share.glyph.repeat(length), share.color))
     start = end
   }
@@ -146,24 +155,27 @@ fn bar(name: Str, kg: Int, shares: [Share], full_kg: Int) {
 fn tonnes(kg: Int) -> Text { "{kg / 1000}.{kg % 1000 / 100}" }
 
 // The three charts share their days, which shows how far the danger lags behind the rain.
-fn charts(camp: Camp, outlook: Outlook) {
+fn charts(camp: Camp, outlook: Outlook, zoom: Int) {
   (past, ahead) = (camp.readings.last_items(past_days), outlook.days.map(day => day.reading))
   rain = List.filled_by(past_days + ahead.size, index => {
     rain_bar(camp.weather.rain_mm(camp.day + 1 - past_days + index))
   })
 
-  chart("Rain", rain[..past_days], rain[past_days..])
-  chart("Pool", past.map(pool_bar), ahead.map(pool_bar))
-  chart("Risk", past.map(risk_bar), ahead.map(risk_bar))
+  chart("Rain", rain[..past_days], rain[past_days..], zoom)
+  chart("Pool", past.map(pool_bar), ahead.map(pool_bar), zoom)
+  chart("Risk", past.map(risk_bar), ahead.map(risk_bar), zoom)
 }
 
-fn chart(name: Str, past: [Run], to_come: [Run]) {
+fn chart(name: Str, past: [Run], to_come: [Run], zoom: Int) {
   var runs: List<Run> = [Run { text: "{name} {" ".repeat(past_days - past.size)}" }]
-  runs.extend(past)
+  for day in past {
+    runs.push(Run { text: day.text.repeat(zoom), style: day.style })
+  }
+
   runs.push(Run { text: "│" })
   for day in to_come {
     style = Style { ..day.style, background: to_come_color.color(), dim: true }
-    runs.push(Run { text: day.text, style })
+    runs.push(Run { text: day.text.repeat(zoom), style })
   }
 
   line(runs)

@@ -182,3 +182,13 @@ test "the low is none where there will be no slab" {
   rock = Hill.new(Ground.new(List.filled(80, Stack { rock: 1, soil: [] })))
   expect ahead_text(Outlook.new(rock, Camp.new(2).weather, 0)) == "Ahead: low none, holds"
 }
+
+test "at 160 by 40 the bars and the charts use the width" {
+  app = app_for(neglected_camp(2, 213))
+  (small, large) = (Screen(app).text, Screen(app, 2).text)
+  expect large.contains("Grip  34.1 t {"█".repeat(57)}{"░".repeat(25)}   Pool ")
+  for name in ["Rain ", "Pool ", "Risk "] {
+    doubled = after(name, small).char_list().map(day => "{day}{day}").join("")
+    expect after(name, large) == doubled.replace("││", "│")
+  }
+}

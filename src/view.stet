@@ -78,6 +78,7 @@ fn campsite(edit app: App, levels: Size, zoom: Int) {
     app.outlook,
     if app.overlay == :at_cursor { "Slab at the cursor" } else { "Weakest slab" },
     slab,
+    zoom,
   )
   toolbar(app.tool, app.cursor)
   advice_line(app.tool, app.advice, width * zoom)
