@@ -9,7 +9,7 @@ import ./tools { Tool }
 const starting_cursor = 43
 
 pub type Overlay = weakest | at_cursor | hidden
-pub type Dialog = help | quit | result
+pub type Dialog = help | legend | quit | result
 
 pub type App {
   pub readonly camp: Camp,

@@ -2,7 +2,9 @@
 import extra/term_ui as ui
 import extra/tui { Style }
 import ./app { App }
+import ./calendar { season_of }
 import ./camp { Camp }
+import ./legend
 
 const instructions = """
   Your campers keep waking a little farther downhill. Rain takes a week to sink to the red clay, where it pools and weakens the ground's grip. When a slab's weight drives harder than it grips, it creeps, and then it slides.
@@ -17,6 +19,14 @@ const instructions = """
   ?  q           this page, quit
   """
 
+const outlook_guide = """
+  The "Ahead" line is the outlook: what the next seven days will bring if you use no more tools. It's never wrong. Its low is the least safety that the weakest slab will read. It's green if the hill holds, amber if it creeps and red if it slides. The charts show those days to the right of today's bar.
+
+  A tool's "Low" is that low without it and with it. A tree's "Grown" is today's safety if every tree had its full roots.
+
+  The game pauses when a day brings the first movement, or the first wreck, into the outlook. Space carries on.
+  """
+
 table rank(savings: Int) -> Str {
   0..=2999        => "The Creeping Campsite"
   3000..=5999     => "The Slippery Slope"
@@ -28,6 +38,7 @@ table rank(savings: Int) -> Str {
 pub fn show(edit app: App) {
   match app.dialog else return {
     :help => help(edit app)
+    :legend => key_and_outlook(edit app)
     :quit => confirm_quit(edit app)
     :result => result(edit app)
   }
@@ -36,10 +47,25 @@ pub fn show(edit app: App) {
 fn help(edit app: App) {
   ui.dialog("help", "The Creeping Campsite", width: :fixed(72), () => {
     ui.text(instructions)
-    prompt("Enter goes to the hill.")
-    if is_dismissed() or ui.is_pressed(:char('?')) { app.dialog = none }
-    if ui.is_pressed(:char('q')) { request_quit(edit app) }
+    prompt("Enter goes to the hill. → explains colors, marks and the outlook.")
+    answer_help(edit app)
   })
+}
+
+fn key_and_outlook(edit app: App) {
+  ui.dialog("legend", "Key to the picture, and the outlook", width: :fixed(72), () => {
+    for runs in legend.lines(season_of(app.camp.day)) { ui.styled_text(runs, wraps: false) }
+    ui.text("\n{outlook_guide}")
+    prompt("Enter goes to the hill. ← goes back to the instructions.")
+    answer_help(edit app)
+  })
+}
+
+fn answer_help(edit app: App) {
+  if ui.is_pressed(:left) or ui.is_pressed(:char('h')) { app.dialog = :help }
+  if ui.is_pressed(:right) or ui.is_pressed(:char('l')) { app.dialog = :legend }
+  if is_dismissed() or ui.is_pressed(:char('?')) { app.dialog = none }
+  if ui.is_pressed(:char('q')) { request_quit(edit app) }
 }
 
 // Games aren't saved, so this asks before one that is under way is thrown away.

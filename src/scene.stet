@@ -18,13 +18,13 @@ const white = rgb(0xffffff)
 // The sky and the soil look no wetter after this much rain in a day.
 const downpour_mm = 30
 
-table soil_color(soil: Soil) -> Rgb {
+pub table soil_color(soil: Soil) -> Rgb {
   :topsoil => rgb(0x7a5533)
   :sand    => rgb(0xc4a06a)
   :clay    => rgb(0xa5604f)
 }
 
-table grass_color(season: Season) -> Rgb {
+pub table grass_color(season: Season) -> Rgb {
   :spring => rgb(0x6cbf4a)
   :summer => rgb(0x8fb53c)
   :autumn => rgb(0xa89a3e)

@@ -7,9 +7,13 @@ import ./works { Fixture, Kind, Pipe, lean_degrees, root_reach, tent_reach }
 
 const canvas_colors = [rgb(0xff8a1e), rgb(0x2f6fe0), rgb(0xe0452f), rgb(0x9b59d6), rgb(0x12a89a)]
 const doorway = rgb(0x2b2233)
-const bark = rgb(0x4a2c17)
+pub const lantern = rgb(0xfffbd0)
+pub const bark = rgb(0x4a2c17)
+pub const new_drain = rgb(0xcfd8e0)
+pub const new_prop = rgb(0x4b1560)
+pub const pole_stripe = rgb(0xd8261c)
 
-table leaf_color(season: Season) -> Rgb {
+pub table leaf_color(season: Season) -> Rgb {
   :spring => rgb(0x3fa53c)
   :summer => rgb(0x1f7a34)
   :autumn => rgb(0xd9741f)
@@ -36,11 +40,11 @@ pub fn paint(edit canvas: Picture, hill: Hill, fixture: Fixture, season: Season,
       paint_tree(edit canvas, column, level, fixture.root_depth(column), leaf_color(season))
     }
     :prop(pile) => {
-      color = rgb(0x6b6a58).mix(rgb(0x4b1560), fixture.health_percent())
+      color = rgb(0x6b6a58).mix(new_prop, fixture.health_percent())
       for at in pile.tip..pile.top { canvas.paint(column, at, color) }
     }
     :drain(pipe) => {
-      color = rgb(0x6b5a48).mix(rgb(0xcfd8e0), fixture.health_percent())
+      color = rgb(0x6b5a48).mix(new_drain, fixture.health_percent())
       for at in pipe.inlet..=column { canvas.paint(at, pipe.level, color) }
       if hill.is_flowing(fixture) { paint_outflow(edit canvas, pipe, column, beat) }
     }
@@ -109,7 +113,7 @@ fn paint_tent(edit canvas: Picture, column: Int, level: Int, cloth: Rgb) {
 
 // A light in the doorway shows that a tent is taken.
 pub fn paint_lantern(edit canvas: Picture, ground: Ground, column: Column) {
-  canvas.paint(column, ground.height(column), rgb(0xfffbd0))
+  canvas.paint(column, ground.height(column), lantern)
 }
 
 // The canvas lies flat on the ground, with one pole still sticking up.
@@ -133,7 +137,7 @@ fn paint_pole(edit canvas: Picture, column: Int, level: Int, degrees: Int) {
     canvas.paint(
       column + across,
       level + up,
-      if along % 2 == 0 { rgb(0xd8261c) } else { rgb(0xffffff) },
+      if along % 2 == 0 { pole_stripe } else { rgb(0xffffff) },
     )
   }
 }

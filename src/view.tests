@@ -351,6 +351,7 @@ table Press | keys: Str {
   next_tool | "j"
   last_tool | "k"
   stride    | "H"
+  right     | "l"
   replay    | "r"
 }
 
@@ -691,4 +692,19 @@ test "a tool that brings movement into the outlook doesn't pause the game, then 
   expect player.press("nnn ").contains(", holds\n")
   expect player.use_tool(:clear, 43).contains("moves in 7 days") and player.app.is_running()
   expect player.wait(400ms).contains("moves in 6 days") and player.app.is_running()
+}
+
+test "? leads to a key to the colors and marks, which explains the outlook and fits the screen" {
+  var player = Player.on_hill_2()
+  expect player.press(" ?").contains("→ explains colors, marks and the outlook.")
+  _ = player.press("\x1b[C")
+  key = player.wait(1s)
+  for text in ["██ clay", "! tent that will move", "X tent that will be wrecked", "seven days"] {
+    expect key.contains(text)
+  }
+
+  expect key.starts_with("Year 1, spring 1 ") and key.contains("╰") and not key.contains("…")
+  expect player.press("\x1b[D").contains("Your campers")
+  expect not player.press("l" + each("\r", "?")).contains("╰")
+  expect player.app.camp == Camp.new(2) and player.app.cursor == 43
 }
