@@ -17,10 +17,18 @@ pub data Advice { refusal: Refusal?, effect: Effect? }
 
 // `outlook` is the camp's own.
 pub fn Advice.new(camp: Camp, outlook: Outlook, tool: Tool, column: Column) -> Advice {
+  claim result.refusal == camp.refusal(tool, column)
+  claim (result.effect is none) == (camp.is_over() or camp.hill.refusal(tool, column) is not none)
+  claim if result.effect is some(effect) {
+    camp.hill.after_tool(tool, column) returns _
+      and camp.hill.after_tool(tool, column) == effect.hill
+      and effect.low.without_tool == outlook.low()
+      and effect.low.with_tool == Outlook.new(effect.hill, camp.weather, camp.day).low()
+  }
+
   refusal = camp.refusal(tool, column)
   if camp.is_over() { return Advice { refusal, effect: none } }
-  var trial = copy camp.hill
-  trial.apply(tool, column) catch _ { return Advice { refusal, effect: none } }
+  trial = camp.hill.after_tool(tool, column) else return Advice { refusal, effect: none }
 
   safety = Change { without_tool: camp.hill.safety(), with_tool: trial.safety() }
   low = Change {

@@ -2,9 +2,10 @@
 import ./advice { Advice }
 import ./camp { Camp }
 import ./ground { Column, width }
-import ./outlook { Danger, Outlook }
+import ./outlook { Danger, Outlook, follows_on, foretells, is_day_of, tomorrow_follows_on }
 import ./stability { Slab }
 import ./tools { Tool }
+import ./works { has_tent }
 
 const starting_cursor = 43
 
@@ -27,6 +28,10 @@ pub type App {
   // Counts the frames of the rain and the other animations.
   pub beat: Size = 0,
 }
+  // Neither is ever out of date.
+  claim foretells(@outlook, @camp.hill, @camp.weather, @camp.day)
+  claim Advice.new(@camp, @outlook, @tool, @cursor) returns _
+  claim @advice == Advice.new(@camp, @outlook, @tool, @cursor)
 
 pub fn App.new(seed: u32) -> App { App.for_camp(Camp.new(seed), Tool.all[0], starting_cursor) }
 
@@ -52,9 +57,41 @@ pub fn App.day_length(self) -> Duration {
 // The clock stops when tents are lost or a new danger comes into view, to give the player time to
 // respond.
 pub fn App.pass_day(edit self) {
+  // The day goes as it was foretold, and the rest of the outlook stands.
+  claim if (old @outlook).days.first() is some(foretold) {
+    is_day_of(foretold, (old @camp).hill, @camp.rain_mm())
+      and @camp.readings.last() == foretold.reading
+      and every tent: Column {
+        foretold.wrecked_tents.has(tent)
+          == (has_tent((old @camp).hill.works, tent) and not has_tent(@camp.hill.works, tent))
+      }
+  }
+
+  claim follows_on(old @outlook, @outlook) by {
+    if not (old @camp).is_over() {
+      tomorrow_follows_on(
+        old @outlook,
+        @outlook,
+        (old @camp).hill,
+        @camp.hill,
+        @camp.weather,
+        (old @camp).day,
+      )
+    }
+  }
+
+  // It pauses for each new danger and each lost tent, and for nothing else.
+  claim (@warning is not none) == any danger in Danger.all {
+    @outlook.has(danger.event) and not (old @outlook).has(danger.event)
+  }
+
+  claim @is_paused
+    == (old @is_paused or @warning is not none or @camp.tally.wrecks > (old @camp).tally.wrecks)
+
   (wrecks, earlier) = (@camp.tally.wrecks, @outlook)
   @camp.pass_day()
-  @look_ahead()
+  @outlook = Outlook.new(@camp.hill, @camp.weather, @camp.day)
+  @advice = Advice.new(@camp, @outlook, @tool, @cursor)
   @warning = @outlook.danger_since(earlier)
   if @camp.tally.wrecks > wrecks or @warning is not none { @is_paused = true }
   if @camp.is_over() { @dialog = :result }
@@ -96,13 +133,20 @@ pub fn App.use_tool(edit self) {
   // One key press buys the chosen tool once, or nothing at all.
   claim identical(@camp, old @camp) or @camp.cash == (old @camp).cash - @tool.price
 
+  // The advice was right about a refusal, and about the low.
+  claim if (old @advice).refusal is none {
+    (old @advice).effect is some(effect)
+      and effect.low.without_tool == (old @outlook).low()
+      and effect.low.with_tool == @outlook.low()
+  } else {
+    identical(self, old self)
+  }
+
+  claim @is_paused == old @is_paused
+
   // The advice is already showing the reason for a refusal.
   @camp.use_tool(@tool, @cursor) catch _ { return }
-  @look_ahead()
-  if @warning is some(danger) and not @outlook.has(danger.event) { @warning = none }
-}
-
-fn App.look_ahead(edit self) {
   @outlook = Outlook.new(@camp.hill, @camp.weather, @camp.day)
   @advice = Advice.new(@camp, @outlook, @tool, @cursor)
+  if @warning is some(danger) and not @outlook.has(danger.event) { @warning = none }
 }

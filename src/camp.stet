@@ -98,6 +98,7 @@ pub fn Camp.refusal(self, tool: Tool, column: Column) -> Refusal? {
 pub fn Camp.use_tool(edit self, tool: Tool, column: Column) {
   claim if fails { identical(self, old self) } else { @cash == old @cash - tool.price }
   claim if succeeds { @is_under_way() }
+  claim if succeeds { (old @hill).after_tool(tool, column) == @hill }
   claim succeeds
     == (not (old self).is_over()
       and tool.price <= old @cash
@@ -117,6 +118,11 @@ pub fn Camp.parties(self) -> List<Party> { campers.parties(@hill, @reputation, @
 
 pub fn Camp.pass_day(edit self) {
   claim @is_under_way() or @is_over()
+  claim if not (old self).is_over() {
+    @day == old @day + 1
+      and @hill == (old @hill).after_day(@weather.rain_mm(@day)).0
+      and @readings.last() == Reading.new(@hill)
+  }
 
   // Only the player spends money.
   claim @cash >= old @cash

@@ -236,6 +236,15 @@ pub fn Hill.apply(edit self, tool: Tool, column: Column) {
   @water.overflow(@ground)
 }
 
+// Returns the hill as the tool would leave it, or none if it would be refused.
+pub fn Hill.after_tool(self, tool: Tool, column: Column) -> Hill? {
+  claim (result is none) == (@refusal(tool, column) is not none)
+
+  var trial = copy self
+  trial.apply(tool, column) catch _ { return none }
+  trial
+}
+
 fn Hill.pitch_tent(edit self, column: Column) {
   require tent_reach <= column < width - tent_reach
   proved require @works.has_room(column - tent_reach, column + tent_reach)
@@ -280,6 +289,13 @@ pub fn Hill.pass_day(edit self, rain_mm: Size) -> List<Movement> {
   @works.pass_day()
   for edit percent in @slickness { percent = max(percent - 1, 0) }
   @settle()
+}
+
+// Returns the hill as a day would leave it, and what would move.
+pub fn Hill.after_day(self, rain_mm: Size) -> (Hill, List<Movement>) {
+  var trial = copy self
+  movements = trial.pass_day(rain_mm)
+  (trial, movements)
 }
 
 // Whether this is a drain that runs through the column, and a pool of this size still reaches it.

@@ -139,6 +139,8 @@ pub spec fn lacks_just_newest(column: Int, before: Works, after: Works) -> Bool 
 pub fn Works.tent_count(self) -> Size { @fixtures.count(fixture => fixture.kind is :tent) }
 
 pub fn Works.tent_columns(self) -> List<Column> {
+  claim every column: Column { result.has(column) == has_tent(self, column) }
+
   @fixtures.filter(fixture => fixture.kind is :tent).map(tent => tent.column)
 }
 
