@@ -95,16 +95,7 @@ pub proof fn tomorrow_follows_on(
 
   prove every day in today + 1..days_per_game {
     hill_on(day, hill, weather, today) == hill_on(day, next, weather, today + 1)
-  } by {
-    same_future(day, hill, next, weather, today)
   }
-}
-
-proof fn same_future(day: Size, hill: Hill, next: Hill, weather: Weather, today: Size) {
-  require today < day, next == hill.after_day(weather.rain_mm(today + 1)).0
-  claim hill_on(day, hill, weather, today) == hill_on(day, next, weather, today + 1)
-
-  if day > today + 1 { same_future(day - 1, hill, next, weather, today) }
 }
 
 // Returns the least safety that the weakest slab will read, or none if there will be no slab.
