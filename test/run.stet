@@ -6,11 +6,27 @@ import settings
 import tasks
 import extra/tui
 
-// Plays the program's output on `screen`, which is a terminal emulator, until that shows `text`.
+// Plays the program's next output on `screen`, which is a terminal emulator.
+fn read_more(terminal: net.Conn, edit screen: tui.Pane, awaited: Str) {
+  output = tasks.limit_waits(60s, () => terminal.next()) catch _ { none }
+  _ = screen.push(output else panic("it didn't show {awaited}, but {screen.frame(0).text()}"))
+}
+
 fn wait_for(terminal: net.Conn, edit screen: tui.Pane, text: Str) {
+  while not screen.frame(0).text().contains(text) { read_more(terminal, edit screen, text) }
+}
+
+// Presses Space once on each day that the game is paused, until the screen shows `text`.
+fn play_until(terminal: net.Conn, edit screen: tui.Pane, text: Str) {
+  var last_pause = ""
   while not screen.frame(0).text().contains(text) {
-    output = tasks.limit_waits(60s, () => terminal.next()) catch _ { none }
-    _ = screen.push(output else panic("it didn't show {text}, but {screen.frame(0).text()}"))
+    shown = screen.frame(0).text()
+    if shown.cut_text("paused") is (date, some(_)) and date != last_pause {
+      terminal.add(" ".bytes)
+      last_pause = date
+    }
+
+    read_more(terminal, edit screen, text)
   }
 }
 
@@ -28,8 +44,8 @@ fn main() {
   terminal = Exec.stream(child, :input) else panic("it has no terminal")
   var screen = tui.Pane.new(80, 24, 0)
   wait_for(terminal, edit screen, "Enter goes to the hill")
-  terminal.add("\rf ".bytes)
-  wait_for(terminal, edit screen, "Year 1, summer")
+  terminal.add("\rf".bytes)
+  play_until(terminal, edit screen, "Year 1, summer")
 
   // This steps through the rest of the six years. Once they're over, the spare keys do nothing.
   terminal.add("n".repeat(700).bytes)
