@@ -1,7 +1,7 @@
 # Notes
 
 ## Open questions
-None.
+- With upkeep on, the low that a tool would bring depends on the money left for flushing. How much is left after a tool that I can't afford yet? Its advice supposes that I have just its price, which leaves $0.
 
 ## Rules that must always hold
 1. No soil appears or vanishes. What is in the hill and what was carted away always add up to what I started with.
@@ -12,8 +12,10 @@ None.
 6. The same seed and the same moves give the same game.
 7. Nobody pays for a night on the move: one in which a slab crept or slid under any part of their tent, or spilled onto it. Everyone else who stayed pays.
 8. One press of q never ends a game that is under way.
-9. The outlook is never wrong. If I use no tool, just what it foretold happens, on those days and to those tents. If I buy, the low becomes the one that the advice showed.
+9. The outlook is never wrong. If I use no tool and leave upkeep as it is, just what it foretold happens, on those days and to those tents. If I buy, the low becomes the one that the advice showed.
 10. Looking ahead changes nothing: not the hill, the weather or the money.
+11. Upkeep costs exactly $50 for each drain that it flushes, and flushes none that reads under 50%.
+12. While upkeep is off, a passing day flushes nothing and costs nothing.
 
 ## Other rules
 - A cell is half a metre square, and a year has four seasons of 28 days.
@@ -28,6 +30,11 @@ None.
 - Rain that is still sinking keeps its depth below the surface when a column is dug, filled or slides.
 - A drain takes a quarter of the water above it each day when new, and less as it silts up. It works on when its outlet is buried. It's drawn flowing just when there is water that it can still take.
 - A new drain or prop replaces one in the same column, and the new prop goes at least as deep as the old. It's refused if the old one reads 0% silted up or rotten and the new one would take up exactly the same cells. Any other reason to refuse it comes first.
+- Upkeep starts off in every game, a replay too. Switching it is free, flushes nothing by itself, and does nothing once the game is over.
+- With upkeep on, each day but the game's last ends by flushing the drains that read 50% silted up or more, after any slide and the takings. They go from the lowest column to the highest, and those that I can't pay for wait. Props are left alone.
+- A flushed drain is as good as new. It keeps its cells, and doesn't become the newest thing for Clear.
+- A day's flushes are one item of news, after its other news. The "+$" figure is the takings alone.
+- The top line closes up its gaps if "Upkeep" and a long hill number wouldn't both fit.
 - Clear takes the thing that the caption names, which is the newest at that column.
 - A tree needs its own column and both neighbors clear of tents, trees and poles, and then takes up all three. Overlapping roots count once.
 - Rent rises with a tent's height. Bookings follow the season and the camp's reputation, which quiet nights raise, and which creep and wrecks lower. Nobody books a waterlogged tent, which is one with a spring under any part of it.
@@ -35,12 +42,12 @@ None.
 - The goal is to save all that you can, from $700. The game ends after six years, and the final rank depends only on the savings.
 - A tent costs $120, a drain $250, a tree $40, a prop $400 and a pole $5. Digging or filling a cell costs $10, and Clear is free.
 - Walkers pay $1 a day, so a camp can always recover.
-- A game is under way once a day has passed or any tool has been used, even a free one, and until the six years are over. A refusal doesn't count.
+- A game is under way once a day has passed or any tool has been used, even a free one, and until the six years are over. A refusal doesn't count, and nor does switching upkeep.
 - While a game is under way, q asks first at any size of window, in plain text if it's too small for the hill. A second q quits, and Enter, Esc or Space stays. The question stays open through a resize. A game that is untouched or over quits at once, and Ctrl-C always does.
-- The outlook covers the seven days from tomorrow, as they'll be if no more tools are used. It stops at the game's last day, and a finished game has none. Every day and every tool updates it.
+- The outlook covers the seven days from tomorrow, as they'll be if no more tools are used and upkeep stays as it is. It counts each flush on the day that I'll be able to pay for it. It stops at the game's last day, and a finished game has none. Every day, every tool and every switch of upkeep updates it.
 - The low is the least safety that the weakest slab will read at the end of any of those days. A slide can leave the hill safer than it found it, so an outlook can have a slide and a low above 1.00.
 - A standing tent is marked if it will have a night on the move, booked or not. Its mark and its caption give a wreck if there will be one, and otherwise its first such night.
-- Every tool's advice gives the low without and with it, and Tree's also gives today's safety with every tree full grown. "Safety" shows only if the tool changes it. A refusal has figures only if the price is the one reason for it. The description is shortened when the line wouldn't fit.
-- A passing day pauses the game if it brings movement into an outlook that had none just before, or a wreck into one that had none. If it brings both, the wreck is the reason given. A tool never pauses the game.
-- The reason for such a pause shows after n too. It stays until Space, the next day, or a tool that takes that danger out of the outlook.
+- Every tool's advice gives the low without and with it, and Tree's also gives today's safety with every tree full grown. The low with it counts any flush that its price would put off. "Safety" shows only if the tool changes it. A refusal has figures only if the price is the one reason for it. The description is shortened when the line wouldn't fit.
+- A passing day pauses the game if it brings movement into an outlook that had none just before, or a wreck into one that had none. If it brings both, the wreck is the reason given. A tool, a switch of upkeep or a flush never pauses the game.
+- The reason for such a pause shows after n too. It stays until Space, the next day, or a tool or a switch of upkeep that takes that danger out of the outlook.
 - Text in the picture goes on the bedrock, apart from the news. A tent's mark is just above it, or lower down if the news is there. On ground that has been raised right up behind the news, the news covers both tent and mark.
