@@ -23,24 +23,21 @@ pub fn Advice.new(camp: Camp, outlook: Outlook, tool: Tool, column: Column) -> A
     camp.hill.after_tool(tool, column) returns _
       and camp.hill.after_tool(tool, column) == effect.hill
       and effect.low.without_tool == outlook.low()
-      and effect.low.with_tool == Outlook.new(effect.hill, camp.weather, camp.day).low()
+      and camp.after_tool(tool, column) returns _
+      and camp.after_tool(tool, column) is some(bought)
+      and effect.low.with_tool == Outlook.new(bought).low()
   }
 
   refusal = camp.refusal(tool, column)
-  if camp.is_over() { return Advice { refusal, effect: none } }
-  trial = camp.hill.after_tool(tool, column) else return Advice { refusal, effect: none }
+  trial = camp.after_tool(tool, column) else return Advice { refusal, effect: none }
 
-  safety = Change { without_tool: camp.hill.safety(), with_tool: trial.safety() }
-  low = Change {
-    without_tool: outlook.low(),
-    with_tool: Outlook.new(trial, camp.weather, camp.day).low(),
-  }
-
+  safety = Change { without_tool: camp.hill.safety(), with_tool: trial.hill.safety() }
+  low = Change { without_tool: outlook.low(), with_tool: Outlook.new(trial).low() }
   grown: Change? = if tool == :tree {
-    Change { without_tool: camp.hill.grown_safety(), with_tool: trial.grown_safety() }
+    Change { without_tool: camp.hill.grown_safety(), with_tool: trial.hill.grown_safety() }
   } else {
     none
   }
 
-  Advice { refusal, effect: Effect { hill: trial, safety, low, grown } }
+  Advice { refusal, effect: Effect { hill: trial.hill, safety, low, grown } }
 }

@@ -29,14 +29,14 @@ pub type App {
   pub beat: Size = 0,
 }
   // Neither is ever out of date.
-  claim foretells(@outlook, @camp.hill, @camp.weather, @camp.day)
+  claim foretells(@outlook, @camp)
   claim Advice.new(@camp, @outlook, @tool, @cursor) returns _
   claim @advice == Advice.new(@camp, @outlook, @tool, @cursor)
 
 pub fn App.new(seed: u32) -> App { App.for_camp(Camp.new(seed), Tool.all[0], starting_cursor) }
 
 pub fn App.for_camp(take camp: Camp, tool: Tool, cursor: Column) -> App {
-  outlook = Outlook.new(camp.hill, camp.weather, camp.day)
+  outlook = Outlook.new(camp)
   advice = Advice.new(camp, outlook, tool, cursor)
   App { camp, cursor, tool, outlook, advice }
 }
@@ -59,7 +59,8 @@ pub fn App.day_length(self) -> Duration {
 pub fn App.pass_day(edit self) {
   // The day goes as it was foretold, and the rest of the outlook stands.
   claim if (old @outlook).days.first() is some(foretold) {
-    is_day_of(foretold, (old @camp).hill, @camp.rain_mm())
+    is_day_of(foretold, old @camp)
+      and @camp.movements == foretold.movements
       and @camp.readings.last() == foretold.reading
       and every tent: Column {
         foretold.wrecked_tents.has(tent)
@@ -69,14 +70,7 @@ pub fn App.pass_day(edit self) {
 
   claim follows_on(old @outlook, @outlook) by {
     if not (old @camp).is_over() {
-      tomorrow_follows_on(
-        old @outlook,
-        @outlook,
-        (old @camp).hill,
-        @camp.hill,
-        @camp.weather,
-        (old @camp).day,
-      )
+      tomorrow_follows_on(old @outlook, @outlook, old @camp, @camp)
     }
   }
 
@@ -90,7 +84,7 @@ pub fn App.pass_day(edit self) {
 
   (wrecks, earlier) = (@camp.tally.wrecks, @outlook)
   @camp.pass_day()
-  @outlook = Outlook.new(@camp.hill, @camp.weather, @camp.day)
+  @outlook = Outlook.new(@camp)
   @advice = Advice.new(@camp, @outlook, @tool, @cursor)
   @warning = @outlook.danger_since(earlier)
   if @camp.tally.wrecks > wrecks or @warning is not none { @is_paused = true }
@@ -146,7 +140,7 @@ pub fn App.use_tool(edit self) {
 
   // The advice is already showing the reason for a refusal.
   @camp.use_tool(@tool, @cursor) catch _ { return }
-  @outlook = Outlook.new(@camp.hill, @camp.weather, @camp.day)
+  @outlook = Outlook.new(@camp)
   @advice = Advice.new(@camp, @outlook, @tool, @cursor)
   if @warning is some(danger) and not @outlook.has(danger.event) { @warning = none }
 }

@@ -45,6 +45,8 @@ pub type Camp {
   pub readonly cash: Int = starting_cash,
   // What last night brought in.
   pub readonly takings: Size = 0,
+  // What moved last night.
+  pub readonly movements: List<Movement> = [],
   pub readonly reputation: Reputation = starting_reputation,
   // All the nights so far, added up.
   pub readonly tally: Night = Night { sleepers: 0, disturbed: 0, wrecks: 0 },
@@ -64,7 +66,14 @@ pub fn Camp.new(seed: u32) -> Camp {
     hill.apply(tool, column) catch refusal { panic("a new hill has room: {refusal.message}") }
   }
 
-  Camp { seed, weather: Weather.new(edit rng, opening_storm_mm(hill)), hill }
+  storm_mm = opening_storm_mm(hill)
+  Camp.on_hill(hill, Weather.new(edit rng, storm_mm), seed)
+}
+
+pub fn Camp.on_hill(take hill: Hill, take weather: Weather, seed: u32) -> Camp {
+  require hill.water.fallen == 0
+
+  Camp { seed, weather, hill }
 }
 
 // Returns a storm that is a little more than enough to start this hill creeping, as a warning that
@@ -114,13 +123,23 @@ pub fn Camp.use_tool(edit self, tool: Tool, column: Column) {
   @has_used_tool = true
 }
 
+// Returns the camp as the tool would leave it, or none if it would be refused at any price. A camp
+// that can't afford the tool is taken to have saved just enough.
+pub fn Camp.after_tool(self, tool: Tool, column: Column) -> Camp? {
+  claim (result is none) == (@is_over() or @hill.refusal(tool, column) is not none)
+
+  var trial = Camp { ..self, cash: max(@cash, tool.price) }
+  trial.use_tool(tool, column) catch _ { return none }
+  trial
+}
+
 pub fn Camp.parties(self) -> List<Party> { campers.parties(@hill, @reputation, @seed, @day) }
 
 pub fn Camp.pass_day(edit self) {
   claim @is_under_way() or @is_over()
   claim if not (old self).is_over() {
     @day == old @day + 1
-      and @hill == (old @hill).after_day(@weather.rain_mm(@day)).0
+      and (@hill, @movements) == (old @hill).after_day(@weather.rain_mm(@day))
       and @readings.last() == Reading.new(@hill)
   }
 
@@ -140,7 +159,14 @@ pub fn Camp.pass_day(edit self) {
   wrecks = tents - @hill.works.tent_count()
   @settle_up(staying, movements, wrecks)
   @report_night(staying, movements, wrecks)
+  @movements = movements
   @readings.push(Reading.new(@hill))
+}
+
+// Returns the camp as a day would leave it.
+pub fn Camp.after_day(take self) -> Camp {
+  @pass_day()
+  self
 }
 
 spec fn is_pitch_intact(column: Int, before: Hill, after: Hill) -> Bool {

@@ -1,11 +1,10 @@
 // What the next few days will bring if no more tools are used. It's found by passing those days on
-// a copy of the hill, so it has no rules of its own about water or slabs.
+// a copy of the camp, so it has no rules of its own about water, slabs or money.
 import ./calendar { days_per_game }
-import ./camp { Reading }
+import ./camp { Camp, Reading }
 import ./campers { drift_mm, is_on_the_move }
 import ./ground { Column }
-import ./hill { Hill, Movement }
-import ./weather { Weather }
+import ./hill { Movement }
 import ./works { Works, has_tent }
 
 pub const days_ahead = 7
@@ -18,59 +17,59 @@ pub data Day {
   wrecked_tents: List<Column>,
 }
 
-fn Day.new(before: Works, take movements: List<Movement>, after: Hill) -> Day {
-  claim result.reading == Reading.new(after) and result.movements == movements
+fn Day.new(before: Works, after: Camp) -> Day {
+  claim after.readings.last() == result.reading and result.movements == after.movements
   claim every tent: Column {
-    result.moved_tents.has(tent) == (has_tent(before, tent) and is_on_the_move(tent, movements))
+    result.moved_tents.has(tent)
+      == (has_tent(before, tent) and is_on_the_move(tent, after.movements))
   }
 
   claim every tent: Column {
-    result.wrecked_tents.has(tent) == (has_tent(before, tent) and not has_tent(after.works, tent))
+    result.wrecked_tents.has(tent)
+      == (has_tent(before, tent) and not has_tent(after.hill.works, tent))
   }
 
-  (tents, standing) = (before.tent_columns(), after.works.tent_columns())
+  (tents, standing) = (before.tent_columns(), after.hill.works.tent_columns())
   Day {
-    reading: Reading.new(after),
-    moved_tents: tents.filter(tent => drift_mm(tent, movements) > 0),
+    reading: after.readings.last() else panic("a day has passed"),
+    movements: after.movements,
+    moved_tents: tents.filter(tent => drift_mm(tent, after.movements) > 0),
     wrecked_tents: tents.filter(tent => not standing.has(tent)),
-    movements,
   }
 }
 
-// The hill at the end of `day`, if it's left alone from the end of `today`.
-spec fn hill_on(day: Size, hill: Hill, weather: Weather, today: Size) -> Hill {
-  if day <= today { return hill }
-  hill_on(day - 1, hill, weather, today).after_day(weather.rain_mm(day)).0
+// The camp once it has been left alone for so many days.
+spec fn camp_after(days: Int, camp: Camp) -> Camp {
+  if days <= 0 { camp } else { camp_after(days - 1, camp).after_day() }
 }
 
-// Whether this is what a day of so much rain brings to the hill. It says that its calls return,
-// since a proof knows nothing about one that may not.
-pub spec fn is_day_of(day: Day, hill: Hill, rain_mm: Size) -> Bool {
-  if not (hill.after_day(rain_mm) returns _) { return false }
-  (next, movements) = hill.after_day(rain_mm)
-  Day.new(hill.works, movements, next) returns _ and day == Day.new(hill.works, movements, next)
+// Whether this is what the next day brings to the camp. It says that its calls return, since a
+// proof knows nothing about one that may not.
+pub spec fn is_day_of(day: Day, camp: Camp) -> Bool {
+  if not (camp.after_day() returns _) { return false }
+  next = camp.after_day()
+  Day.new(camp.hill.works, next) returns _ and day == Day.new(camp.hill.works, next)
 }
 
 // `days` starts with tomorrow, and is empty once the game is over.
 pub data Outlook { days: List<Day> }
 
 // Whether the outlook has a week, or the rest of the game, and each day is what it would bring.
-pub spec fn foretells(outlook: Outlook, hill: Hill, weather: Weather, today: Size) -> Bool {
-  outlook.days.size == (days_per_game - 1 - today).clamp(0, 7) and every at, day in outlook.days {
-    is_day_of(day, hill_on(today + at, hill, weather, today), weather.rain_mm(today + at + 1))
-  }
+pub spec fn foretells(outlook: Outlook, camp: Camp) -> Bool {
+  outlook.days.size == (days_per_game - 1 - camp.day).clamp(0, 7)
+    and every at, day in outlook.days { is_day_of(day, camp_after(at, camp)) }
 }
 
-pub fn Outlook.new(hill: Hill, weather: Weather, today: Size) -> Outlook {
-  claim foretells(result, hill, weather, today)
+pub fn Outlook.new(camp: Camp) -> Outlook {
+  claim foretells(result, camp)
 
-  var trial = copy hill, days = List<Day>()
-  for eve in today..min(today + days_ahead, days_per_game - 1) {
-    invariant trial == hill_on(eve, hill, weather, today)
+  var trial = copy camp, days = List<Day>()
+  for passed in 0..min(days_ahead, days_per_game - 1 - camp.day) {
+    invariant trial == camp_after(passed, camp)
 
-    (next, movements) = trial.after_day(weather.rain_mm(eve + 1))
-    days.push(Day.new(trial.works, movements, next))
-    trial = next
+    before = copy trial.hill.works
+    trial = trial.after_day()
+    days.push(Day.new(before, trial))
   }
 
   Outlook { days }
@@ -81,21 +80,12 @@ pub spec fn follows_on(earlier: Outlook, later: Outlook) -> Bool {
   every at in 1..earlier.days.size { later.days.get(at - 1) == earlier.days[at] }
 }
 
-pub proof fn tomorrow_follows_on(
-  earlier: Outlook,
-  later: Outlook,
-  hill: Hill,
-  next: Hill,
-  weather: Weather,
-  today: Size,
-) {
-  require today + 1 < days_per_game, next == hill.after_day(weather.rain_mm(today + 1)).0
-  require foretells(earlier, hill, weather, today), foretells(later, next, weather, today + 1)
+pub proof fn tomorrow_follows_on(earlier: Outlook, later: Outlook, camp: Camp, next: Camp) {
+  require not camp.is_over(), next == camp.after_day()
+  require foretells(earlier, camp), foretells(later, next)
   claim follows_on(earlier, later)
 
-  prove every day in today + 1..days_per_game {
-    hill_on(day, hill, weather, today) == hill_on(day, next, weather, today + 1)
-  }
+  prove every days in 0..days_ahead { camp_after(days + 1, camp) == camp_after(days, next) }
 }
 
 // Returns the least safety that the weakest slab will read, or none if there will be no slab.

@@ -1,8 +1,7 @@
 import ./camp { Camp }
 import ./ground { Ground, Stack, width }
+import ./hill { Hill }
 import ./samples
-
-fn outlook_of(camp: Camp) -> Outlook { Outlook.new(camp.hill, camp.weather, camp.day) }
 
 fn stands(camp: Camp, column: Column) -> Bool {
   camp.hill.works.fixtures.any(fixture => fixture.kind is :tent and fixture.column == column)
@@ -35,7 +34,7 @@ fn live_a_day(edit camp: Camp) -> List<Event> {
 
 // Expects the next week of the real game to bring just what was foretold, and returns the outlook.
 fn check_week(start: Camp) -> Outlook {
-  foretold = outlook_of(start)
+  foretold = Outlook.new(start)
   var camp = copy start, week = List<List<Event>>()
   while week.size < 7 and not camp.is_over() { week.push(live_a_day(edit camp)) }
 
@@ -83,6 +82,6 @@ test "the outlook stops at the game's last day" {
 
 test "bare rock has no low, and holds" {
   rock = Hill.new(Ground.new(List.filled(width, Stack { rock: 1, soil: [] })))
-  week = Outlook.new(rock, Camp.new(2).weather, 0)
+  week = Outlook.new(Camp.on_hill(rock, Camp.new(2).weather, 2))
   expect week.days.size == 7 and week.low() is none and not week.has(:movement)
 }

@@ -180,7 +180,8 @@ test "the outlook has its line in every overlay, in one color each for holding, 
 
 test "the low is none where there will be no slab" {
   rock = Hill.new(Ground.new(List.filled(80, Stack { rock: 1, soil: [] })))
-  expect ahead_text(Outlook.new(rock, Camp.new(2).weather, 0)) == "Ahead: low none, holds"
+  expect ahead_text(Outlook.new(Camp.on_hill(rock, Camp.new(2).weather, 2)))
+    == "Ahead: low none, holds"
 }
 
 test "at 160 by 40 the bars and the charts use the width" {
