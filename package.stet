@@ -5,6 +5,8 @@ limits src/main.stet
   may run nothing
   // Only an overloaded slab may slide, and this is the module that checks.
   only src/hill may use src/ground.Ground.slide
+  // A flush has to be paid for, and this is the module that pays.
+  only src/camp may use src/hill.Hill.flush_drains
   // A game depends only on its seed and its moves, so its rules can't reach a clock or fresh dice.
   only src/main, src/view, src/dialogs, src/report, test/run may use ports
   only src/main may use Random

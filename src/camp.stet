@@ -16,6 +16,8 @@ const starting_reputation = 500
 // Walkers pay this each day, so a camp that has lost everything can still recover.
 const trail_fee = 1
 
+const flush_price = 50
+
 // What the last owner left.
 const inherited: List<(Tool, Column)> = [
   (:pole, 21),
@@ -52,6 +54,7 @@ pub type Camp {
   pub readonly tally: Night = Night { sleepers: 0, disturbed: 0, wrecks: 0 },
   pub readonly news: List<News> = [],
   pub readonly readings: List<Reading> = [],
+  pub readonly has_upkeep: Bool = false,
   has_used_tool: Bool = false,
 }
   claim @cash >= 0
@@ -133,18 +136,24 @@ pub fn Camp.after_tool(self, tool: Tool, column: Column) -> Camp? {
   trial
 }
 
+pub fn Camp.switch_upkeep(edit self) {
+  if not @is_over() { @has_upkeep = not @has_upkeep }
+}
+
 pub fn Camp.parties(self) -> List<Party> { campers.parties(@hill, @reputation, @seed, @day) }
 
 pub fn Camp.pass_day(edit self) {
   claim @is_under_way() or @is_over()
   claim if not (old self).is_over() {
+    (unflushed, moved) = (old @hill).after_day(@weather.rain_mm(@day))
     @day == old @day + 1
-      and (@hill, @movements) == (old @hill).after_day(@weather.rain_mm(@day))
+      and @movements == moved
+      and (@has_upkeep or @hill == unflushed)
       and @readings.last() == Reading.new(@hill)
   }
 
-  // Only the player spends money.
-  claim @cash >= old @cash
+  // Only the player and upkeep spend money.
+  claim @has_upkeep or @cash >= old @cash
 
   // No rent comes from a tent that has fallen, or whose ground has changed.
   claim @cash - old @cash
@@ -159,6 +168,7 @@ pub fn Camp.pass_day(edit self) {
   wrecks = tents - @hill.works.tent_count()
   @settle_up(staying, movements, wrecks)
   @report_night(staying, movements, wrecks)
+  if @has_upkeep and not @is_over() { @flush_drains() }
   @movements = movements
   @readings.push(Reading.new(@hill))
 }
@@ -204,6 +214,15 @@ fn Camp.report_night(edit self, staying: [Party], movements: [Movement], wrecks:
     @report("The {party.family} woke {cm} cm downhill, and won't pay.")
   } else {
     @report("The ground creeps {farthest_mm / 10} cm.")
+  }
+}
+
+fn Camp.flush_drains(edit self) {
+  flushed = @hill.flush_drains(limit: @cash / flush_price)
+  bill = flushed * flush_price
+  @cash -= bill
+  if flushed > 0 {
+    @report("Flushed {flushed.with_noun("drain", "drains")} for ${bill.with_commas()}.")
   }
 }
 

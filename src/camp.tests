@@ -1,3 +1,4 @@
+import ./samples
 import ./stability { Forces, Slab }
 import ./works { Fixture, Works }
 
@@ -186,4 +187,108 @@ test "draining and planting keep the tents up, and pay far better than tents alo
   (careful, greedy) = (play(2, drains + trees + tents), play(2, tents))
   expect careful.tally.wrecks == 0 and greedy.tally.wrecks >= 10
   expect careful.cash > 10_000 and greedy.cash < 5000
+}
+
+// Returns hill 2 with upkeep on, on the eve of the day when these drains will read 50% silted up.
+fn eve_of_silting(columns: [Column]) -> Camp {
+  var camp = Camp { ..Camp.new(2), cash: 10_000 }
+  for column in columns {
+    camp.use_tool(:drain, column) catch _ { panic("there's depth") }
+  }
+
+  camp.pass_days(223)
+  camp.switch_upkeep()
+  camp
+}
+
+fn Camp.clean_drains(self) -> List<Column> {
+  drains = @hill.works.fixtures.filter(fixture => fixture.description() == "Drain, 0% silted up")
+  drains.map(drain => drain.column).sorted()
+}
+
+test "upkeep flushes from the lowest column up, as far as the cash and the day's takings go" {
+  eve = eve_of_silting([43, 64, 20])
+  takings = eve.after_day().takings
+  for (funds, flushed) in [(49, 0), (50, 1), (99, 1), (100, 2), (150, 3), (999, 3)] {
+    camp = Camp { ..eve, cash: funds - takings }.after_day()
+    expect camp.clean_drains() == [Column(20), 43, 64][..flushed]
+    expect camp.cash == funds - 50 * flushed and camp.takings == takings
+    expect camp.news.size == eve.news.size + min(flushed, 1)
+  }
+}
+
+test "a flushed drain works and silts up as a new one does, and isn't sold again" {
+  eve = eve_of_silting([64])
+  var flushed = eve.after_day(), renewed = Camp { ..eve, has_upkeep: false }.after_day()
+  renewed.use_tool(:drain, 64)
+  expect flushed.use_tool(:drain, 64) fails :as_good_as_new
+  flushed.pass_days(100)
+  renewed.pass_days(100)
+  expect flushed.hill == renewed.hill
+}
+
+test "a flushed drain doesn't become the newest thing for Clear" {
+  var camp = eve_of_silting([64])
+  camp.use_tool(:pole, 64)
+  camp.pass_day()
+  camp.use_tool(:clear, 64)
+  expect camp.clean_drains() == [64]
+}
+
+test "a large bill for flushing is written as other money is" {
+  camp = eve_of_silting(List.filled_by(20, index => Column(40 + index))).after_day()
+  expect camp.news.last()?.text == "Flushed 20 drains for $1,000."
+}
+
+// Expects a day with upkeep to be a day without it, and then a plain walk along the hill that
+// flushes drains. Returns how many it flushed.
+fn check_upkeep(eve: Camp) -> Int {
+  plain = Camp { ..eve, has_upkeep: false }.after_day()
+  var fixtures = copy plain.hill.works.fixtures, cash = plain.cash, flushed = 0
+  for column in 0..width {
+    for edit fixture in fixtures {
+      is_due = fixture.column == column and fixture.kind is :drain(_) and fixture.age_days >= 224
+      if is_due and cash >= 50 and plain.day < 671 {
+        fixture.age_days = 0
+        cash -= 50
+        flushed += 1
+      }
+    }
+  }
+
+  var news = copy plain.news
+  text = if flushed == 1 {
+    "Flushed 1 drain for $50."
+  } else {
+    "Flushed {flushed} drains for ${50 * flushed}."
+  }
+
+  if flushed > 0 { news.push(News { day: plain.day, text, is_alarming: false }) }
+
+  kept = Camp { ..eve, has_upkeep: true }.after_day()
+  expect kept == Camp { ..plain, hill: kept.hill, cash, news, has_upkeep: true }
+  expect kept.hill.works.fixtures == fixtures
+  expect kept.hill.ground == plain.hill.ground and kept.hill.water == plain.hill.water
+  flushed
+}
+
+test "upkeep matches a plain model on any day of whole games, even one with a slide" {
+  set_time_limit(120s)
+  var after_slides = 0
+  for seed in 1..4 {
+    plan = samples.moves(u32(seed))
+    var camp = Camp { ..Camp.new(u32(seed)), cash: 1200 }
+    for column in [78, 10] { camp.use_tool(:drain, column) }
+    while not camp.is_over() {
+      for move in plan.filter(move => move.day == camp.day) {
+        camp.use_tool(move.tool, move.column) catch _ {}
+      }
+
+      flushed = check_upkeep(camp)
+      camp.pass_day()
+      if camp.movements.any(movement => movement.has_slid) { after_slides += flushed }
+    }
+  }
+
+  expect after_slides > 0
 }

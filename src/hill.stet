@@ -327,6 +327,8 @@ fn Hill.run_drains(edit self) {
 
 fn daily_percent(drain: Fixture) -> Size { drain_percent * drain.health_percent() / 100 }
 
+pub fn Hill.flush_drains(edit self, limit: Size) -> Size { @works.flush_drains(limit) }
+
 pub fn Hill.is_flowing(self, fixture: Fixture) -> Bool {
   :drain(pipe) = fixture.kind else return false
   any column in pipe.inlet..fixture.column + 1 {

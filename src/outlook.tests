@@ -2,6 +2,7 @@ import ./camp { Camp }
 import ./ground { Ground, Stack, width }
 import ./hill { Hill }
 import ./samples
+import ./tools { Tool }
 
 fn stands(camp: Camp, column: Column) -> Bool {
   camp.hill.works.fixtures.any(fixture => fixture.kind is :tent and fixture.column == column)
@@ -13,6 +14,7 @@ fn live_a_day(edit camp: Camp) -> List<Event> {
   camp.pass_day()
   var events = List<Event>(), twin = copy eve.hill
   for item in camp.news[eve.news.size..] {
+    if item.text.starts_with("Flushed") { continue }
     events.push(:movement)
     if item.is_alarming { events.push(:slide) }
   }
@@ -69,6 +71,28 @@ test "just what was foretold happens, through whole games with works that wear a
   expect seen.any(week => week.has(:wreck)) and seen.any(week => not week.has(:movement))
   expect seen.any(week => week.has(:movement) and not week.has(:slide))
   expect seen.any(week => week.days.count(day => day.has(:slide)) > 1)
+}
+
+test "the outlook counts each flush on the day that it can be paid for" {
+  var camp = Camp.new(2)
+  for column in [64, 43] { camp.use_tool(:drain, column) }
+  while camp.day < 300 { camp.pass_day() }
+
+  // Poles use up the money, so that there's enough for both drains, for one or for neither.
+  cash = each(200, 80, 30, 4)
+  while camp.cash > cash {
+    for tool in [Tool.pole, :clear] { camp.use_tool(tool, 5) }
+  }
+
+  var neglected = copy camp
+  camp.switch_upkeep()
+  for _ in 0..30 {
+    _ = check_week(camp)
+    camp.pass_day()
+    neglected.pass_day()
+  }
+
+  expect camp.readings != neglected.readings
 }
 
 test "the outlook stops at the game's last day" {

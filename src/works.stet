@@ -60,6 +60,13 @@ const lifetime_days = 4 * days_per_year
 // How much of its work a drain or a prop can still do.
 pub fn Fixture.health_percent(self) -> Size { max(100 - 100 * @age_days / lifetime_days, 0) }
 
+// How silted up a drain reads, or how rotten a prop.
+pub fn Fixture.wear_percent(self) -> Int { 100 - @health_percent() }
+
+const flush_at_percent = 50
+
+fn Fixture.needs_flush(self) -> Bool { @kind is :drain(_) and @wear_percent() >= flush_at_percent }
+
 const days_per_root_cell = 42
 pub const max_root_depth = 10
 pub const root_reach = 3
@@ -84,8 +91,8 @@ pub fn Fixture.description(self) -> Text {
     :wreck => "Wrecked tent"
     :pole(0) => "Marker pole, upright"
     :pole(mm) => "Marker pole, leaning {lean_degrees(mm)}° after {mm / 10} cm"
-    :drain(_) => "Drain, {100 - @health_percent()}% silted up"
-    :prop(_) => "Prop, {100 - @health_percent()}% rotten"
+    :drain(_) => "Drain, {@wear_percent()}% silted up"
+    :prop(_) => "Prop, {@wear_percent()}% rotten"
     :tree => "Tree, roots {@root_depth(@column)} of {max_root_depth} cells deep"
   }
 }
@@ -197,6 +204,22 @@ pub fn Works.pass_day(edit self) {
   }
 
   for edit fixture in @fixtures { fixture.age_days += 1 }
+}
+
+// Flushes up to `limit` of the drains that need it, from the lowest column up. Returns how many.
+pub fn Works.flush_drains(edit self, limit: Size) -> Size {
+  var flushed = 0
+  while flushed < limit and @next_to_flush() is some(index) {
+    @fixtures[index].age_days = 0
+    flushed += 1
+  }
+
+  flushed
+}
+
+fn Works.next_to_flush(self) -> Int? {
+  due = @fixtures.filter(fixture => fixture.needs_flush())
+  @fixtures.find(try due.min_by(drain => drain.column))
 }
 
 pub fn Works.creep(edit self, head: Column, toe: Column, mm: Size) {
