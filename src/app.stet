@@ -142,5 +142,16 @@ pub fn App.use_tool(edit self) {
   @camp.use_tool(@tool, @cursor) catch _ { return }
   @outlook = Outlook.new(@camp)
   @advice = Advice.new(@camp, @outlook, @tool, @cursor)
+  @drop_averted_warning()
+}
+
+pub fn App.switch_upkeep(edit self) {
+  @camp.switch_upkeep()
+  @outlook = Outlook.new(@camp)
+  @advice = Advice.new(@camp, @outlook, @tool, @cursor)
+  @drop_averted_warning()
+}
+
+fn App.drop_averted_warning(edit self) {
   if @warning is some(danger) and not @outlook.has(danger.event) { @warning = none }
 }

@@ -22,6 +22,9 @@ const min_levels = 32
 const max_levels = 44
 const min_rows = text_rows + min_levels / 2
 
+// What the top line needs ahead of the hill's name, with "Upkeep" and its usual gaps.
+const full_header_columns = 70
+
 const key_summary = [
   "←→ move  ↑↓ tool",
   "Enter use  Space play",
@@ -60,7 +63,7 @@ pub fn show(edit app: App) {
 
 fn campsite(edit app: App, levels: Size, zoom: Int) {
   slab = app.slab()
-  header(app)
+  header(app, width * zoom)
   ui.canvas(height: :fixed(levels * zoom / 2), (edit frame) => {
     var canvas =
       scene.paint(app.camp, if app.overlay == :hidden { none } else { slab }, levels, app.beat)
@@ -106,6 +109,7 @@ fn handle_keys(edit app: App) {
   if ui.is_pressed(:up) or ui.is_pressed(:char('k')) { app.cycle_tool(-1) }
   if ui.is_pressed(:down) or ui.is_pressed(:char('j')) { app.cycle_tool(1) }
   if ui.is_pressed(:enter) { app.use_tool() }
+  if ui.is_pressed(:char('u')) { app.switch_upkeep() }
   if ui.is_pressed(:char('?')) { app.dialog = :help }
   if ui.is_pressed(:char('q')) { dialogs.request_quit(edit app) }
   if app.camp.is_over() { dialogs.offer_new_game(edit app) }
@@ -122,9 +126,11 @@ fn run_clock(edit app: App) {
   if app.is_running() and ui.every("beat", beat_length) { app.beat += 1 }
 }
 
-fn header(app: App) {
+fn header(app: App, columns: Int) {
   clock = if not app.is_running() { "paused" } else if app.is_fast { ">>>" } else { ">" }
-  ui.row(gap: 2, () => {
+  hill_name = "Hill {app.camp.seed}"
+  is_crowded = app.camp.has_upkeep and full_header_columns + hill_name.size > columns
+  ui.row(gap: if is_crowded { 1 } else { 2 }, () => {
     ui.label(calendar.date(app.camp.day).pad_end(17), style: Style { bold: true })
     ui.label(clock.pad_end(6), style: Style { color: :yellow })
     ui.label("${app.camp.cash.with_commas()}".pad_start(7), style: Style {
@@ -134,8 +140,9 @@ fn header(app: App) {
 
     ui.label("+${app.camp.takings}".pad_end(4), style: Style { color: :green })
     ui.label("Reputation {stars(app.camp.reputation)}")
+    if app.camp.has_upkeep { ui.label("Upkeep", style: Style { color: :cyan }) }
     ui.spacer()
-    ui.label("Hill {app.camp.seed}", style: Style { dim: true })
+    ui.label(hill_name, style: Style { dim: true })
   })
 }
 

@@ -159,7 +159,7 @@ test "a wreck or a warning stops the clock, and six years end in a result and th
 
 test "any keys can be drawn, and the same keys give the same game" (choices: [u8; 24]) {
   set_time_limit(120s)
-  keys = ["H", "L", "h", "l", "j", "k", "\r", "\r", "o", "nnnn", "?", "f"]
+  keys = ["H", "L", "h", "l", "j", "k", "\r", "\r", "o", "nnnn", "?", "f", "u"]
   var first = Player(), second = Player((200, 60))
   for choice in choices {
     expect first.press(keys[choice % keys.size]).contains("Year 1")
@@ -353,6 +353,7 @@ table Press | keys: Str {
   stride    | "H"
   right     | "l"
   replay    | "r"
+  upkeep    | "u"
 }
 
 type Step = press(Press) | resize(Window)
@@ -707,4 +708,112 @@ test "? leads to a key to the colors and marks, which explains the outlook and f
   expect player.press("\x1b[D").contains("Your campers")
   expect not player.press("l" + each("\r", "?")).contains("╰")
   expect player.app.camp == Camp.new(2) and player.app.cursor == 43
+}
+
+fn top_line(screen: Str) -> Text { screen.cut('\n').0 }
+
+test "u switches upkeep on and off for nothing, and doesn't put the game under way" {
+  var player = Player.on_hill_2()
+  (off, on) = (top_line(player.press("")), top_line(player.press("u")))
+  expect off.starts_with("Year 1, spring 1   paused     $700") and not off.contains("Upkeep")
+  expect on.contains("Upkeep") and on.replace("Upkeep", "      ") == off
+  if each(false, true) { expect top_line(player.press("u")) == off }
+  _ = player.press("q")
+  expect player.session.has_quit()
+}
+
+test "the top line has room for Upkeep beside a hill number of any length" {
+  seed = u32(each(2, 99_999, 100_000, 4_294_967_295))
+  var player = Player { ..Player(), app: app_for(Camp.new(seed)) }
+  expect top_line(player.press("u")).words().list().join(" ")
+    == "Year 1, spring 1 paused $700 +$0 Reputation ★★★☆☆ Upkeep Hill {seed}"
+}
+
+fn Player.with_drains(columns: [Column]) -> Player {
+  var player = Player.on_hill_2()
+  for column in columns { _ = player.use_tool(:drain, column) }
+  player
+}
+
+test "upkeep flushes a drain on the day that it reads 50%" {
+  set_time_limit(120s)
+  var player = Player.with_drains([64])
+  eve = player.press("u" + "n".repeat(223))
+  expect eve.contains("$1,438") and eve.contains("Drain, 49% silted up")
+  screen = player.press("n")
+  expect screen.starts_with("Year 3, spring 1   paused   $1,391  +$3 ")
+  expect screen.contains("Flushed 1 drain for $50.") and screen.contains("Drain, 0% silted up")
+}
+
+test "two drains are flushed in one item of news" {
+  set_time_limit(120s)
+  var player = Player.with_drains([64, 43])
+  screen = player.press("u" + "n".repeat(224))
+  expect screen.contains("$1,096") and screen.contains("Flushed 2 drains for $100.")
+  for drain in [64, 43] {
+    expect player.point_at(drain).contains("Drain, 0% silted up")
+  }
+}
+
+test "u flushes nothing by itself, and upkeep leaves props alone" {
+  set_time_limit(120s)
+  var player = Player.with_drains([64])
+  _ = player.use_tool(:prop, 43)
+  _ = player.point_at(64)
+  for keys in ["n".repeat(250) + "uun", "u"] {
+    screen = player.press(keys)
+    expect screen.contains("$1,156") and screen.contains("Drain, 56% silted up")
+  }
+
+  later = player.press("n")
+  expect later.contains("$1,110") and later.contains("Drain, 0% silted up")
+  expect player.point_at(43).contains("Prop, 56% rotten")
+}
+
+// Has $63 on the eve of the day when the drains at 64 and 43 will read 50%.
+fn Player.short_of_cash() -> Player {
+  var player = Player.with_drains([64, 43])
+  _ = player.press("n".repeat(223))
+  for (tool, column) in [(Tool.prop, 70), (:prop, 72), (:drain, 20), (:tree, 14), (:tree, 10)] {
+    _ = player.use_tool(tool, column)
+  }
+
+  expect player.app.camp.cash == 63
+  player
+}
+
+test "a drain that can't be paid for waits until it can" {
+  set_time_limit(120s)
+  var player = Player.short_of_cash()
+  expect top_line(player.press("un")).contains(" $16 ")
+  expect player.point_at(43).contains("Drain, 0% silted up")
+  expect player.point_at(64).contains("Drain, 50% silted up")
+  expect player.press("n".repeat(7)).contains("Drain, 51% silted up")
+  screen = player.press("n")
+  expect screen.starts_with("Year 3, spring 9   paused       $2 ")
+  expect screen.contains("Drain, 0% silted up")
+}
+
+test "nothing is flushed on the last day, u then does nothing, and a replay has no upkeep" {
+  set_time_limit(120s)
+  (bought_on, savings, silt) = each((447, "$1,726", 50), (446, "$1,676", 0))
+  var player = Player.on_hill_2()
+  _ = player.press("n".repeat(bought_on))
+  _ = player.use_tool(:drain, 20)
+  eve = player.press("u" + "n".repeat(670 - bought_on))
+  expect eve.contains("Year 6, winter 27") and eve.contains("Flushed 1 drain") == (silt == 0)
+  expect player.press("n").contains("Savings              {savings}")
+  ending = player.press("\r")
+  expect ending.contains("Drain, {silt}% silted up") and player.press("u") == ending
+  for key in ["r", "a"] {
+    var again = copy player
+    expect not again.press(key).contains("Upkeep") and again.app.camp.day == 0
+  }
+}
+
+test "the clock runs on through u and a flush" {
+  set_time_limit(120s)
+  var player = Player.with_drains([64])
+  _ = player.press("n".repeat(223) + " u")
+  expect player.wait(400ms).contains("Flushed 1 drain") and player.app.is_running()
 }
