@@ -817,3 +817,41 @@ test "the clock runs on through u and a flush" {
   _ = player.press("n".repeat(223) + " u")
   expect player.wait(400ms).contains("Flushed 1 drain") and player.app.is_running()
 }
+
+// The drain at 64 reads 74%, and a storm that it can no longer cope with has just come into view.
+fn Player.warned_with_silted_drain() -> Player {
+  var camp = Camp.new(2)
+  camp.use_tool(:drain, 64) catch _ { panic("there's depth") }
+  while camp.day < 331 { camp.pass_day() }
+  var player = Player { ..Player(), app: app_for(camp) }
+  expect player.press("n").contains("Paused: the ground will soon move.")
+  player
+}
+
+test "u updates the outlook, the advice and the reason for a pause at once, and never pauses" {
+  var player = Player.warned_with_silted_drain()
+  expect player.advice_for(:pole, 5).ends_with("Low 0.97 → 0.97")
+  screen = player.press("u")
+  expect screen.contains("Ahead: low 1.02, holds\n") and screen.contains("Low 1.02 → 1.02")
+  expect not screen.contains("Paused:") and marks(screen) == [] and player.app.is_paused
+
+  expect player.press(" u").contains("Ahead: low 0.97, moves in 7 days\n")
+  expect player.wait(400ms).contains("moves in 6 days") and player.app.is_running()
+}
+
+test "the advice counts a flush that the tool's price would put off" {
+  var player = Player.warned_with_silted_drain()
+  for tool in [Tool.prop, :prop, :prop, :prop, :drain] {
+    _ = player.use_tool(tool, 70)
+    _ = player.use_tool(:clear, 70)
+  }
+
+  expect top_line(player.press("u")).contains(" $77 ")
+
+  // A tent is out of reach, so its advice supposes that buying it would leave nothing.
+  expect player.advice_for(:tent, 3) == "$120: You can't afford that yet.  Low 1.02 → 0.97"
+  expect player.advice_for(:pole, 3).ends_with("Low 1.02 → 1.02")
+  expect player.advice_for(:tree, 3).contains("Low 1.02 → 1.00")
+  expect low_on(player.press("\r")) == "1.00"
+  expect player.press("n".repeat(7)).contains("safety 1.00")
+}
