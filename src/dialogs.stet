@@ -16,11 +16,12 @@ const instructions = """
   Enter          use it
   Space  f  n    play or pause, fast or slow, one day on
   o              overlay: weakest slab, slab at the cursor, none
+  u              upkeep: flush drains at 50% silted up, $50 each
   ?  q           this page, quit
   """
 
 const outlook_guide = """
-  The "Ahead" line is the outlook: what the next seven days will bring if you use no more tools. It's never wrong. Its low is the least safety that the weakest slab will read. It's green if the hill holds, amber if it creeps and red if it slides. The charts show those days to the right of today's bar.
+  The "Ahead" line is the outlook: what the next seven days will bring if you use no more tools and leave upkeep as it is. It's never wrong. Its low is the least safety that the weakest slab will read. It's green if the hill holds, amber if it creeps and red if it slides. The charts show those days to the right of today's bar.
 
   A tool's "Low" is that low without it and with it. A tree's "Grown" is today's safety if every tree had its full roots.
 

@@ -28,7 +28,8 @@ const full_header_columns = 70
 const key_summary = [
   "←→ move  ↑↓ tool",
   "Enter use  Space play",
-  "n day  f fast  o overlay  ? help",
+  "n day  f fast  o overlay",
+  "u upkeep  ? help",
 ]
 
 const ghost_percent = 45
@@ -231,11 +232,11 @@ fn row_above(level: Int, frame: Frame, zoom: Int) -> Int {
 }
 
 // These go on the bedrock, which narrows toward the top. From the bottom up, its rows have room for
-// 62, 48, 40, 32, 26 and 21 characters on any hill.
+// 62, 48, 40, 32, 26, 21 and 16 characters on any hill.
 fn draw_captions(edit frame: Frame, app: App) {
   (bottom, style) = (frame.rows - 1, caption_style(scene.rock_color))
   for row, keys in key_summary {
-    frame.put(1, bottom - 5 + row, keys, Style { ..style, dim: true })
+    frame.put(1, bottom - 6 + row, keys, Style { ..style, dim: true })
   }
 
   if app.warning is some(danger) {

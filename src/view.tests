@@ -115,7 +115,10 @@ test "a tent goes unbooked and unlit for just as long as it's waterlogged" {
 
 test "the instructions come first and fit the screen, and the clock waits for them" {
   var player = Player { ..Player(), app: App.new(1) }
-  expect player.press("").contains("Enter goes to the hill")
+  for text in ["upkeep: flush drains at 50% silted up, $50 each", "Enter goes to the hill", "╰"] {
+    expect player.press("").contains(text)
+  }
+
   expect not player.press("\r").contains("Your campers")
   _ = player.press(" ?")
   expect player.wait(1s).contains("Your campers") and player.app.camp.day == 0
@@ -412,7 +415,7 @@ test "the keys and the captions show on any hill, and hide no soil" {
   set_time_limit(120s)
   camp = Camp.new(u32(each(0..30)))
   screen = Screen(app_for(camp, cursor: 48))
-  for text in ["←→ move", "Space play", "? help", "Soil cells", "a night"] {
+  for text in ["←→ move", "Space play", "u upkeep", "? help", "Soil cells", "a night"] {
     expect screen.text.contains(text)
   }
 
