@@ -146,6 +146,10 @@ pub fn App.use_tool(edit self) {
 }
 
 pub fn App.switch_upkeep(edit self) {
+  claim @camp.cash == (old @camp).cash and @camp.hill == (old @camp).hill
+  claim @camp.is_under_way() == (old @camp).is_under_way()
+  claim @is_paused == old @is_paused
+
   @camp.switch_upkeep()
   @outlook = Outlook.new(@camp)
   @advice = Advice.new(@camp, @outlook, @tool, @cursor)

@@ -3,12 +3,12 @@ import random
 import ./calendar { days_per_game }
 import ./campers { Night, Party, Reputation, drift_mm, is_on_the_move }
 import ./ground { Column, has_same_soil, width }
-import ./hill { Hill, Movement, is_earthwork_of, is_work_of }
+import ./hill { Hill, Movement, has_only_flushed, is_earthwork_of, is_work_of }
 import ./hillside
 import ./tools { Refusal, Tool }
 import ./water { ml_per_rain_mm }
 import ./weather { Weather }
-import ./works { has_tent, tent_reach }
+import ./works { has_tent, silted_count, tent_reach }
 
 const starting_cash = 700
 const starting_reputation = 500
@@ -63,6 +63,8 @@ pub type Camp {
   claim every method { has_same_soil((old @hill).ground, @hill.ground) }
 
 pub fn Camp.new(seed: u32) -> Camp {
+  claim not result.has_upkeep
+
   var rng = random.new(seed)
   var hill = Hill.new(hillside.generate(edit rng))
   for (tool, column) in inherited {
@@ -110,6 +112,7 @@ pub fn Camp.refusal(self, tool: Tool, column: Column) -> Refusal? {
 pub fn Camp.use_tool(edit self, tool: Tool, column: Column) {
   claim if fails { identical(self, old self) } else { @cash == old @cash - tool.price }
   claim if succeeds { @is_under_way() }
+  claim @has_upkeep == old @has_upkeep
   claim if succeeds { (old @hill).after_tool(tool, column) == @hill }
   claim succeeds
     == (not (old self).is_over()
@@ -137,6 +140,9 @@ pub fn Camp.after_tool(self, tool: Tool, column: Column) -> Camp? {
 }
 
 pub fn Camp.switch_upkeep(edit self) {
+  claim identical(self, Camp { ..old self, has_upkeep: @has_upkeep })
+  claim (@has_upkeep == old @has_upkeep) == @is_over()
+
   if not @is_over() { @has_upkeep = not @has_upkeep }
 }
 
@@ -144,19 +150,29 @@ pub fn Camp.parties(self) -> List<Party> { campers.parties(@hill, @reputation, @
 
 pub fn Camp.pass_day(edit self) {
   claim @is_under_way() or @is_over()
+  claim @has_upkeep == old @has_upkeep
   claim if not (old self).is_over() {
     (unflushed, moved) = (old @hill).after_day(@weather.rain_mm(@day))
     @day == old @day + 1
       and @movements == moved
+      and has_only_flushed(unflushed, @hill)
       and (@has_upkeep or @hill == unflushed)
       and @readings.last() == Reading.new(@hill)
+  }
+
+  // Upkeep flushes all that can be paid for once the takings are in, at $50 each.
+  claim if not (old self).is_over() {
+    due = silted_count((old @hill).after_day(@weather.rain_mm(@day)).0.works)
+    (flushed, funds) = (due - silted_count(@hill.works), old @cash + @takings)
+    @cash == funds - 50 * flushed
+      and flushed == if @has_upkeep and not @is_over() { min(due, funds / 50) } else { 0 }
   }
 
   // Only the player and upkeep spend money.
   claim @has_upkeep or @cash >= old @cash
 
   // No rent comes from a tent that has fallen, or whose ground has changed.
-  claim @cash - old @cash
+  claim (if (old self).is_over() { @cash - old @cash } else { @takings })
     <= trail_fee + (old self).parties().sum(party => {
       if is_pitch_intact(party.column, old @hill, @hill) { party.rent } else { 0 }
     })

@@ -5,8 +5,8 @@ import ./surfaces
 import ./tools { Refusal, Tool }
 import ./water { Outflow, Water, has_only_overflowed, ml_below, ml_per_rain_mm }
 import ./works {
-  Fixture, Kind, Pile, Pipe, Works, has_tent, has_unworn, is_in_slab, is_taken, keeps_standing,
-  lacks_just_newest, tent_reach, tree_reach,
+  Fixture, Kind, Pile, Pipe, Works, has_tent, has_unworn, is_flush_of, is_in_slab, is_taken,
+  keeps_standing, lacks_just_newest, tent_reach, tree_reach,
 }
 
 // A slide polishes the surface that it runs on, so one that has started tends to run for days. The
@@ -326,6 +326,10 @@ fn Hill.run_drains(edit self) {
 }
 
 fn daily_percent(drain: Fixture) -> Size { drain_percent * drain.health_percent() / 100 }
+
+pub spec fn has_only_flushed(before: Hill, after: Hill) -> Bool {
+  after == Hill { ..before, works: after.works } and is_flush_of(before.works, after.works)
+}
 
 pub fn Hill.flush_drains(edit self, limit: Size) -> Size { @works.flush_drains(limit) }
 

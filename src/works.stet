@@ -65,7 +65,12 @@ pub fn Fixture.wear_percent(self) -> Int { 100 - @health_percent() }
 
 const flush_at_percent = 50
 
-fn Fixture.needs_flush(self) -> Bool { @kind is :drain(_) and @wear_percent() >= flush_at_percent }
+fn Fixture.needs_flush(self) -> Bool {
+  claim result == is_silted(self)
+  claim if result { @wear_percent() >= 50 }
+
+  @kind is :drain(_) and @wear_percent() >= flush_at_percent
+}
 
 const days_per_root_cell = 42
 pub const max_root_depth = 10
@@ -206,10 +211,39 @@ pub fn Works.pass_day(edit self) {
   for edit fixture in @fixtures { fixture.age_days += 1 }
 }
 
+// Whether this is a drain that reads 50% silted up or more, as it does after two years.
+spec fn is_silted(fixture: Fixture) -> Bool {
+  fixture.kind is :drain(_) and fixture.age_days >= 224
+}
+
+pub spec fn silted_count(works: Works) -> Int {
+  works.fixtures.count(fixture => is_silted(fixture))
+}
+
+// Whether the only change is that some silted drains are as new, each in its old cells and its old
+// place in the list, and none was passed over for one at a higher column.
+pub spec fn is_flush_of(before: Works, after: Works) -> Bool {
+  after.fixtures.size == before.fixtures.size and every index, was in before.fixtures {
+    now = after.fixtures[index]
+    if now != was {
+      is_silted(was)
+        and now == Fixture { ..was, age_days: 0 }
+        and every other in after.fixtures { not is_silted(other) or was.column <= other.column }
+    }
+  }
+}
+
 // Flushes up to `limit` of the drains that need it, from the lowest column up. Returns how many.
 pub fn Works.flush_drains(edit self, limit: Size) -> Size {
+  claim is_flush_of(old self, self)
+  claim result == silted_count(old self) - silted_count(self)
+  claim result == min(limit, silted_count(old self))
+
   var flushed = 0
   while flushed < limit and @next_to_flush() is some(index) {
+    invariant is_flush_of(old self, self)
+    invariant flushed == silted_count(old self) - silted_count(self)
+
     @fixtures[index].age_days = 0
     flushed += 1
   }
