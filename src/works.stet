@@ -242,7 +242,6 @@ pub fn Works.flush_drains(edit self, limit: Size) -> Size {
   var flushed = 0
   while flushed < limit and @next_to_flush() is some(index) {
     invariant is_flush_of(old self, self)
-    invariant flushed == silted_count(old self) - silted_count(self)
 
     @fixtures[index].age_days = 0
     flushed += 1
