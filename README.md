@@ -46,23 +46,35 @@ The game's hill is simpler than a real one.
 - **Only the clay that lies on the bedrock holds water.** Rain sinks through clay that was tipped, or has slid, on top of other soil.
 
 ## What's proved, and where each proof stops
-- **Soil.** Digging, filling, cutting platforms and sliding keep the exact number of cells of each kind of soil, counting those carted away.
-- **Tools.** A tool changes no ground, and takes away nothing built, outside its own columns. Digging and filling take or add one top cell, a platform is cut level with its lowest column, and no other tool moves soil. A tool that builds leaves a new thing of its kind at its column, and only Clear takes away a tent, a tree or a pole. Clear takes just the last thing listed at its column. That this is the newest, that the caption names it, and how far a pipe or a pile reaches, are only tested.
-- **Movement.** A slab creeps or slides only when its driving weight exceeds its grip, as worked out for the hill at that moment, and if any slab in the fixed set is overloaded, something moves. A passing day changes no column outside a slab that slid and the one that it spilled onto. Each slide leaves the cells beneath it where they were, wrecks no tent that it doesn't reach, and takes just the props and drains that are in its slab. How fast a slab moves, when creep becomes a slide, and which poles lean are only tested.
-- **The weakest slab.** No slab in the fixed set has less grip for its driving weight than the one that the overlay is given as the weakest. The set has only the stretch through the middle of each surface. Drawing the slab, and printing its figures and the reason for them, is only tested.
-- **The outlook.** It's never out of date, and covers seven days or the rest of the game. With upkeep on or off, a passing day brings the pool, the safety, the movements and the wrecked tents that were foretold for it, and leaves the days after as they were foretold. The slabs that it says will move are those that the hill's own day moves, and the tents on the move are just the standing ones that those reach. The low is the least of its days' safeties. Finding the first day of a movement, a slide or a wreck, counting the wrecks, and all that is drawn, are only tested.
-- **The advice.** If it gives a refusal, Enter changes nothing. Otherwise the low goes from the first of its two lows to the second. A refusal has figures just when the price is its only reason. "Safety", "Grown", the low with a tool that you can't afford and the printed line are only tested.
-- **Pausing.** Using a tool or switching upkeep never pauses the game. A day of the clock pauses it just when a wreck is counted, or when movement or a wreck is found in an outlook that had none. Finding those is only tested.
-- **Water, roots and props.** On any ground, however it has been dug or has slid, deeper pools never give a slab more grip, further trees and props never give it less, and neither changes what drives it. These proofs compare two hills. That the Tree and Prop tools weaken nothing, as when one prop replaces another, is only tested.
-- **Rain.** The rain counted in is all that the weather has brought since day 0, and it equals the water in the hill plus the water counted out. It sinks one cell a day until it meets the pool, or the clay that lies on the bedrock.
-- **Ways out for water.** Drains lower a pool only where a pipe runs through it, and never below that pipe. A leak takes a 25th of a pool, rounded up. A spring takes just what doesn't fit in the ground, and seepage leaves only from the last column. That a day runs each of these as often as it should, and the speed of seepage, are only tested.
-- **Money.** Cash never falls below zero. Work costs exactly its price, and refused work changes nothing. Paid work never swaps a drain or a prop with 0% wear for another in the same cells. That other renewals are allowed is only tested.
-- **Upkeep.** It starts off, and no day or tool switches it. Switching it changes nothing else in the camp, and nothing at all once the game is over. A day changes the cash by its takings, less exactly $50 for each drain flushed. With upkeep off, and on the last day, nothing is flushed. Otherwise a day flushes as many as it can pay for of the drains that are two years from new, lowest column first, and none that reads under 50%. A flush makes that drain new, and changes nothing else on the hill, nor the order for Clear. That a drain first reads 50% at two years, the key, the news and the top line are only tested.
-- **Refusals.** Digging is refused if it would leave its column more than two cells below a neighbor, and filling if more than two above. Nothing else is called too steep. Something is in a tree's way just when a tent, a tree or a pole takes up its column or either neighbor. The hill's other refusals, and their order, are only tested.
-- **Quitting.** Using a tool or passing a day leaves a game under way, unless it's over. The screen has one way to quit, apart from Ctrl-C, and it only ends such a game if the question is already open. That the question shows at each size of window, that one press of q can't both open and answer it, and that a game that's untouched or over quits at once, are only tested.
-- **Rent.** Only a standing tent with no spring under any part of it is booked, and no rent comes from one that fell in the night or whose ground changed. Given the night's movements, just those campers pay whose tent no slab moved under or spilled onto. That a night of creep is passed on to this rule, and that any rent comes in at all, are only tested.
+Three gaps apply to all of these rules.
+- The proofs are about the game behind the screen. The keys, the clock and all that is drawn or printed are only tested.
+- They take a slab's driving weight and grip as the game works them out. That those figures are right is only tested.
+- They don't rule out a crash. Indexes and arithmetic that aren't proved safe are checked as the game runs.
 
-The proofs cover calls that return. Indexes and arithmetic that the compiler doesn't prove safe are checked at run time.
+### The hill
+- **Soil.** Digging, filling, cutting platforms and sliding keep the exact number of cells of each kind of soil, counting those carted away.
+- **Movement.** A slab creeps or slides only when its driving weight exceeds its grip. If that's so for any slab in the fixed set, something moves. How fast it moves, when creep becomes a slide, and which poles lean are only tested.
+- **Slides.** A day changes the ground only where a slab slid or spilled. A slide leaves the cells beneath it in place, wrecks no tent that it doesn't reach, and breaks just the props and drains that are in its slab.
+- **The weakest slab.** No slab in the fixed set is closer to slipping than the one that the overlay calls the weakest.
+- **Water, roots and props.** On the same ground, deeper pools never give a slab more grip, and extra trees and props never give it less. None of them changes its driving weight. That the Tree and Prop tools weaken nothing, as when one prop replaces another, is only tested.
+- **Rain.** Every drop that has fallen is still in the hill, or was counted on its way out. Rain sinks one cell a day until it meets the pool, or the clay that lies on the bedrock.
+- **Ways out for water.** A drain lowers a pool only where its pipe runs through it, and never below the pipe. A leak through the clay takes a fixed share of a pool, and a spring takes just what doesn't fit in the ground. Water seeps out only at the foot of the hill. How much leaves by each way in a day is only tested.
+
+### Tools and money
+- **Money.** Cash never falls below zero. Work costs exactly its price, and refused work changes nothing. You never pay to swap a drain or a prop with 0% wear for another in the same cells. That other renewals are allowed is only tested.
+- **Earthworks.** Digging takes one top cell, and filling adds one. A tent's platform is cut level with its lowest column. No tool moves any other soil.
+- **Building.** A tool that builds leaves a new thing of its kind at its column. It takes away no tent, tree or pole, and nothing outside its own columns. How far a drain or a prop reaches is only tested.
+- **Clear.** It takes away just one thing, at its column. That this is the newest thing there is only tested.
+- **Refusals.** Digging is refused if it would leave its column more than two cells below a neighbor, and filling if more than two above. Nothing else is refused as too steep. Something is in a tree's way just when a tent, a tree or a pole takes up its column or either neighbor. The other refusals, and their order, are only tested.
+- **Rent.** Only a standing tent with no spring under it is booked. A night brings in no more than the walkers' fee and the rent of the booked tents that still stand on unchanged ground. Campers pay unless a slab moved under their tent or spilled onto it, but that a night of creep counts for this is only tested. So are finding the springs, and that anyone books at all.
+- **Upkeep's switch.** It starts off, and no day or tool switches it. Switching it changes nothing else in the camp, and nothing at all once the game is over. That it's off again in a replay, or on the next hill, is only tested.
+- **Flushing.** With upkeep on, each day but the last flushes the drains that are two years or more from new, lowest column first, as far as the cash and the day's takings go. Nothing else is flushed, and never a drain that reads under 50%. Each flush costs exactly $50, makes that drain new, and changes nothing else on the hill. That a drain first reads 50% at two years is only tested.
+
+### Warnings
+- **The outlook.** It's never out of date, and covers seven days or the rest of the game. If you use no tool and leave upkeep as it is, each day brings just the pool, the safety, the movements and the wrecks that were foretold. The tents that it has on the move are just those that the moving slabs reach, and the low is the least safety of its days. Picking out the first day of a movement, a slide or a wreck, and counting the wrecks, are only tested.
+- **The advice.** If it gives a refusal, using the tool changes nothing. Otherwise, buying brings the low that it showed. A refusal has figures just when the price is its only reason. "Safety", "Grown" and the low with a tool that you can't afford are only tested.
+- **Pausing.** Using a tool or switching upkeep never pauses the game. While it runs, a day pauses it just when a tent is wrecked, or when it brings movement or a wreck into an outlook that had none. Noticing those things is only tested.
+- **Quitting.** Once you've used a tool or passed a day, the game is under way, unless it's over. Apart from Ctrl-C, such a game can only be quit while the question is open. That the question shows in any window, that one press of q can't both open and answer it, and that other games quit at once, are only tested.
 
 ## What's only tested
 Several of these use three whole games with earthworks, trees, props, drains and slides, from src/samples.tests.
