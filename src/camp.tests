@@ -292,3 +292,26 @@ test "upkeep matches a plain model on any day of whole games, even one with a sl
 
   expect after_slides > 0
 }
+
+// These figures were recorded from the game, so they only change if one of its rules does.
+test "the same moves give the hill and the money that they always have" {
+  (seed, has_upkeep, expected) = each(
+    (1, false, (466, 829_930, 39_505, 20)),
+    (2, false, (918, 807_412, 40_326, 15)),
+    (2, true, (955, 820_906, 39_969, 16)),
+    (3, true, (1321, 859_102, 38_400, 23)),
+  )
+  plan = samples.moves(u32(seed))
+  var camp = Camp { ..Camp.new(u32(seed)), has_upkeep }
+  while not camp.is_over() {
+    for move in plan.filter(move => move.day == camp.day) {
+      camp.use_tool(move.tool, move.column) catch _ {}
+    }
+
+    camp.pass_day()
+  }
+
+  safeties = camp.readings.filter_map(reading => reading.safety).sum()
+  moment = List.filled_by(width, column => column * camp.hill.ground.height(column)).sum()
+  expect (camp.cash, safeties, moment, camp.hill.works.fixtures.size) == expected
+}
