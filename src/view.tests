@@ -844,11 +844,7 @@ test "u updates the outlook, the advice and the reason for a pause at once, and 
 
 test "the advice counts a flush that the tool's price would put off" {
   var player = Player.warned_with_silted_drain()
-  for tool in [Tool.prop, :prop, :prop, :prop, :drain] {
-    _ = player.use_tool(tool, 70)
-    _ = player.use_tool(:clear, 70)
-  }
-
+  player.waste([:prop, :prop, :prop, :prop, :drain])
   expect top_line(player.press("u")).contains(" $77 ")
 
   // A tent is out of reach, so its advice supposes that buying it would leave nothing.
@@ -857,4 +853,37 @@ test "the advice counts a flush that the tool's price would put off" {
   expect player.advice_for(:tree, 3).contains("Low 1.02 → 1.00")
   expect low_on(player.press("\r")) == "1.00"
   expect player.press("n".repeat(7)).contains("safety 1.00")
+}
+
+// Hill 2 as it is after so many presses of n.
+fn Player.on_day(day: Size) -> Player {
+  var camp = Camp.new(2)
+  while camp.day < day { camp.pass_day() }
+  Player { ..Player(), app: app_for(camp) }
+}
+
+test "the advice says when a slide would take the drain that is on offer, which can still be bought" {
+  var player = Player.on_day(206)
+  expect player.advice_for(:drain, 40).ends_with("Low 0.83 → 0.97  Lost in 7 days")
+  expect player.advice_for(:drain, 64).ends_with("Low 0.83 → 1.03")
+  _ = player.press("n".repeat(6))
+  expect not player.advice_for(:prop, 40).contains("Lost")
+  expect player.advice_for(:drain, 64).ends_with("Low 0.83 → 0.86  Lost tomorrow")
+  expect player.press("\r").contains("Drain, 0% silted up")
+}
+
+// Buys and clears each of these at column 70.
+fn Player.waste(edit self, tools: [Tool]) {
+  for tool in tools {
+    _ = @use_tool(tool, 70)
+    _ = @use_tool(:clear, 70)
+  }
+}
+
+test "a tent that can't be afforded has a shorter refusal, to make room for its loss" {
+  var player = Player.on_day(206)
+  player.waste([:prop, :prop, :prop, :drain])
+  expect player.app.camp.cash == 61
+  expect player.advice_for(:tent, 54)
+    == "$120: Can't afford.  Safety 1.14 → 1.12  Low 0.83 → 0.97  Lost in 6 days"
 }
