@@ -633,16 +633,22 @@ fn low_on(screen: Str) -> Text {
   (screen.cut_text("Ahead: low ").1 else return "absent").cut(',').0
 }
 
-test "figures of any likely length crowd out the description, and aren't cut off" {
+test "figures of any likely length crowd out the description or the refusal, and aren't cut off" {
   (tool, safety) = (each(Tool.all), each(1000, 99_000, 9_999_000, 999_999_000))
+  refusal: tools.Refusal? = each(none, some(:too_costly))
   change = Change { without_tool: safety, with_tool: 2 * safety }
   effect = Effect { hill: Camp.new(2).hill, safety: change, low: change, grown: none }
   var session = ui.Session.new((80, 1))
   frame = session.render((edit provider) => with ui.View = edit provider {
-    advice_line(tool, Advice { refusal: none, effect }, 80)
+    advice_line(tool, Advice { refusal, effect }, 80)
   })
 
-  expect frame.text().starts_with("${tool.price}:") and frame.text().contains(figures_text(effect))
+  (price, figures) = ("${tool.price}:", figures_text(effect))
+  expect frame.text().starts_with(price) and frame.text().contains(figures)
+  if refusal is none { return }
+  wordings =
+    [" You can't afford that yet.", " Can't afford.", ""].map(why => "{price}{why}{figures}")
+  expect frame.text().trim_end() == wordings.first_where(line => line.char_count() <= 80)
 }
 
 // Presses Space, and returns the screen once the game has paused by itself.
@@ -886,4 +892,38 @@ test "a tent that can't be afforded has a shorter refusal, to make room for its 
   expect player.app.camp.cash == 61
   expect player.advice_for(:tent, 54)
     == "$120: Can't afford.  Safety 1.14 → 1.12  Low 0.83 → 0.97  Lost in 6 days"
+}
+
+// Uses the tool and leaves the camp alone for a week. Returns how many days it took to lose what
+// was built.
+fn days_to_lose(take camp: Camp, tool: Tool, column: Column) -> Int? {
+  camp.use_tool(tool, column) catch _ { return none }
+  built = camp.hill.works.fixtures.last() else return none
+  for days in 1..=7 {
+    if camp.is_over() { break }
+    camp.pass_day()
+    if not camp.hill.works.fixtures.has(works.Fixture { ..built, age_days: days }) { return days }
+  }
+
+  none
+}
+
+test "a tent, a drain or a prop is lost on just the day that its advice gave, or outlasts the week" {
+  set_time_limit(120s)
+  tool = each(Tool.tent, :drain, :prop)
+  var seen = Set<Int?>()
+
+  // Hill 2 first slides on day 213, and goes on sliding for days.
+  var camp = Player.on_day(204).app.camp
+  while camp.day < 215 {
+    camp.pass_day()
+    for column in 2 + camp.day % 9..width by 9 {
+      said = Screen(app_for(camp, :weakest, tool, column)).text.trim_end()
+      days = days_to_lose(camp, tool, column)
+      expect said.cut_text("  Lost ").1 == days.map(calendar.in_days)
+      seen.add(days)
+    }
+  }
+
+  expect seen.has(none) and seen.has(1) and seen.size >= 5
 }
