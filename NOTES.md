@@ -12,7 +12,7 @@
 6. The same seed and the same moves give the same game.
 7. Nobody pays for a night on the move: one in which a slab crept or slid under any part of their tent, or spilled onto it. Everyone else who stayed pays.
 8. One press of q never ends a game that is under way.
-9. The outlook is never wrong. If I use no tool and leave upkeep as it is, just what it foretold happens, on those days and to those tents. If I buy, the low becomes the one that the advice showed.
+9. The outlook is never wrong. If I use no tool and leave upkeep as it is, just what it foretold happens, on those days and to those tents. If I buy, the low becomes the one that the advice showed. A tent, a drain or a prop that I then leave be is lost on just the day that its advice gave, and outlasts the outlook if it gave none.
 10. Looking ahead changes nothing: not the hill, the weather or the money.
 11. Upkeep costs exactly $50 for each drain that it flushes, and flushes none that reads under 50%.
 12. While upkeep is off, a passing day flushes nothing and costs nothing.
@@ -47,7 +47,9 @@
 - The outlook covers the seven days from tomorrow, as they'll be if no more tools are used and upkeep stays as it is. It counts each flush on the day that I'll be able to pay for it. It stops at the game's last day, and a finished game has none. Every day, every tool and every switch of upkeep updates it.
 - The low is the least safety that the weakest slab will read at the end of any of those days. A slide can leave the hill safer than it found it, so an outlook can have a slide and a low above 1.00.
 - A standing tent is marked if it will have a night on the move, booked or not. Its mark and its caption give a wreck if there will be one, and otherwise its first such night.
-- Every tool's advice gives the low without and with it, and Tree's also gives today's safety with every tree full grown. The low with it counts any flush that its price would put off. "Safety" shows only if the tool changes it. A refusal has figures only if the price is the one reason for it. The description is shortened when the line wouldn't fit.
+- Every tool's advice gives the low without and with it, and Tree's also gives today's safety with every tree full grown. The low with it counts any flush that its price would put off. "Safety" shows only if the tool changes it. A refusal has figures only if the price is the one reason for it.
+- Whenever the advice gives a low, it ends with "Lost tomorrow" or "Lost in 3 days" if a slide in the outlook would wreck the new tent, or break the new drain or prop. I can still buy it. Trees and poles get no such warning.
+- The advice's figures always show whole. When the line wouldn't fit, the description is shortened, or "You can't afford that yet." becomes "Can't afford." If that's still too long, just the price and the figures show.
 - A passing day pauses the game if it brings movement into an outlook that had none just before, or a wreck into one that had none. If it brings both, the wreck is the reason given. A tool, a switch of upkeep or a flush never pauses the game.
 - The reason for such a pause shows after n too. It stays until Space, the next day, or a tool or a switch of upkeep that takes that danger out of the outlook.
 - Text in the picture goes on the bedrock, apart from the news. A tent's mark is just above it, or lower down if the news is there. On ground that has been raised right up behind the news, the news covers both tent and mark.

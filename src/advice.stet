@@ -9,8 +9,8 @@ import ./tools { Refusal, Tool }
 pub data Change { without_tool: Int?, with_tool: Int? }
 
 // `hill` is as the tool would leave it. Only a tree has `grown`, since a week says nothing about
-// one.
-pub data Effect { hill: Hill, safety: Change, low: Change, grown: Change? }
+// one. `lost_in_days` is set if a slide in the outlook would take the new tent, drain or prop.
+pub data Effect { hill: Hill, safety: Change, low: Change, grown: Change?, lost_in_days: Int? }
 
 // A tool that is refused only for its price still has an effect, to show what to save for.
 pub data Advice { refusal: Refusal?, effect: Effect? }
@@ -31,13 +31,15 @@ pub fn Advice.new(camp: Camp, outlook: Outlook, tool: Tool, column: Column) -> A
   refusal = camp.refusal(tool, column)
   trial = camp.after_tool(tool, column) else return Advice { refusal, effect: none }
 
+  trial_outlook = Outlook.new(trial)
   safety = Change { without_tool: camp.hill.safety(), with_tool: trial.hill.safety() }
-  low = Change { without_tool: outlook.low(), with_tool: Outlook.new(trial).low() }
+  low = Change { without_tool: outlook.low(), with_tool: trial_outlook.low() }
   grown: Change? = if tool == :tree {
     Change { without_tool: camp.hill.grown_safety(), with_tool: trial.hill.grown_safety() }
   } else {
     none
   }
 
-  Advice { refusal, effect: Effect { hill: trial.hill, safety, low, grown } }
+  lost_in_days = trial_outlook.days_until_lost(tool, column)
+  Advice { refusal, effect: Effect { hill: trial.hill, safety, low, grown, lost_in_days } }
 }

@@ -5,6 +5,7 @@ import ./camp { Camp, Reading }
 import ./campers { drift_mm, is_on_the_move }
 import ./ground { Column }
 import ./hill { Movement }
+import ./tools { Tool }
 import ./works { Works, has_tent }
 
 pub const days_ahead = 7
@@ -15,6 +16,8 @@ pub data Day {
   movements: List<Movement>,
   moved_tents: List<Column>,
   wrecked_tents: List<Column>,
+  // What is left at the end of the day.
+  works: Works,
 }
 
 fn Day.new(before: Works, after: Camp) -> Day {
@@ -35,6 +38,7 @@ fn Day.new(before: Works, after: Camp) -> Day {
     movements: after.movements,
     moved_tents: tents.filter(tent => drift_mm(tent, after.movements) > 0),
     wrecked_tents: tents.filter(tent => not standing.has(tent)),
+    works: after.hill.works,
   }
 }
 
@@ -118,6 +122,13 @@ pub fn Outlook.days_until(self, event: Event) -> Int? {
 }
 
 pub fn Outlook.has(self, event: Event) -> Bool { @days_until(event) is not none }
+
+// Returns how many days off it is that what this tool has built here is lost. That's only for a
+// tent, a drain or a prop, since a slide can carry a tree or a pole to another column.
+pub fn Outlook.days_until_lost(self, tool: Tool, column: Column) -> Int? {
+  if tool is not :tent | :drain | :prop { return none }
+  1 + try @days.find_where(day => not day.works.has_built(tool, column))
+}
 
 pub table Danger | event: Event {
   movement       | :movement

@@ -13,7 +13,7 @@ import ./picture { Picture, Rgb, rgb }
 import ./report { safety_or_none }
 import ./scene
 import ./sprites
-import ./tools { Tool, short_purpose }
+import ./tools { Refusal, Tool, short_purpose }
 import ./works { tent_reach }
 
 // The rows that aren't part of the cross section.
@@ -168,18 +168,21 @@ fn toolbar(chosen: Tool, cursor: Column) {
   ui.styled_text(choices + [place], wraps: false)
 }
 
-// Says what the tool would do at the cursor, or why it can't be used there.
+// Says what the tool would do at the cursor, or why it can't be used there. The words give way to
+// the figures.
 fn advice_line(tool: Tool, advice: Advice, columns: Int) {
-  (price, figures) = ("${tool.price}", advice.effect.map(figures_text) else "")
-  if advice.refusal is some(refusal) {
-    return ui.label(
-      if refusal == :game_over { refusal.message } else { "{price}: {refusal.message}{figures}" },
-      style: Style { color: :yellow },
-    )
+  style = if advice.refusal is none { Style {} } else { Style { color: :yellow } }
+  wordings: List<Str> = match advice.refusal {
+    none => [tool.purpose, short_purpose(tool)]
+    some(:game_over) => return ui.label(Refusal.game_over.message, style: style)
+    some(:too_costly) => [Refusal.too_costly.message, "Can't afford."]
+    some(refusal) => [refusal.message]
   }
 
-  texts = ["{price}: {tool.purpose}{figures}", "{price}: {short_purpose(tool)}{figures}"]
-  ui.label(texts.first_where(text => text.char_count() <= columns) else "{price}:{figures}")
+  (price, figures) = ("${tool.price}", advice.effect.map(figures_text) else "")
+  texts = wordings.map(words => "{price}: {words}{figures}")
+  fitting = texts.first_where(text => text.char_count() <= columns)
+  ui.label(fitting else "{price}:{figures}", style: style)
 }
 
 fn figures_text(effect: Effect) -> Text {
@@ -191,6 +194,7 @@ fn figures_text(effect: Effect) -> Text {
 
   text.add(change_text("Low", effect.low))
   if effect.grown is some(grown) { text.add(change_text("Grown", grown)) }
+  if effect.lost_in_days is some(days) { text.add("  Lost {calendar.in_days(days)}") }
   text
 }
 

@@ -635,9 +635,16 @@ fn low_on(screen: Str) -> Text {
 
 test "figures of any likely length crowd out the description or the refusal, and aren't cut off" {
   (tool, safety) = (each(Tool.all), each(1000, 99_000, 9_999_000, 999_999_000))
-  refusal: tools.Refusal? = each(none, some(:too_costly))
+  refusal: Refusal? = each(none, some(:too_costly))
   change = Change { without_tool: safety, with_tool: 2 * safety }
-  effect = Effect { hill: Camp.new(2).hill, safety: change, low: change, grown: none }
+  effect = Effect {
+    hill: Camp.new(2).hill,
+    safety: change,
+    low: change,
+    grown: none,
+    lost_in_days: 7,
+  }
+
   var session = ui.Session.new((80, 1))
   frame = session.render((edit provider) => with ui.View = edit provider {
     advice_line(tool, Advice { refusal, effect }, 80)
@@ -913,10 +920,11 @@ test "a tent, a drain or a prop is lost on just the day that its advice gave, or
   tool = each(Tool.tent, :drain, :prop)
   var seen = Set<Int?>()
 
-  // Hill 2 first slides on day 213, and goes on sliding for days.
-  var camp = Player.on_day(204).app.camp
-  while camp.day < 215 {
+  // Hill 2 slides for days on end, from day 213 and from day 426.
+  var camp = Camp.new(2)
+  while camp.day < 428 {
     camp.pass_day()
+    if camp.day is not 205..=215 | 418..=428 { continue }
     for column in 2 + camp.day % 9..width by 9 {
       said = Screen(app_for(camp, :weakest, tool, column)).text.trim_end()
       days = days_to_lose(camp, tool, column)
@@ -925,5 +933,6 @@ test "a tent, a drain or a prop is lost on just the day that its advice gave, or
     }
   }
 
-  expect seen.has(none) and seen.has(1) and seen.size >= 5
+  // A prop in a slab holds it back for a day at least.
+  expect seen.has(none) and seen.has(if tool == :prop { 2 } else { 1 }) and seen.size >= 5
 }

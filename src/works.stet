@@ -1,6 +1,7 @@
 // The things that have been put on the hill or into it, and what the moving ground does to them.
 import ./calendar { days_per_year }
 import ./ground { Column, Ground, width }
+import ./tools { Tool }
 
 pub type Kind =
   | tent
@@ -27,6 +28,17 @@ pub fn Fixture.reach(self) -> Int {
     :tent | :wreck => tent_reach
     :tree => tree_reach
     :pole(_) | :drain(_) | :prop(_) => 0
+  }
+}
+
+fn Fixture.is_built_by(self, tool: Tool) -> Bool {
+  match @kind {
+    :tent => tool == :tent
+    :wreck => false
+    :pole(_) => tool == :pole
+    :drain(_) => tool == :drain
+    :tree => tool == :tree
+    :prop(_) => tool == :prop
   }
 }
 
@@ -154,6 +166,10 @@ pub fn Works.tent_columns(self) -> List<Column> {
   claim every column: Column { result.has(column) == has_tent(self, column) }
 
   @fixtures.filter(fixture => fixture.kind is :tent).map(tent => tent.column)
+}
+
+pub fn Works.has_built(self, tool: Tool, column: Column) -> Bool {
+  @fixtures.any(fixture => fixture.is_built_by(tool) and fixture.column == column)
 }
 
 pub fn Works.has_room(self, first: Int, last: Int) -> Bool {
