@@ -936,3 +936,20 @@ test "a tent, a drain or a prop is lost on just the day that its advice gave, or
   // A prop in a slab holds it back for a day at least.
   expect seen.has(none) and seen.has(if tool == :prop { 2 } else { 1 }) and seen.size >= 5
 }
+
+fn Player.last_news(self, count: Size) -> List<Text> {
+  @app.camp.news.last_items(count).map(item => item.text)
+}
+
+test "the news counts what a slide destroyed, in red, after the slide's own news" {
+  var player = Player.on_day(212)
+  expect not player.app.camp.after_day().news.any(item => item.text.contains("Lost"))
+  for (tool, column) in [(Tool.drain, 64), (:drain, 40), (:tree, 62)] {
+    _ = player.use_tool(tool, column)
+  }
+
+  expect top_line(player.press("n")).contains(" $978 ")
+  expect player.last_news(2) == ["Landslide! It wrecks 2 tents.", "Lost: 2 drains, 1 tree."]
+  screen = Screen(player.app)
+  expect screen.styles_from("Lost: 2 drains, 1 tree.")[0] == screen.styles_from("Landslide!")[0]
+}
