@@ -315,3 +315,57 @@ test "the same moves give the hill and the money that they always have" {
   moment = List.filled_by(width, column => column * camp.hill.ground.height(column)).sum()
   expect (camp.cash, safeties, moment, camp.hill.works.fixtures.size) == expected
 }
+
+// Returns a camp with things of every kind, all two years old, and a deluge on its way.
+fn doomed_camp(seed: u32) -> Camp {
+  var rng = random.new(seed)
+  var hill = Hill.new(hillside.generate(edit rng))
+  for tool in [Tool.drain, :prop, :tent].flat_map(tool => List.filled(3, tool))
+      + [Tool.tree, :pole].flat_map(tool => List.filled(12, tool)) {
+    hill.apply(tool, rng.below(width)) catch _ {}
+  }
+
+  for _ in 0..224 { _ = hill.pass_day(0) }
+  Camp.on_hill(hill, Weather.new(edit rng, 1500), seed)
+}
+
+fn Camp.captioned(self, caption: Str) -> Int {
+  @hill.works.fixtures.count(fixture => fixture.description().starts_with(caption))
+}
+
+test "nothing leaves the hill without the news saying so, between the slide and any flush" {
+  set_time_limit(120s)
+  kinds = [("Drain", "drain"), ("Prop", "prop"), ("Tree", "tree"), ("Marker", "pole")]
+  var told = List<Text>()
+  for seed in 0..12 {
+    var eve = doomed_camp(u32(seed))
+    for _ in 0..25 {
+      morning = Camp { ..eve, has_upkeep: true }.after_day()
+      losses = kinds.filter_map(((caption, noun)) => {
+        match eve.captioned(caption) - morning.captioned(caption) {
+          0 => none
+          1 => "1 {noun}"
+          lost => "{lost} {noun}s"
+        }
+      })
+
+      today = morning.news[eve.news.size..]
+      if losses.is_empty() {
+        expect not today.any(item => item.text.contains("Lost"))
+      } else {
+        text = "Lost: {losses.join(", ")}."
+        expect today.get(1) == News { day: morning.day, text, is_alarming: true }
+        expect today[0].is_alarming and today[2..].all(item => item.text.starts_with("Flushed"))
+        told.push(today.map(item => item.text).join(" "))
+      }
+
+      eve.pass_day()
+    }
+  }
+
+  for words in [
+    "1 drain,", "drains,", "prop", "tree", "pole", "Flushed", "wrecks", "half a metre",
+  ] {
+    expect told.any(day => day.contains(words))
+  }
+}
