@@ -22,6 +22,7 @@
 - Slabs only move downhill, to the right. Each slip surface carries one slab, the buried stretch through its middle, and its other stretches are outside the fixed set. It has none if its middle is in the air, or if that stretch meets the bedrock or never comes back out of the ground.
 - A slab creeps from 1 cm to 50 cm a day, faster the more grip it lacks. It shifts by one column once its columns have crept half a metre on average, and at most once a day. Its top cells then tumble to even out spikes, and its surface loses a fifth of its friction, which comes back over 20 days.
 - A slide carries trees and poles along, sets a tree back by half its age, and buries one that is just below its toe. It snaps the props in it and the drains that run through it. Losing a tent pauses the game.
+- When a day's slides destroy drains, props, trees or poles, one more item of news counts them in that order, and leaves out kinds with none: "Lost: 2 drains, 1 tree." It's red, and comes just after the slide's news. It's no reason to pause.
 - A pole leans a degree for each centimetre that it creeps, rounded up, to at most 60°. The picture shows even the slightest lean.
 - The overlay blames water or a recent slide, whichever has cost the slab more grip. It says "too steep" only if the slab would be moving, or close, just the same without either.
 - Each game opens with a storm that is sized to start that hill creeping. The seven-day forecast is always right.

@@ -18,7 +18,7 @@ It needs a color terminal of at least 80 by 24, and doubles its picture from 160
 | u | Upkeep on or off. It flushes drains that are 50% silted up, for $50 each |
 | ?, q | Instructions, where → turns to a key to the colors and marks. Quit, which asks first if a game is under way |
 
-To see the problem, press Enter and then Space, and watch the first storm sink to the red clay. The overlay tries 680 fixed slip surfaces, each with at most one slab, and traces the weakest. Its *safety* is its grip divided by its driving weight. Below 1.00 it creeps, the poles lean and the campers won't pay. After half a metre it slides, and wrecks the tents on it.
+To see the problem, press Enter and then Space, and watch the first storm sink to the red clay. The overlay tries 680 fixed slip surfaces, each with at most one slab, and traces the weakest. Its *safety* is its grip divided by its driving weight. Below 1.00 it creeps, the poles lean and the campers won't pay. After half a metre it slides, and wrecks the tents on it. The news also counts any drains, props, trees and poles that it destroys.
 
 Drains and props work at once, and wear out in four years. Roots need about three to get below a deep slab, and then last. Carting soil from a slab's head to its toe helps too.
 

@@ -8,7 +8,7 @@ import ./hillside
 import ./tools { Refusal, Tool }
 import ./water { ml_per_rain_mm }
 import ./weather { Weather }
-import ./works { has_tent, silted_count, tent_reach }
+import ./works { Works, has_tent, silted_count, tent_reach }
 
 const starting_cash = 700
 const starting_reputation = 500
@@ -178,12 +178,13 @@ pub fn Camp.pass_day(edit self) {
     })
 
   if @is_over() { return }
-  (staying, tents) = (@parties(), @hill.works.tent_count())
+  (staying, before) = (@parties(), @hill.works)
   @day += 1
   movements = @hill.pass_day(@weather.rain_mm(@day))
-  wrecks = tents - @hill.works.tent_count()
+  wrecks = before.tent_count() - @hill.works.tent_count()
   @settle_up(staying, movements, wrecks)
   @report_night(staying, movements, wrecks)
+  @report_losses(before)
   if @has_upkeep and not @is_over() { @flush_drains() }
   @movements = movements
   @readings.push(Reading.new(@hill))
@@ -231,6 +232,16 @@ fn Camp.report_night(edit self, staying: [Party], movements: [Movement], wrecks:
   } else {
     @report("The ground creeps {farthest_mm / 10} cm.")
   }
+}
+
+// Wrecked tents are in the slide's own news.
+fn Camp.report_losses(edit self, before: Works) {
+  losses = [Tool.drain, :prop, :tree, :pole].filter_map(tool => {
+    lost = before.count_built(tool) - @hill.works.count_built(tool)
+    if lost > 0 { lost.with_noun(tool.name, "{tool.name}s") } else { none }
+  })
+
+  if not losses.is_empty() { @report("Lost: {losses.join(", ")}.", is_alarming: true) }
 }
 
 fn Camp.flush_drains(edit self) {

@@ -76,7 +76,8 @@ test "campers who wake downhill pay nothing, and spread the word" {
 // many times.
 fn eves_of_movement(seed: u32, slides: Size) -> List<Camp> {
   var camp = Camp.new(seed), eves = List<Camp>()
-  while camp.news.count(item => item.is_alarming) < slides and not camp.is_over() {
+  while samples.news_of_movement(camp).count(item => item.is_alarming) < slides
+      and not camp.is_over() {
     eve = copy camp
     camp.pass_day()
     if camp.news.size > eve.news.size { eves.push(eve) }

@@ -1,7 +1,7 @@
 // Whole games for other tests to look at, with earthworks, trees, props, drains and slides.
 import random
 import ./calendar { days_per_game }
-import ./camp { Camp }
+import ./camp { Camp, News }
 import ./ground { Column, width }
 import ./tools { Tool }
 
@@ -27,6 +27,11 @@ pub fn moves(seed: u32) -> List<Move> {
   all
 }
 
+// Returns one item for each night on which the ground moved, if upkeep has been off.
+pub fn news_of_movement(camp: Camp) -> List<News> {
+  camp.news.filter(item => not item.text.starts_with("Lost"))
+}
+
 // Plays those moves for six years. Returns the camp on every hundredth day, on every fifteenth day
 // of creep and of slides, starting with the first, and at the end.
 pub fn snapshots(seed: u32) -> List<Camp> {
@@ -37,9 +42,10 @@ pub fn snapshots(seed: u32) -> List<Camp> {
       camp.use_tool(move.tool, move.column) catch _ {}
     }
 
-    is_due = camp.news.last() is some(today)
+    nights = news_of_movement(camp)
+    is_due = nights.last() is some(today)
       and today.day == camp.day
-      and camp.news.count(item => item.is_alarming == today.is_alarming) % 15 == 1
+      and nights.count(item => item.is_alarming == today.is_alarming) % 15 == 1
     if is_due or camp.day % 100 == 0 { kept.push(camp) }
     camp.pass_day()
   }

@@ -953,3 +953,11 @@ test "the news counts what a slide destroyed, in red, after the slide's own news
   screen = Screen(player.app)
   expect screen.styles_from("Lost: 2 drains, 1 tree.")[0] == screen.styles_from("Landslide!")[0]
 }
+
+test "the clock runs on through a slide that takes a drain and no tent" {
+  var player = Player.on_day(212)
+  for tent in [30, 48] { _ = player.use_tool(:clear, tent) }
+  _ = player.use_tool(:drain, 64)
+  _ = player.press(" ")
+  expect player.wait(400ms).contains("Lost: 1 drain.") and player.app.is_running()
+}

@@ -172,6 +172,10 @@ pub fn Works.has_built(self, tool: Tool, column: Column) -> Bool {
   @fixtures.any(fixture => fixture.is_built_by(tool) and fixture.column == column)
 }
 
+pub fn Works.count_built(self, tool: Tool) -> Size {
+  @fixtures.count(fixture => fixture.is_built_by(tool))
+}
+
 pub fn Works.has_room(self, first: Int, last: Int) -> Bool {
   not @fixtures.any(fixture => fixture.blocks(first, last))
 }
