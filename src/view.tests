@@ -868,9 +868,9 @@ test "the advice counts a flush that the tool's price would put off" {
   expect player.press("n".repeat(7)).contains("safety 1.00")
 }
 
-// Hill 2 as it is after so many presses of n.
-fn Player.on_day(day: Size) -> Player {
-  var camp = Camp.new(2)
+// The game as it is after so many presses of n.
+fn Player.on_day(day: Size, seed: u32 = 2) -> Player {
+  var camp = Camp.new(seed)
   while camp.day < day { camp.pass_day() }
   Player { ..Player(), app: app_for(camp) }
 }
@@ -960,4 +960,27 @@ test "the clock runs on through a slide that takes a drain and no tent" {
   _ = player.use_tool(:drain, 64)
   _ = player.press(" ")
   expect player.wait(400ms).contains("Lost: 1 drain.") and player.app.is_running()
+}
+
+test "the slab at the cursor is moving anywhere from the moving slab's head to its toe" {
+  var player = Player.on_day(10)
+  _ = player.press("o")
+  for (column, verdict) in [
+    (21, "safety 0.97, MOVING"),
+    (10, "safety 0.97, MOVING"),
+    (61, "safety 0.97, MOVING"),
+    (66, "safety 1.04, close"),
+    (2, "safety 1.20, holding"),
+    (0, "none"),
+    (78, "none"),
+  ] {
+    expect player.point_at(column).contains("Slab at the cursor: {verdict}.")
+  }
+}
+
+test "there's a slab at the cursor on a toe at the foot of the hill" {
+  var player = Player.on_day(430, seed: 1)
+  _ = player.press("o")
+  expect player.point_at(74).contains("Slab at the cursor: safety 0.96, MOVING.")
+  expect player.point_at(76).contains("Slab at the cursor: safety 1.02, close.")
 }
