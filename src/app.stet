@@ -3,7 +3,8 @@ import ./advice { Advice }
 import ./camp { Camp }
 import ./ground { Column, width }
 import ./outlook { Danger, Outlook, follows_on, foretells, is_day_of, tomorrow_follows_on }
-import ./stability { Slab }
+import ./stability { Slab, is_as_weak }
+import ./surfaces
 import ./tools { Tool }
 import ./works { has_tent }
 
@@ -109,6 +110,19 @@ pub fn App.next_overlay(edit self) {
 // Returns the slab to explain. It's still explained while the overlay is hidden.
 pub fn App.slab(self) -> Slab? {
   claim if @overlay != :at_cursor { result == @camp.hill.survey().weakest() }
+
+  // At the cursor, it's one of the slabs under the cursor, and none of those is closer to slipping.
+  claim if @overlay == :at_cursor and result is some(slab) {
+    @camp.hill.survey().weigh(slab.surface) == slab and slab.head <= @cursor <= slab.toe
+  }
+
+  claim if @overlay == :at_cursor {
+    every surface in 0..surfaces.all.size {
+      if @camp.hill.survey().weigh(surface) is some(other) and other.head <= @cursor <= other.toe {
+        result is some(slab) and is_as_weak(slab, other) and slab.safety() <= other.safety()
+      }
+    }
+  }
 
   survey = @camp.hill.survey()
   if @overlay == :at_cursor { survey.weakest_around(@cursor) } else { survey.weakest() }
