@@ -6,7 +6,7 @@
 ## Rules that must always hold
 1. No soil appears or vanishes. What is in the hill and what was carted away always add up to what I started with.
 2. The ground only creeps or slides when a slab's driving weight exceeds its grip, and then only that slab moves. Creep is movement too, so a slab that holds doesn't move at all.
-3. The overlay tells the truth: no slab in the fixed set is closer to slipping than the one that it calls the weakest.
+3. The overlay tells the truth: no slab in the fixed set is closer to slipping than the one that it calls the weakest, and no slab under the cursor is closer to slipping than the one that "Slab at the cursor" shows.
 4. Rain takes days to reach the clay, and every drop is accounted for. Water never strengthens the ground, roots and props never weaken it, and a drain only takes water out.
 5. I never pay for work that is refused, or to swap a drain or a prop that is as good as new for the same again. I never spend money that I don't have.
 6. The same seed and the same moves give the same game.
@@ -24,6 +24,7 @@
 - A slide carries trees and poles along, sets a tree back by half its age, and buries one that is just below its toe. It snaps the props in it and the drains that run through it. Losing a tent pauses the game.
 - When a day's slides destroy drains, props, trees or poles, one more item of news counts them in that order, and leaves out kinds with none: "Lost: 2 drains, 1 tree." It's red, and comes just after the slide's news. It's no reason to pause.
 - A pole leans a degree for each centimetre that it creeps, rounded up, to at most 60°. The picture shows even the slightest lean.
+- A slab is under the cursor if it includes the cursor's column, anywhere from its head to its toe. "Slab at the cursor" reads "none" only if there's no such slab.
 - The overlay blames water or a recent slide, whichever has cost the slab more grip. It says "too steep" only if the slab would be moving, or close, just the same without either.
 - Each game opens with a storm that is sized to start that hill creeping. The seven-day forecast is always right.
 - A platform is cut down to the lowest of its five columns. Digging and filling stop at a step of two cells, and can't be done under a tent, a tree or a pole. Filling brings back the cell that was carted away last.

@@ -14,7 +14,7 @@ It needs a color terminal of at least 80 by 24, and doubles its picture from 160
 | ↑ ↓, j k or 1 to 8 | Choose a tool. Its price, what it builds and its effect on safety and the outlook show before you buy |
 | Enter | Use the tool |
 | Space, f, n | Play or pause, fast or slow, one day on |
-| o | Overlay: the weakest slab, the slab at the cursor, or none |
+| o | Overlay: the weakest slab, the weakest under the cursor, or none |
 | u | Upkeep on or off. It flushes drains that are 50% silted up, for $50 each |
 | ?, q | Instructions, where → turns to a key to the colors and marks. Quit, which asks first if a game is under way |
 
@@ -56,6 +56,7 @@ Three gaps apply to all of these rules.
 - **Movement.** A slab creeps or slides only when its driving weight exceeds its grip. If that's so for any slab in the fixed set, something moves. How fast it moves, when creep becomes a slide, and which poles lean are only tested.
 - **Slides.** A day changes the ground only where a slab slid or spilled. A slide leaves the cells beneath it in place, wrecks no tent that it doesn't reach, and breaks just the props and drains that are in its slab.
 - **The weakest slab.** No slab in the fixed set is closer to slipping than the one that the overlay calls the weakest.
+- **The slab at the cursor.** It includes the cursor's column, and no slab that does is closer to slipping. There's none only if no slab does.
 - **Water, roots and props.** On the same ground, deeper pools never give a slab more grip, and extra trees and props never give it less. None of them changes its driving weight. That the Tree and Prop tools weaken nothing, as when one prop replaces another, is only tested.
 - **Rain.** Every drop that has fallen is still in the hill, or was counted on its way out. Rain sinks one cell a day until it meets the pool, or the clay that lies on the bedrock.
 - **Ways out for water.** A drain lowers a pool only where its pipe runs through it, and never below the pipe. A leak through the clay takes a fixed share of a pool, and a spring takes just what doesn't fit in the ground. Water seeps out only at the foot of the hill. How much leaves by each way in a day is only tested.

@@ -125,7 +125,7 @@ pub fn App.slab(self) -> Slab? {
   }
 
   survey = @camp.hill.survey()
-  if @overlay == :at_cursor { survey.weakest_around(@cursor) } else { survey.weakest() }
+  if @overlay == :at_cursor { survey.weakest_at(@cursor) } else { survey.weakest() }
 }
 
 pub fn App.choose_tool(edit self, tool: Tool) {

@@ -68,6 +68,7 @@ test "the figures, the bars and the reason are those of the overlay's slab, thro
       app_for(camp),
       app_for(camp, overlay: :at_cursor),
       app_for(camp, overlay: :at_cursor, cursor: 22),
+      app_for(camp, overlay: :at_cursor, cursor: 70),
     ] {
       slab = app.slab() else panic("there's a slab")
       check_report(Screen(app).text, slab, camp.hill.slickness[slab.surface])

@@ -47,14 +47,14 @@ test "the overlay traces the weakest slab, in the color of its danger" {
   expect colors.size >= 2
 }
 
-test "the overlay at the cursor traces the weakest slab that is centered there, or nothing" {
+test "the overlay at the cursor traces the weakest slab that includes its column, or nothing" {
   set_time_limit(120s)
   for camp in samples.snapshots(1) {
-    for cursor in [0, 22, 43, 60] {
-      near = camp.hill.survey().slabs().filter(slab => -4 <= slab.head + slab.toe - 2 * cursor <= 5)
+    for cursor in [0, 2, 22, 43, 60, 72] {
+      under = camp.hill.survey().slabs().filter(slab => slab.head <= cursor <= slab.toe)
       _ = check_trace(
         app_for(camp, overlay: :at_cursor, cursor: cursor),
-        near.min_by(slab => exact_safety(slab)),
+        under.min_by(slab => exact_safety(slab)),
         1,
       )
     }

@@ -245,19 +245,17 @@ proof fn rounding_keeps_order(a: Slab, b: Slab) {
   }
 }
 
-// Returns the weakest of the slabs that are centered on this column, or nearly so.
-pub fn Survey.weakest_around(self, column: Column) -> Slab? {
-  claim if result is some(slab) { @weigh(slab.surface) == slab and slab.is_around(column) }
+// Returns the weakest of the slabs that include this column.
+pub fn Survey.weakest_at(self, column: Column) -> Slab? {
+  claim if result is some(slab) { @weigh(slab.surface) == slab and slab.covers(column) }
   claim every surface in 0..surfaces.all.size {
-    if @weigh(surface) is some(other) and other.is_around(column) {
-      result is some(slab) and is_as_weak(slab, other)
+    if @weigh(surface) is some(other) and other.covers(column) {
+      result is some(slab) and is_as_weak(slab, other) and slab.safety() <= other.safety()
     }
   }
 
-  weakest_of(@slabs().filter(slab => slab.is_around(column)))
+  weakest_of(@slabs().filter(slab => slab.covers(column)))
 }
-
-fn Slab.is_around(self, column: Column) -> Bool { ((@head + @toe) / 2 - column).abs() <= 2 }
 
 // Returns the slab that is closest to slipping.
 pub fn Survey.weakest(self) -> Slab? {

@@ -55,9 +55,9 @@ test "the overlay explains the weakest slab, or the one at the cursor" {
   expect screen.contains("Weakest slab: safety {report.safety_text(weakest.safety())}, holding.")
   expect screen.contains("Drive {weakest.forces.drive / 1000}.")
 
-  expect player.press("oHHH").contains("Slab at the cursor: safety")
-  expect player.app.slab() is some(slab) and slab.covers(22) and slab != weakest
-  expect player.press("H".repeat(9)).contains("Slab at the cursor: none.")
+  expect player.press("oLLLLL").contains("Slab at the cursor: safety")
+  expect player.app.slab() is some(slab) and slab.covers(73) and slab != weakest
+  expect player.press("H".repeat(13)).contains("Slab at the cursor: none.")
   expect player.app.cursor == 0
 }
 
