@@ -984,3 +984,21 @@ test "there's a slab at the cursor on a toe at the foot of the hill" {
   expect player.point_at(74).contains("Slab at the cursor: safety 0.96, MOVING.")
   expect player.point_at(76).contains("Slab at the cursor: safety 1.02, close.")
 }
+
+// Returns where today's bar is on the screen, in each chart.
+fn today_columns(screen: Str) -> List<Int> {
+  rows = screen.lines().filter(line => line.contains("│"))
+  rows.map(line => line.cut_text("│").0.char_count())
+}
+
+test "today's bar runs straight down the charts in a game's first weeks, in any window" {
+  var player = Player.on_hill_2()
+  column = today_columns(player.resize(each((160, 40), (80, 24), (159, 61), (213, 70))))[0]
+  for presses in [0, 8, 12, 1] {
+    screen = player.press("n".repeat(presses))
+    expect today_columns(screen) == [column, column, column]
+    if player.app.camp.day != 8 { continue }
+    (rain, pool) = (chart("Rain", screen).past, chart("Pool", screen).past)
+    expect rain.skip(0, " ") <= pool.skip(0, " ")
+  }
+}
