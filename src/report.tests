@@ -194,3 +194,37 @@ test "at 160 by 40 the bars and the charts use the width" {
     expect after(name, large) == doubled.replace("││", "│")
   }
 }
+
+test "each day has the same place in all three charts, as they fill up and as the game runs out" {
+  set_time_limit(120s)
+  zoom = each(1, 2)
+  whole_game = neglected_camp(2, 671)
+  var camp = Camp.new(2)
+  for today in 0..=671 {
+    if today < 24 or today > 662 {
+      var rain = "", pool = "", risk = ""
+      for day in today - 20..=min(today + 7, 671) {
+        reading = whole_game.readings.get(day - 1)
+        bar = if day == today { "│" } else { "" }
+        rain.add(rain_bar(camp.weather.rain_mm(day)).text.repeat(zoom) + bar)
+        pool.add((reading.map(each => pool_bar(each).text) else " ").repeat(zoom) + bar)
+        risk.add((reading.map(each => risk_bar(each).text) else " ").repeat(zoom) + bar)
+      }
+
+      text = Screen(app_for(camp), zoom).text
+      var starts = Set<Int>()
+      for (name, days) in [("Rain ", rain), ("Pool ", pool), ("Risk ", risk)] {
+        expect after(name, text) == days.trim_end()
+        starts.extend(
+          text.lines()
+            .filter(row => row.contains(name))
+            .map(row => row.cut_text(name).0.char_count())
+        )
+      }
+
+      expect starts.size == 1
+    }
+
+    camp.pass_day()
+  }
+}
