@@ -167,7 +167,7 @@ fn charts(camp: Camp, outlook: Outlook, zoom: Int) {
 }
 
 fn chart(name: Str, past: [Run], to_come: [Run], zoom: Int) {
-  var runs: List<Run> = [Run { text: "{name} {" ".repeat(past_days - past.size)}" }]
+  var runs: List<Run> = [Run { text: "{name} {" ".repeat((past_days - past.size) * zoom)}" }]
   for day in past {
     runs.push(Run { text: day.text.repeat(zoom), style: day.style })
   }
