@@ -855,13 +855,13 @@ test "u updates the outlook, the advice and the reason for a pause at once, and 
   expect player.wait(400ms).contains("moves in 6 days") and player.app.is_running()
 }
 
-test "the advice counts a flush that the tool's price would put off" {
+test "the advice counts a flush that the tool's price would put off, if it can be afforded" {
   var player = Player.warned_with_silted_drain()
   player.waste([:prop, :prop, :prop, :prop, :drain])
   expect top_line(player.press("u")).contains(" $77 ")
 
-  // A tent is out of reach, so its advice supposes that buying it would leave nothing.
-  expect player.advice_for(:tent, 3) == "$120: You can't afford that yet.  Low 1.02 → 0.97"
+  // A tent is out of reach, so its advice supposes that the $77 is still there for the flush.
+  expect player.advice_for(:tent, 3) == "$120: You can't afford that yet.  Low 1.02 → 1.02"
   expect player.advice_for(:pole, 3).ends_with("Low 1.02 → 1.02")
   expect player.advice_for(:tree, 3).contains("Low 1.02 → 1.00")
   expect low_on(player.press("\r")) == "1.00"
