@@ -134,6 +134,15 @@ pub fn Camp.use_tool(edit self, tool: Tool, column: Column) {
 pub fn Camp.after_tool(self, tool: Tool, column: Column) -> Camp? {
   claim (result is none) == (@is_over() or @hill.refusal(tool, column) is not none)
 
+  // Looking at a tool that is out of reach takes no money from upkeep, and gives it none.
+  claim if result is some(trial) {
+    trial.cash == if tool.price <= @cash { @cash - tool.price } else { @cash }
+  }
+
+  claim if result is some(trial) {
+    identical(trial, Camp { ..self, hill: trial.hill, cash: trial.cash, has_used_tool: true })
+  }
+
   var trial = Camp { ..self, cash: max(@cash, tool.price) }
   trial.use_tool(tool, column) catch _ { return none }
   trial
