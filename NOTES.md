@@ -1,7 +1,7 @@
 # Notes
 
 ## Open questions
-- With upkeep on, the low that a tool would bring depends on the money left for flushing. How much is left after a tool that I can't afford yet? Its advice supposes that I have just its price, which leaves $0.
+None.
 
 ## Rules that must always hold
 1. No soil appears or vanishes. What is in the hill and what was carted away always add up to what I started with.
@@ -49,9 +49,9 @@
 - The outlook covers the seven days from tomorrow, as they'll be if no more tools are used and upkeep stays as it is. It counts each flush on the day that I'll be able to pay for it. It stops at the game's last day, and a finished game has none. Every day, every tool and every switch of upkeep updates it.
 - The low is the least safety that the weakest slab will read at the end of any of those days. A slide can leave the hill safer than it found it, so an outlook can have a slide and a low above 1.00.
 - A standing tent is marked if it will have a night on the move, booked or not. Its mark and its caption give a wreck if there will be one, and otherwise its first such night.
-- Every tool's advice gives the low without and with it, and Tree's also gives today's safety with every tree full grown. The low with it counts any flush that its price would put off. "Safety" shows only if the tool changes it. A refusal has figures only if the price is the one reason for it.
+- Every tool's advice gives the low without and with it, and Tree's also gives today's safety with every tree full grown. For a tool that I can afford, the low with it counts any flush that its price would put off. For one that I can't, the advice supposes that it's built and that I keep the cash that I have. "Safety" shows only if the tool changes it. A refusal has figures only if the price is the one reason for it.
 - Whenever the advice gives a low, it ends with "Lost tomorrow" or "Lost in 3 days" if a slide in the outlook would wreck the new tent, or break the new drain or prop. I can still buy it. Trees and poles get no such warning.
 - The advice's figures always show whole. When the line wouldn't fit, the description is shortened, or "You can't afford that yet." becomes "Can't afford." If that's still too long, just the price and the figures show.
-- A passing day pauses the game if it brings movement into an outlook that had none just before, or a wreck into one that had none. If it brings both, the wreck is the reason given. A tool, a switch of upkeep or a flush never pauses the game.
+- A passing day pauses the game if it brings movement into an outlook that had none just before, or a wreck into one that had none. If it brings both, the wreck is the reason given. A tool, a switch of upkeep or a flush never pauses the game, and nor does the next day for a danger that a tool or a switch brought.
 - The reason for such a pause shows after n too. It stays until Space, the next day, or a tool or a switch of upkeep that takes that danger out of the outlook.
 - Text in the picture goes on the bedrock, apart from the news. A tent's mark is just above it, or lower down if the news is there. On ground that has been raised right up behind the news, the news covers both tent and mark.

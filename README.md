@@ -35,7 +35,7 @@ The line that starts with "Ahead" says what the next seven days will bring if yo
 - **The low** is the least safety that the weakest slab will read on any of those days. The line is green if the hill holds, amber if it creeps and red if it slides.
 - **The charts** of rain, pool and risk show those days, dimmed, to the right of today's bar. Each day has the same place in all three.
 - **A tent** is marked `!` if it will have a night on the move, and `X` if it will be wrecked. Its caption says when.
-- **A tool's advice** gives the low without it and with it, as in "Low 0.97 → 1.03", even if you can't afford it yet. It counts any flush that the price would put off, and supposes that a tool you can't afford would leave you $0. A tree's also has "Grown", which is today's safety if every tree had its full roots. A tent's, a drain's or a prop's ends with "Lost in 3 days" if a slide would take it then.
+- **A tool's advice** gives the low without it and with it, as in "Low 0.97 → 1.03", even if you can't afford it yet. If you can afford it, that counts any flush that the price would put off. If you can't, it supposes that the tool is built and that you keep your cash. A tree's also has "Grown", which is today's safety if every tree had its full roots. A tent's, a drain's or a prop's ends with "Lost in 3 days" if a slide would take it then.
 - **The game pauses,** and says why, when a day brings movement into an outlook that had none, or a wreck into one that had no wreck. Space carries on.
 
 ## Limits of the model

@@ -130,7 +130,7 @@ pub fn Camp.use_tool(edit self, tool: Tool, column: Column) {
 }
 
 // Returns the camp as the tool would leave it, or none if it would be refused at any price. A camp
-// that can't afford the tool is taken to have saved just enough.
+// that can't afford the tool gets it for nothing.
 pub fn Camp.after_tool(self, tool: Tool, column: Column) -> Camp? {
   claim (result is none) == (@is_over() or @hill.refusal(tool, column) is not none)
 
@@ -143,7 +143,8 @@ pub fn Camp.after_tool(self, tool: Tool, column: Column) -> Camp? {
     identical(trial, Camp { ..self, hill: trial.hill, cash: trial.cash, has_used_tool: true })
   }
 
-  var trial = Camp { ..self, cash: max(@cash, tool.price) }
+  var trial = copy self
+  if tool.price > @cash { trial.cash += tool.price }
   trial.use_tool(tool, column) catch _ { return none }
   trial
 }
