@@ -1002,3 +1002,13 @@ test "today's bar runs straight down the charts in a game's first weeks, in any 
     expect rain.skip(0, " ") <= pool.skip(0, " ")
   }
 }
+
+test "a base stops being nearly dry once water takes 5% of the soil's own grip, despite a prop" {
+  var player = Player.with_drains([64])
+  _ = player.use_tool(:prop, 43)
+  _ = player.point_at(5)
+  expect player.press("onnnn").contains("Its base is nearly dry.")
+  screen = player.press("nnnn")
+  expect screen.contains("safety 1.51, holding. Pooled water took 4% of its grip.")
+  expect screen.contains("soil 60.5 -water 3.0")
+}
