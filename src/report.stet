@@ -46,7 +46,7 @@ fn verdict(title: Str, slab: Slab, camp: Camp) {
   line([
     Run { text: "{title}: " },
     Run { text: "safety {safety_text(safety)}, {condition(safety)}. ", style },
-    Run { text: reason(slab, camp) },
+    Run { text: reason(slab, camp.hill) },
   ])
 }
 
@@ -90,8 +90,8 @@ fn condition(safety: Int) -> Str {
 const notable_percent = 5
 
 // Names whichever has cost the slab more grip.
-fn reason(slab: Slab, camp: Camp) -> Text {
-  (hill, forces) = (camp.hill, slab.forces)
+fn reason(slab: Slab, hill: Hill) -> Text {
+  forces = slab.forces
   water_percent = 100 * forces.water / (forces.grip() + forces.water)
   slickness = hill.slickness[slab.surface]
   if max(water_percent, slickness) < notable_percent {

@@ -147,7 +147,7 @@ test "the reason that is given for any slab stands up when its causes are taken 
     for slab in site.survey().slabs() {
       [dried, healed, both] = surveys.filter_map(survey => survey.weigh(slab.surface)?.forces)
         else panic("it's still a slab")
-      said = reason(slab, camp)
+      said = reason(slab, site)
       blamed.add(said.cut(' ').0)
       if said.contains("Pooled water") {
         expect dried.grip() > slab.forces.grip() and dried.grip() >= healed.grip()
@@ -158,12 +158,39 @@ test "the reason that is given for any slab stands up when its causes are taken 
         expect (both.drive > both.grip()) == slab.is_overloaded()
       } else {
         expect said.contains("nearly dry") and 10 * slab.forces.grip() >= 11 * slab.forces.drive
-        expect 10 * slab.forces.water < slab.forces.friction + slab.forces.cohesion
+        expect 20 * slab.forces.water < slab.forces.friction + slab.forces.cohesion
       }
     }
   }
 
   expect blamed == Set.of(["Pooled", "Sliding", "It's", "Its"])
+}
+
+test "whatever roots and props hold a slab, its base is nearly dry just when its bare soil is" {
+  set_time_limit(120s)
+  var camp = Camp.new(u32(each(1..4))), wet_but_held = 0, dry = 0
+  for column in [66, 70, 74] { camp.use_tool(:tree, column) }
+  while camp.day < 400 {
+    camp.pass_day()
+    if camp.day % 7 != 0 { continue }
+    var site = copy camp.hill
+    for column in camp.day % 5..80 by 5 {
+      site.apply(:prop, column) catch _ {}
+    }
+
+    (bare, propped) =
+      (Survey.new(site.ground, site.water, slickness: site.slickness), site.survey())
+    for slab in propped.slabs().filter(slab => slab.safety() >= 1100) {
+      soil = bare.weigh(slab.surface)?.forces else panic("it's still a slab")
+      is_dry = 20 * soil.water < soil.grip() + soil.water and site.slickness[slab.surface] < 5
+      said = reason(slab, site)
+      expect said.contains("nearly dry") == is_dry and not said.contains("too steep")
+      if is_dry { dry += 1 }
+      if not is_dry and 20 * soil.water < slab.forces.grip() { wet_but_held += 1 }
+    }
+  }
+
+  expect dry > 0 and wet_but_held > 0
 }
 
 test "the outlook has its line in every overlay, in one color each for holding, creeping and sliding" {
