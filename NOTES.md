@@ -26,6 +26,7 @@ None.
 - A pole leans a degree for each centimetre that it creeps, rounded up, to at most 60°. The picture shows even the slightest lean.
 - A slab is under the cursor if it includes the cursor's column, anywhere from its head to its toe. "Slab at the cursor" reads "none" only if there's no such slab.
 - The overlay blames water or a recent slide, whichever has cost the slab more grip. It says "too steep" only if the slab would be moving, or close, just the same without either.
+- A base is "nearly dry" only if its slab is holding, a slide has taken under 5% of its friction, and water takes under 5% of the soil's own grip, which leaves out roots and props. When water is blamed, its figure is a share of the whole grip, so it can be under 5%.
 - Each game opens with a storm that is sized to start that hill creeping. The seven-day forecast is always right.
 - A platform is cut down to the lowest of its five columns. Digging and filling stop at a step of two cells, and can't be done under a tent, a tree or a pole. Filling brings back the cell that was carted away last.
 - Only the clay that lies on the bedrock holds water. A thin pool counts in full: its first millimetre puts all the clay beneath it under water.

@@ -85,8 +85,7 @@ fn condition(safety: Int) -> Str {
   if safety < 1000 { "MOVING" } else if safety < scene.close_safety { "close" } else { "holding" }
 }
 
-// Water and sliding go unmentioned below this, unless the slab's condition would be better without
-// them.
+// Water and sliding are always mentioned from this share up.
 const notable_percent = 5
 
 // Names whichever has cost the slab more grip.
@@ -95,8 +94,10 @@ fn reason(slab: Slab, hill: Hill) -> Text {
   water_percent = 100 * forces.water / (forces.grip() + forces.water)
   slickness = hill.slickness[slab.surface]
   if max(water_percent, slickness) < notable_percent {
-    if slab.safety() >= scene.close_safety { return "Its base is nearly dry." }
-    if condition(healed(slab, hill, Water.new()).safety()) == condition(slab.safety()) {
+    if slab.safety() >= scene.close_safety {
+      // Roots and props shrink the water's share of the whole grip, but they dry nothing.
+      if 100 * forces.water / forces.soil() < notable_percent { return "Its base is nearly dry." }
+    } else if condition(healed(slab, hill, Water.new()).safety()) == condition(slab.safety()) {
       return "It's too steep, even when dry."
     }
   }
@@ -120,7 +121,7 @@ fn bar_columns(zoom: Int) -> Int { (width - past_days - days_ahead) * zoom - lab
 
 fn balance(forces: Forces, columns: Int) {
   full = max(forces.drive, forces.grip() + forces.water)
-  dry = forces.friction + forces.cohesion
+  dry = forces.soil()
   weight_bar = [Share { kg: forces.drive, glyph: "█", color: rgb(0xd8d8d8) }]
   grip_bar = [
     Share { kg: dry - forces.water, glyph: "█", color: friction_color },

@@ -38,6 +38,9 @@ pub data Forces {
 
 pub fn Forces.grip(self) -> Int { @friction + @cohesion + @roots + @props - @water }
 
+// The soil's own grip, before the water takes its share.
+pub fn Forces.soil(self) -> Int { @friction + @cohesion }
+
 pub spec fn grip_of(forces: Forces) -> Int {
   (forces.friction - forces.water) + forces.cohesion + forces.roots + forces.props
 }
