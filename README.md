@@ -73,7 +73,8 @@ Three gaps apply to all of these rules.
 
 ### Warnings
 - **The outlook.** It's never out of date, and covers seven days or the rest of the game. If you use no tool and leave upkeep as it is, each day brings just the pool, the safety, the movements and the wrecks that were foretold. The tents that it has on the move are just those that the moving slabs reach, and the low is the least safety of its days. Picking out the first day of a movement, a slide or a wreck, and counting the wrecks, are only tested.
-- **The advice.** If it gives a refusal, using the tool changes nothing. Otherwise, buying brings the low that it showed. A refusal has figures just when the price is its only reason. "Safety", "Grown" and the low with a tool that you can't afford are only tested.
+- **The advice.** If it gives a refusal, using the tool changes nothing. Otherwise, buying brings the low that it showed. A refusal has figures just when the price is its only reason, and its low is then that of the same camp, with the same cash, and the tool's work done. "Safety" and "Grown" are only tested.
+- **"Lost in 3 days".** If you buy a tent, a drain or a prop and then leave things be, its column has one until just the day that the advice gave. If it gave none, the column has one for the whole outlook. That this is the very one that you bought is only tested.
 - **Pausing.** Using a tool or switching upkeep never pauses the game. While it runs, a day pauses it just when a tent is wrecked, or when it brings movement or a wreck into an outlook that had none. Noticing those things is only tested.
 - **Quitting.** Once you've used a tool or passed a day, the game is under way, unless it's over. Apart from Ctrl-C, such a game can only be quit while the question is open. That the question shows in any window, that one press of q can't both open and answer it, and that other games quit at once, are only tested.
 
@@ -83,8 +84,11 @@ Several of these use three whole games with earthworks, trees, props, drains and
 - Each day's pools, and the water lost by each way out, against a plain model.
 - Creep, slides, the poles' lean and the healing of a slip surface, against a plain model.
 - Each day's flushes, their bill and their news, against a plain model.
+- The news of what slides destroy, against a count of each kind of thing before and after.
+- The overlay's reasons, against the same slab when it's dried, healed, or has no roots or props.
 - That water running out of a cut hill shows as a spring, and that a drain is shown flowing just when it takes water.
 - That standing tents stay level, how drains, roots and props age, the bookings, and that careful play beats greedy play.
-- The screen, which is read back and compared with the hill: the traced slab and its figures, the charts, the soil, water, roots, props and pipes in each cell, the poles' lean, waterlogged tents, the cursor and the marks. Captions and marks hide no soil or news.
+- The screen, which is read back and compared with the hill: the traced slab and its figures, the charts, the soil, water, roots, props and pipes in each cell, the poles' lean, waterlogged tents, the cursor and the marks. Captions and marks hide no soil or news, and the advice's figures show whole.
 - That looking ahead changes nothing, by playing the same moves with the screen and without it.
+- That four whole games end with the hill and the money that were recorded for them.
 - The keys, Ctrl-C, and that the same seed and moves give the same six years, whether they're stepped by hand, run by the clock or played with no screen. The compiler also keeps the game's rules from reading a clock or unseeded random numbers.

@@ -2,7 +2,7 @@
 import ./camp { Camp }
 import ./ground { Column }
 import ./hill { Hill }
-import ./outlook { Outlook }
+import ./outlook { Outlook, is_lost_in }
 import ./tools { Refusal, Tool }
 
 // A safety without the tool and with it. Either is none if there's no slab.
@@ -26,6 +26,11 @@ pub fn Advice.new(camp: Camp, outlook: Outlook, tool: Tool, column: Column) -> A
       and camp.after_tool(tool, column) returns _
       and camp.after_tool(tool, column) is some(bought)
       and effect.low.with_tool == Outlook.new(bought).low()
+  }
+
+  claim if result.effect is some(effect) and tool is :tent | :drain | :prop {
+    camp.after_tool(tool, column) is some(bought)
+      and is_lost_in(effect.lost_in_days, bought, tool, column)
   }
 
   refusal = camp.refusal(tool, column)

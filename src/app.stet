@@ -2,7 +2,9 @@
 import ./advice { Advice }
 import ./camp { Camp }
 import ./ground { Column, width }
-import ./outlook { Danger, Outlook, follows_on, foretells, is_day_of, tomorrow_follows_on }
+import ./outlook {
+  Danger, Outlook, follows_on, foretells, is_day_of, is_lost_in, tomorrow_follows_on,
+}
 import ./stability { Slab, is_as_weak }
 import ./surfaces
 import ./tools { Tool }
@@ -62,6 +64,7 @@ pub fn App.pass_day(edit self) {
   claim if (old @outlook).days.first() is some(foretold) {
     is_day_of(foretold, old @camp)
       and @camp.movements == foretold.movements
+      and @camp.hill.works == foretold.works
       and @camp.readings.last() == foretold.reading
       and every tent: Column {
         foretold.wrecked_tents.has(tent)
@@ -148,6 +151,11 @@ pub fn App.use_tool(edit self) {
       and effect.low.with_tool == @outlook.low()
   } else {
     identical(self, old self)
+  }
+
+  // It was right about the day on which a new tent, drain or prop will be lost, too.
+  claim if (old @advice).refusal is none and @tool is :tent | :drain | :prop {
+    (old @advice).effect is some(effect) and is_lost_in(effect.lost_in_days, @camp, @tool, @cursor)
   }
 
   claim @is_paused == old @is_paused

@@ -140,7 +140,8 @@ pub fn Camp.after_tool(self, tool: Tool, column: Column) -> Camp? {
   }
 
   claim if result is some(trial) {
-    identical(trial, Camp { ..self, hill: trial.hill, cash: trial.cash, has_used_tool: true })
+    @hill.after_tool(tool, column) == trial.hill
+      and identical(trial, Camp { ..self, hill: trial.hill, cash: trial.cash, has_used_tool: true })
   }
 
   var trial = copy self

@@ -6,7 +6,7 @@ import ./campers { drift_mm, is_on_the_move }
 import ./ground { Column }
 import ./hill { Movement }
 import ./tools { Tool }
-import ./works { Works, has_tent }
+import ./works { Works, has_in_place, has_tent }
 
 pub const days_ahead = 7
 
@@ -22,6 +22,7 @@ pub data Day {
 
 fn Day.new(before: Works, after: Camp) -> Day {
   claim after.readings.last() == result.reading and result.movements == after.movements
+  claim result.works == after.hill.works
   claim every tent: Column {
     result.moved_tents.has(tent)
       == (has_tent(before, tent) and is_on_the_move(tent, after.movements))
@@ -122,6 +123,16 @@ pub fn Outlook.days_until(self, event: Event) -> Int? {
 }
 
 pub fn Outlook.has(self, event: Event) -> Bool { @days_until(event) is not none }
+
+// Whether a camp that is left alone keeps this tent, drain or prop until that day and no longer.
+// With no day, it keeps it for a week, or for the rest of the game.
+pub spec fn is_lost_in(days: Int?, camp: Camp, tool: Tool, column: Int) -> Bool {
+  week = (days_per_game - 1 - camp.day).clamp(0, 7)
+  if days is some(day) and not (1 <= day <= week) { return false }
+  every at in 0..(days else week) {
+    has_in_place(camp_after(at + 1, camp).hill.works, tool, column) == (days != at + 1)
+  }
+}
 
 // Returns how many days off it is that what this tool has built here is lost. That's only for a
 // tent, a drain or a prop, since a slide can carry a tree or a pole to another column.

@@ -123,6 +123,14 @@ pub spec fn has_tent(works: Works, column: Int) -> Bool {
   any fixture in works.fixtures { fixture.kind is :tent and fixture.column == column }
 }
 
+// Whether the tent, the drain or the prop that this tool builds is at this column.
+pub spec fn has_in_place(works: Works, tool: Tool, column: Int) -> Bool {
+  any fixture in works.fixtures {
+    fixture.column == column
+      and (tool, fixture.kind) is (:tent, :tent) | (:drain, :drain(_)) | (:prop, :prop(_))
+  }
+}
+
 // Whether a tent, a tree or a pole takes up this column.
 pub spec fn is_taken(works: Works, column: Int) -> Bool {
   any fixture in works.fixtures {
