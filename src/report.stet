@@ -85,7 +85,7 @@ fn condition(safety: Int) -> Str {
   if safety < 1000 { "MOVING" } else if safety < scene.close_safety { "close" } else { "holding" }
 }
 
-// Water and sliding are always mentioned from this share up.
+// Water and sliding may go unmentioned only if both have taken less than this.
 const notable_percent = 5
 
 // Names whichever has cost the slab more grip.
