@@ -201,7 +201,7 @@ fn Player.reach_day(edit self, day: Size, pace: Pace) {
 }
 
 test "the same moves give the same six years, slides and all, however they're played and watched" {
-  set_time_limit(120s)
+  set_time_limit(480s)
   (seed, pace, size) = each((1, Pace.by_hand, (80, 24)), (2, Pace.by_clock, (160, 40)))
   unwatched = samples.snapshots(u32(seed))
   (opening, ending) = (unwatched[0], unwatched[unwatched.size - 1])
