@@ -1,15 +1,11 @@
-import ./samples
+import ./samples { idle_camp, pass_days }
 import ./stability { Forces, Slab }
 import ./works { Fixture, Works }
-
-fn Camp.pass_days(edit self, days: Int) {
-  for _ in 0..days { @pass_day() }
-}
 
 test "a neglected hill slides, and time stops after six years" {
   var camp = Camp.new(1)
   cells = camp.hill.ground.cells_in_hill()
-  camp.pass_days(days_per_game + 5)
+  pass_days(edit camp, days_per_game + 5)
   expect camp.is_over() and calendar.date(camp.day) == "Year 6, winter 28"
   expect camp.news.any(item => item.text.contains("slides"))
   expect camp.hill.ground.cells_in_hill() == cells
@@ -46,8 +42,7 @@ test "other refusals come before that of a drain or a prop that is as good as ne
 
 test "campers pay for each quiet night, and a good name brings more of them" {
   // The opening storm is over by then.
-  var settled = Camp.new(1)
-  settled.pass_days(20)
+  var settled = idle_camp(1, 20)
   settled.tally.sleepers = 0
   var unknown = Camp { ..settled, reputation: 0 }
   var famous = Camp { ..settled, reputation: 1000 }
@@ -150,8 +145,7 @@ test "on nights of creep and of slides, just those whose ground stayed still pay
 }
 
 test "a game opens with a storm, and the hill creeps days later under a clear sky" {
-  var camp = Camp.new(u32(each(0..12)))
-  camp.pass_days(13)
+  camp = idle_camp(u32(each(0..12)), 13)
   expect camp.news.first() is some(item) and item.day >= 8 and camp.weather.rain_mm(item.day) == 0
   expect camp.tally.wrecks == 0
 }
@@ -197,7 +191,7 @@ fn eve_of_silting(columns: [Column]) -> Camp {
     camp.use_tool(:drain, column) catch _ { panic("there's depth") }
   }
 
-  camp.pass_days(223)
+  pass_days(edit camp, 223)
   camp.switch_upkeep()
   camp
 }
@@ -223,8 +217,8 @@ test "a flushed drain works and silts up as a new one does, and isn't sold again
   var flushed = eve.after_day(), renewed = Camp { ..eve, has_upkeep: false }.after_day()
   renewed.use_tool(:drain, 64)
   expect flushed.use_tool(:drain, 64) fails :as_good_as_new
-  flushed.pass_days(100)
-  renewed.pass_days(100)
+  pass_days(edit flushed, 100)
+  pass_days(edit renewed, 100)
   expect flushed.hill == renewed.hill
 }
 
@@ -277,18 +271,13 @@ test "upkeep matches a plain model on any day of whole games, even one with a sl
   set_time_limit(120s)
   var after_slides = 0
   for seed in 1..4 {
-    plan = samples.moves(u32(seed))
     var camp = Camp { ..Camp.new(u32(seed)), cash: 1200 }
     for column in [78, 10] { camp.use_tool(:drain, column) }
-    while not camp.is_over() {
-      for move in plan.filter(move => move.day == camp.day) {
-        camp.use_tool(move.tool, move.column) catch _ {}
+    samples.play_moves(edit camp, eve => {
+      if check_upkeep(eve) > 0 and eve.after_day().movements.any(movement => movement.has_slid) {
+        after_slides += 1
       }
-
-      flushed = check_upkeep(camp)
-      camp.pass_day()
-      if camp.movements.any(movement => movement.has_slid) { after_slides += flushed }
-    }
+    })
   }
 
   expect after_slides > 0
@@ -302,15 +291,8 @@ test "the same moves give the hill and the money that they always have" {
     (2, true, (955, 820_906, 39_969, 16)),
     (3, true, (1321, 859_102, 38_400, 23)),
   )
-  plan = samples.moves(u32(seed))
   var camp = Camp { ..Camp.new(u32(seed)), has_upkeep }
-  while not camp.is_over() {
-    for move in plan.filter(move => move.day == camp.day) {
-      camp.use_tool(move.tool, move.column) catch _ {}
-    }
-
-    camp.pass_day()
-  }
+  samples.play_moves(edit camp, _ => {})
 
   safeties = camp.readings.filter_map(reading => reading.safety).sum()
   moment = List.filled_by(width, column => column * camp.hill.ground.height(column)).sum()

@@ -1,19 +1,12 @@
-import ./camp { Camp }
-import ./hillside
+import ./samples { idle_camp, sample_hill }
 import ./tools
 
 test "nobody books a tent that has a spring under its edge" {
-  var camp = Camp.new(13)
-  while camp.day < 213 { camp.pass_day() }
+  camp = idle_camp(13, 213)
   site = camp.hill
   expect site.works.fixtures.any(fixture => fixture.kind is :tent and fixture.column == 48)
   expect site.water.is_spring(site.ground, 46) and not site.water.is_spring(site.ground, 48)
   expect camp.parties().all(party => party.column != 48)
-}
-
-fn sample_hill(seed: Int) -> Hill {
-  var rng = random.new(seed)
-  Hill.new(hillside.generate(edit rng))
 }
 
 // Pitches the tent at this column again, one cell lower.

@@ -1,12 +1,6 @@
-import random
 import ./calendar
-import ./hillside
+import ./samples { sample_hill }
 import ./stability { Forces }
-
-fn sample_hill(seed: Int) -> Hill {
-  var rng = random.new(seed)
-  Hill.new(hillside.generate(edit rng))
-}
 
 // Returns each movement, with the number of its day.
 fn Hill.weather(edit self, rain: [Size], dry_days: Size) -> List<(Int, Movement)> {

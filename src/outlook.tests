@@ -1,7 +1,6 @@
 import ./camp { Camp }
-import ./ground { Ground, Stack, width }
-import ./hill { Hill }
-import ./samples
+import ./ground { width }
+import ./samples { bare_rock_camp, idle_camp, pass_days }
 import ./tools { Tool }
 
 fn stands(camp: Camp, column: Column) -> Bool {
@@ -56,17 +55,8 @@ fn check_week(start: Camp) -> Outlook {
 
 test "just what was foretold happens, through whole games with works that wear and grow" {
   set_time_limit(120s)
-  seed = u32(each(1..4))
-  plan = samples.moves(seed)
-  var camp = Camp.new(seed), seen = List<Outlook>()
-  while not camp.is_over() {
-    for move in plan.filter(move => move.day == camp.day) {
-      camp.use_tool(move.tool, move.column) catch _ {}
-    }
-
-    if camp.day % 6 == 0 { seen.push(check_week(camp)) }
-    camp.pass_day()
-  }
+  var camp = Camp.new(u32(each(1..4))), seen = List<Outlook>()
+  samples.play_moves(edit camp, today => if today.day % 6 == 0 { seen.push(check_week(today)) })
 
   expect seen.any(week => week.has(:wreck)) and seen.any(week => not week.has(:movement))
   expect seen.any(week => week.has(:movement) and not week.has(:slide))
@@ -76,7 +66,7 @@ test "just what was foretold happens, through whole games with works that wear a
 test "the outlook counts each flush on the day that it can be paid for" {
   var camp = Camp.new(2)
   for column in [64, 43] { camp.use_tool(:drain, column) }
-  while camp.day < 300 { camp.pass_day() }
+  pass_days(edit camp, 300)
 
   // Poles use up the money, so that there's enough for both drains, for one or for neither.
   cash = each(200, 80, 30, 4)
@@ -96,8 +86,7 @@ test "the outlook counts each flush on the day that it can be paid for" {
 }
 
 test "the outlook stops at the game's last day" {
-  var camp = Camp.new(2)
-  while camp.day < days_per_game - 9 { camp.pass_day() }
+  var camp = idle_camp(2, days_per_game - 9)
   for days in [7, 7, 6, 5, 4, 3, 2, 1, 0, 0] {
     expect check_week(camp).days.size == days and camp.is_over() == (days == 0)
     camp.pass_day()
@@ -105,7 +94,6 @@ test "the outlook stops at the game's last day" {
 }
 
 test "bare rock has no low, and holds" {
-  rock = Hill.new(Ground.new(List.filled(width, Stack { rock: 1, soil: [] })))
-  week = Outlook.new(Camp.on_hill(rock, Camp.new(2).weather, 2))
+  week = Outlook.new(bare_rock_camp())
   expect week.days.size == 7 and week.low() is none and not week.has(:movement)
 }

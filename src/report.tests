@@ -1,6 +1,5 @@
 import ./app { Overlay }
-import ./ground { Ground, Stack }
-import ./samples
+import ./samples { bare_rock_camp, idle_camp }
 import ./screens { Screen, app_for }
 
 // Returns the rest of the first line that has this label.
@@ -102,24 +101,18 @@ test "the charts show the rain that fell and is to come, and each day's pool and
 }
 
 test "days to come look different from days past, even with no colors" {
-  days = Screen(app_for(neglected_camp(2, 30))).styles_from(each("Rain ", "Pool ", "Risk "))
+  days = Screen(app_for(idle_camp(2, 30))).styles_from(each("Rain ", "Pool ", "Risk "))
   expect days[5..26].all(style => not style.dim and style.background == :usual)
   expect days[27..34].all(style => style.dim and style.background != :usual)
 }
 
-fn neglected_camp(seed: u32, day: Size) -> Camp {
-  var camp = Camp.new(seed)
-  while camp.day < day { camp.pass_day() }
-  camp
-}
-
 test "a slab that would stand if it were dry isn't said to move because it's too steep" {
-  text = Screen(app_for(neglected_camp(14, 229))).text
+  text = Screen(app_for(idle_camp(14, 229))).text
   expect text.contains("0.99, MOVING") and not text.contains("too steep")
 }
 
 test "an old slide isn't blamed when the water has taken twice as much" {
-  text = Screen(app_for(neglected_camp(0, 221))).text
+  text = Screen(app_for(idle_camp(0, 221))).text
   expect text.contains("Pooled water took 24%")
 }
 
@@ -128,11 +121,11 @@ test "the reason that is given for any slab stands up when its causes are taken 
   var blamed = Set<Text>()
 
   // Slides have left this hill steep in places.
-  scarred = [228, 229, 260, 305].map(day => neglected_camp(14, day))
+  scarred = [228, 229, 260, 305].map(day => idle_camp(14, day))
 
   // A prop's grip dwarfs what the water takes from a thin slab.
   propped = [50, 58, 62, 66, 72].map(column => {
-    var camp = neglected_camp(1, 10)
+    var camp = idle_camp(1, 10)
     camp.use_tool(:prop, column) catch _ { panic("there's room for a prop") }
     camp
   })
@@ -199,7 +192,7 @@ test "the outlook has its line in every overlay, in one color each for holding, 
     (3, "Ahead: low 0.97, moves in 7 days\n", rgb(0xffc020)),
     (213, "Ahead: low 0.90, moves tomorrow, slides tomorrow\n", rgb(0xff4040)),
   )
-  camp = neglected_camp(2, day)
+  camp = idle_camp(2, day)
   for overlay in Overlay.all {
     screen = Screen(app_for(camp, overlay))
     expect screen.text.contains(text) and screen.styles_from("Ahead")[0].color == color.color()
@@ -207,13 +200,11 @@ test "the outlook has its line in every overlay, in one color each for holding, 
 }
 
 test "the low is none where there will be no slab" {
-  rock = Hill.new(Ground.new(List.filled(80, Stack { rock: 1, soil: [] })))
-  expect ahead_text(Outlook.new(Camp.on_hill(rock, Camp.new(2).weather, 2)))
-    == "Ahead: low none, holds"
+  expect ahead_text(Outlook.new(bare_rock_camp())) == "Ahead: low none, holds"
 }
 
 test "at 160 by 40 the bars and the charts use the width" {
-  app = app_for(neglected_camp(2, 213))
+  app = app_for(idle_camp(2, 213))
   (small, large) = (Screen(app).text, Screen(app, 2).text)
   expect large.contains("Grip  34.1 t {"█".repeat(57)}{"░".repeat(25)}   Pool ")
   for name in ["Rain ", "Pool ", "Risk "] {
@@ -225,7 +216,7 @@ test "at 160 by 40 the bars and the charts use the width" {
 test "each day has the same place in all three charts, as they fill up and as the game runs out" {
   set_time_limit(120s)
   zoom = each(1, 2)
-  whole_game = neglected_camp(2, 671)
+  whole_game = idle_camp(2, 671)
   var camp = Camp.new(2)
   for today in 0..=671 {
     if today < 24 or today > 662 {

@@ -1,9 +1,36 @@
-// Whole games for other tests to look at, with earthworks, trees, props, drains and slides.
+// Hills, camps and whole games for other tests to look at.
 import random
 import ./calendar { days_per_game }
 import ./camp { Camp, News }
-import ./ground { Column, width }
+import ./ground { Column, Ground, Stack, width }
+import ./hill { Hill }
+import ./hillside
 import ./tools { Tool }
+
+pub fn sample_ground(seed: Int) -> Ground {
+  var rng = random.new(seed)
+  hillside.generate(edit rng)
+}
+
+pub fn sample_hill(seed: Int) -> Hill { Hill.new(sample_ground(seed)) }
+
+// With no soil, it has no slab.
+pub fn bare_rock_camp() -> Camp {
+  rock = Hill.new(Ground.new(List.filled(width, Stack { rock: 1, soil: [] })))
+  Camp.on_hill(rock, Camp.new(2).weather, 2)
+}
+
+// Passes days on which no tool is used.
+pub fn pass_days(edit camp: Camp, days: Int) {
+  for _ in 0..days { camp.pass_day() }
+}
+
+// Returns the game on this day, if no tool has been used.
+pub fn idle_camp(seed: u32, day: Size) -> Camp {
+  var camp = Camp.new(seed)
+  pass_days(edit camp, day)
+  camp
+}
 
 pub data Move { day: Size, tool: Tool, column: Column }
 
@@ -32,23 +59,31 @@ pub fn news_of_movement(camp: Camp) -> List<News> {
   camp.news.filter(item => not item.text.starts_with("Lost"))
 }
 
-// Plays those moves for six years. Returns the camp on every hundredth day, on every fifteenth day
-// of creep and of slides, starting with the first, and at the end.
-pub fn snapshots(seed: u32) -> List<Camp> {
-  plan = moves(seed)
-  var camp = Camp.new(seed), kept = List<Camp>()
+// Plays the moves for the camp's seed until the game is over, which brings earthworks, trees,
+// props, drains and slides. `watch` sees each day but the last, once its moves have been made.
+pub fn play_moves(edit camp: Camp, watch: fn(Camp)) {
+  plan = moves(camp.seed)
   while not camp.is_over() {
     for move in plan.filter(move => move.day == camp.day) {
       camp.use_tool(move.tool, move.column) catch _ {}
     }
 
-    nights = news_of_movement(camp)
-    is_due = nights.last() is some(today)
-      and today.day == camp.day
-      and nights.count(item => item.is_alarming == today.is_alarming) % 15 == 1
-    if is_due or camp.day % 100 == 0 { kept.push(camp) }
+    watch(camp)
     camp.pass_day()
   }
+}
+
+// Returns such a game on every hundredth day, on every fifteenth day of creep and of slides,
+// starting with the first, and at the end.
+pub fn snapshots(seed: u32) -> List<Camp> {
+  var camp = Camp.new(seed), kept = List<Camp>()
+  play_moves(edit camp, today => {
+    nights = news_of_movement(today)
+    is_due = nights.last() is some(night)
+      and night.day == today.day
+      and nights.count(item => item.is_alarming == night.is_alarming) % 15 == 1
+    if is_due or today.day % 100 == 0 { kept.push(today) }
+  })
 
   kept + [camp]
 }

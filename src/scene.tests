@@ -1,6 +1,6 @@
 // These tests read the picture back from the whole screen, through sample games.
 import ./app { App }
-import ./samples
+import ./samples { idle_camp, pass_days }
 import ./screens { Screen, app_for, distance }
 import ./surfaces
 import ./tools
@@ -170,8 +170,7 @@ test "each cell shows its own soil, water, roots, prop or pipe, through whole ga
 }
 
 test "rain that is still sinking isn't shown in the clay when the ground above it is cut" {
-  var camp = Camp.new(1)
-  for _ in 0..6 { camp.pass_day() }
+  var camp = idle_camp(1, 6)
   camp.use_tool(:tent, 25)
   camp.use_tool(:dig, 12)
   _ = check_cross_section(camp)
@@ -183,7 +182,7 @@ test "a spring is shown where the pool runs out over bare clay" {
     for tool in [tools.Tool.dig, :tent, :clear] { camp.use_tool(tool, 72) }
   }
 
-  for _ in 0..12 { camp.pass_day() }
+  pass_days(edit camp, 12)
   stack = camp.hill.ground.stacks[72]
   expect stack.height() == stack.clay_top() and camp.hill.water.columns[72].has_spilled
   _ = check_cross_section(camp)

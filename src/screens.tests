@@ -3,7 +3,7 @@ import extra/term_ui as ui
 import extra/tui { Frame }
 import ./app { App, Overlay }
 import ./camp { Camp }
-import ./ground { Column, width }
+import ./ground { Column, Ground, width }
 import ./picture { Rgb }
 import ./tools { Tool }
 import ./view
@@ -35,6 +35,13 @@ pub fn Screen.new(take app: App, zoom: Int = 1) -> Screen {
 
 pub fn Screen.pixel(self, column: Int, level: Int) -> Rgb? {
   try (try @pixels.get(level)).get(column)
+}
+
+// Expects no text to cover any cell of soil.
+pub fn Screen.check_soil_shows(self, ground: Ground) {
+  for column, stack in ground.stacks {
+    for level in stack.rock..stack.height() { expect @pixel(column, level) is not none }
+  }
 }
 
 // Returns the style of each character in the first line that has this label, from the label on.

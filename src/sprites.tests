@@ -1,4 +1,5 @@
 import ./camp { Camp }
+import ./samples { idle_camp }
 import ./screens { Screen, app_for }
 
 const pole_colors = [rgb(0xd8261c), rgb(0xffffff)]
@@ -49,8 +50,7 @@ test "a pole is drawn upright at first, and leans ever farther downhill as its g
 }
 
 test "the poles show that the opening storm has set the hill creeping, however slightly" {
-  var camp = Camp.new(24)
-  for _ in 0..28 { camp.pass_day() }
+  camp = idle_camp(24, 28)
   screen = Screen(app_for(camp, overlay: :hidden, tool: :clear, cursor: 0, beat: 160))
   expect camp.hill.works.fixtures.any(fixture => fixture.column == 38 and fixture.kind == :pole(40))
   expect drawn_lean(screen, 38, camp.hill.ground.height(38)) == 1

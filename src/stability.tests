@@ -1,12 +1,5 @@
-import random
 import ./hill { Hill }
-import ./hillside
-import ./samples
-
-fn sample_ground(seed: Int) -> Ground {
-  var rng = random.new(seed)
-  hillside.generate(edit rng)
-}
+import ./samples { sample_ground }
 
 test "a slice's forces match a calculation by hand" {
   // Four cells weigh 1,800 kg, on a dip whose sine is 0.6, and a metre of water lifts 500 kg.

@@ -1,5 +1,5 @@
 // A Session runs the view with no terminal.
-import ./samples
+import ./samples { idle_camp, pass_days }
 import ./screens { Screen, app_for }
 
 type Player { app: App, session: ui.Session }
@@ -419,9 +419,7 @@ test "the keys and the captions show on any hill, and hide no soil" {
     expect screen.text.contains(text)
   }
 
-  for column, stack in camp.hill.ground.stacks {
-    for level in stack.rock..stack.height() { expect screen.pixel(column, level) is not none }
-  }
+  screen.check_soil_shows(camp.hill.ground)
 }
 
 test "the outlook is about the days to come, and not today" {
@@ -503,9 +501,7 @@ fn check_marks(app: App, zoom: Int) -> Screen {
 
   expect marks(screen.text) == expected
   for item in recent_news(app.camp) { expect screen.text.contains(item.text) }
-  for column, stack in app.camp.hill.ground.stacks {
-    for level in stack.rock..stack.height() { expect screen.pixel(column, level) is not none }
-  }
+  screen.check_soil_shows(app.camp.hill.ground)
 
   screen
 }
@@ -516,7 +512,7 @@ test "marks and long captions hide no soil, tent or news, from the hill's top to
   var camp = Camp.new(u32(seed)), vacant = 0
   for column in [2, 11, 16, 25, 62] { camp.use_tool(:tent, column) }
   while camp.tally.wrecks == 0 {
-    for _ in 0..5 { camp.pass_day() }
+    pass_days(edit camp, 5)
     app = app_for(camp, cursor: 48)
     screen = check_marks(app, zoom)
     for tent in camp.hill.works.tent_columns() {
@@ -838,7 +834,7 @@ test "the clock runs on through u and a flush" {
 fn Player.warned_with_silted_drain() -> Player {
   var camp = Camp.new(2)
   camp.use_tool(:drain, 64) catch _ { panic("there's depth") }
-  while camp.day < 331 { camp.pass_day() }
+  pass_days(edit camp, 331)
   var player = Player { ..Player(), app: app_for(camp) }
   expect player.press("n").contains("Paused: the ground will soon move.")
   player
@@ -870,9 +866,7 @@ test "the advice counts a flush that the tool's price would put off, if it can b
 
 // The game as it is after so many presses of n.
 fn Player.on_day(day: Size, seed: u32 = 2) -> Player {
-  var camp = Camp.new(seed)
-  while camp.day < day { camp.pass_day() }
-  Player { ..Player(), app: app_for(camp) }
+  Player { ..Player(), app: app_for(idle_camp(seed, day)) }
 }
 
 test "the advice says when a slide would take the drain that is on offer, which can still be bought" {

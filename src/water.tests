@@ -1,5 +1,4 @@
-import random
-import ./hillside
+import ./samples { sample_ground }
 
 // Has seven cells of sand above the clay.
 fn level_ground() -> Ground {
@@ -21,8 +20,8 @@ test "rain takes a week to sink through seven cells, and then pools above the cl
 }
 
 test "a pool seeps downhill, and is gone after a long drought" {
-  var rng = random.new(1), water = Water.new()
-  slope = hillside.generate(edit rng)
+  var water = Water.new()
+  slope = sample_ground(1)
   water.pass_day(slope, 100)
   for _ in 0..28 { water.pass_day(slope, 0) }
   expect water.pool_mm(60) > water.pool_mm(20)
@@ -33,8 +32,8 @@ test "a pool seeps downhill, and is gone after a long drought" {
 }
 
 test "the pool never stands above the ground" (seed: u32, rain: [u8; 12]) {
-  var rng = random.new(seed), water = Water.new()
-  slope = hillside.generate(edit rng)
+  var water = Water.new()
+  slope = sample_ground(seed)
   for mm in rain {
     water.pass_day(slope, mm)
     for column in 0..width {
@@ -56,8 +55,8 @@ test "whenever water runs out of a hill, a spring shows, however deep it was cut
   first: Column,
   storm_mm: u8,
 ) {
-  var rng = random.new(seed), water = Water.new()
-  var slope = hillside.generate(edit rng)
+  var water = Water.new()
+  var slope = sample_ground(seed)
   cells = each(2, 5, 8, 15)
   for column in first..min(first + 5, width) {
     for _ in 0..min(slope.stacks[column].soil.size, cells) { slope.dig(column) }
@@ -132,8 +131,8 @@ fn Model.seep(edit self, floors: [Int]) {
 }
 
 fn check_against_model(seed: u32, days: [(u8, Column, Column)]) -> Outflow {
-  var rng = random.new(seed), water = Water.new(), model = Model { pools: List.filled(width, 0) }
-  var slope = hillside.generate(edit rng)
+  var water = Water.new(), model = Model { pools: List.filled(width, 0) }
+  var slope = sample_ground(seed)
   for (rain_mm, from, to) in days {
     // Pits and mounds make water run uphill too.
     for _ in 0..min(slope.stacks[from].soil.size, 7) {
