@@ -1,4 +1,4 @@
-import ./samples { idle_camp, pass_days }
+import ./samples { has_moved, idle_camp, pass_days }
 import ./stability { Forces, Slab }
 import ./works { Fixture, Works }
 
@@ -70,12 +70,12 @@ test "campers who wake downhill pay nothing, and spread the word" {
 // Returns a neglected camp as it is on each evening before its ground moves, until it has slid this
 // many times.
 fn eves_of_movement(seed: u32, slides: Size) -> List<Camp> {
-  var camp = Camp.new(seed), eves = List<Camp>()
-  while samples.news_of_movement(camp).count(item => item.is_alarming) < slides
-      and not camp.is_over() {
+  var camp = Camp.new(seed), eves = List<Camp>(), slid = 0
+  while slid < slides and not camp.is_over() {
     eve = copy camp
     camp.pass_day()
-    if camp.news.size > eve.news.size { eves.push(eve) }
+    if has_moved(camp) { eves.push(eve) }
+    if samples.has_slid(camp) { slid += 1 }
   }
 
   eves
@@ -145,8 +145,13 @@ test "on nights of creep and of slides, just those whose ground stayed still pay
 }
 
 test "a game opens with a storm, and the hill creeps days later under a clear sky" {
-  camp = idle_camp(u32(each(0..12)), 13)
-  expect camp.news.first() is some(item) and item.day >= 8 and camp.weather.rain_mm(item.day) == 0
+  var camp = Camp.new(u32(each(0..12))), moved_on = List<Int>()
+  for _ in 0..13 {
+    camp.pass_day()
+    if has_moved(camp) { moved_on.push(camp.day) }
+  }
+
+  expect moved_on.first() is some(day) and day >= 8 and camp.weather.rain_mm(day) == 0
   expect camp.tally.wrecks == 0
 }
 
@@ -274,9 +279,7 @@ test "upkeep matches a plain model on any day of whole games, even one with a sl
     var camp = Camp { ..Camp.new(u32(seed)), cash: 1200 }
     for column in [78, 10] { camp.use_tool(:drain, column) }
     samples.play_moves(edit camp, eve => {
-      if check_upkeep(eve) > 0 and eve.after_day().movements.any(movement => movement.has_slid) {
-        after_slides += 1
-      }
+      if check_upkeep(eve) > 0 and samples.has_slid(eve.after_day()) { after_slides += 1 }
     })
   }
 

@@ -7,19 +7,15 @@ fn stands(camp: Camp, column: Column) -> Bool {
   camp.hill.works.fixtures.any(fixture => fixture.kind is :tent and fixture.column == column)
 }
 
-// Passes a real day, and returns what happened, going by the news and the tally where they tell.
+// Passes a real day, and returns what happened, going by a twin of the hill and the tally.
 fn live_a_day(edit camp: Camp) -> List<Event> {
   eve = copy camp
   camp.pass_day()
   var events = List<Event>(), twin = copy eve.hill
-  for item in camp.news[eve.news.size..] {
-    if item.text.starts_with("Flushed") { continue }
-    events.push(:movement)
-    if item.is_alarming { events.push(:slide) }
-  }
-
-  if camp.tally.wrecks > eve.tally.wrecks { events.push(:wreck) }
   movements = twin.pass_day(camp.rain_mm())
+  if not movements.is_empty() { events.push(:movement) }
+  if movements.any(movement => movement.has_slid) { events.push(:slide) }
+  if camp.tally.wrecks > eve.tally.wrecks { events.push(:wreck) }
   for tent in 0..width {
     if not stands(eve, tent) { continue }
     is_undermined = any under in tent - 2..tent + 3 {

@@ -1,7 +1,7 @@
 // Hills, camps and whole games for other tests to look at.
 import random
 import ./calendar { days_per_game }
-import ./camp { Camp, News }
+import ./camp { Camp }
 import ./ground { Column, Ground, Stack, width }
 import ./hill { Hill }
 import ./hillside
@@ -32,6 +32,11 @@ pub fn idle_camp(seed: u32, day: Size) -> Camp {
   camp
 }
 
+// Whether the ground crept or slid last night.
+pub fn has_moved(camp: Camp) -> Bool { not camp.movements.is_empty() }
+
+pub fn has_slid(camp: Camp) -> Bool { camp.movements.any(movement => movement.has_slid) }
+
 pub data Move { day: Size, tool: Tool, column: Column }
 
 const opening: List<(Tool, Column)> = [(:prop, 43), (:tree, 35), (:drain, 62), (:dig, 10)]
@@ -54,11 +59,6 @@ pub fn moves(seed: u32) -> List<Move> {
   all
 }
 
-// Returns one item for each night on which the ground moved, if upkeep has been off.
-pub fn news_of_movement(camp: Camp) -> List<News> {
-  camp.news.filter(item => not item.text.starts_with("Lost"))
-}
-
 // Plays the moves for the camp's seed until the game is over, which brings earthworks, trees,
 // props, drains and slides. `watch` sees each day but the last, once its moves have been made.
 pub fn play_moves(edit camp: Camp, watch: fn(Camp)) {
@@ -76,13 +76,11 @@ pub fn play_moves(edit camp: Camp, watch: fn(Camp)) {
 // Returns such a game on every hundredth day, on every fifteenth day of creep and of slides,
 // starting with the first, and at the end.
 pub fn snapshots(seed: u32) -> List<Camp> {
-  var camp = Camp.new(seed), kept = List<Camp>()
+  var camp = Camp.new(seed), kept = List<Camp>(), creeps = 0, slides = 0
   play_moves(edit camp, today => {
-    nights = news_of_movement(today)
-    is_due = nights.last() is some(night)
-      and night.day == today.day
-      and nights.count(item => item.is_alarming == night.is_alarming) % 15 == 1
-    if is_due or today.day % 100 == 0 { kept.push(today) }
+    edit nights = if has_slid(today) { slides } else { creeps }
+    if has_moved(today) { nights += 1 }
+    if (has_moved(today) and nights % 15 == 1) or today.day % 100 == 0 { kept.push(today) }
   })
 
   kept + [camp]

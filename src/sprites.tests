@@ -1,5 +1,5 @@
 import ./camp { Camp }
-import ./samples { idle_camp }
+import ./samples { has_moved, idle_camp }
 import ./screens { Screen, app_for }
 
 const pole_colors = [rgb(0xd8261c), rgb(0xffffff)]
@@ -30,7 +30,7 @@ test "a pole is drawn upright at first, and leans ever farther downhill as its g
   set_time_limit(120s)
   var camp = Camp.new(u32(each(1..4))), leans = List<(Int, Int)>()
   while not camp.is_over() {
-    if camp.day == 0 or camp.news.last()?.day == camp.day {
+    if camp.day == 0 or has_moved(camp) {
       // On this beat no cloud, which is as white as a stripe, is behind the highest pole.
       screen = Screen(app_for(camp, overlay: :hidden, tool: :clear, cursor: 0, beat: 160))
       for pole in camp.hill.works.fixtures {

@@ -1,5 +1,5 @@
 // A Session runs the view with no terminal.
-import ./samples { idle_camp, pass_days }
+import ./samples { has_moved, idle_camp, pass_days }
 import ./screens { Screen, app_for }
 
 type Player { app: App, session: ui.Session }
@@ -63,7 +63,7 @@ test "the overlay explains the weakest slab, or the one at the cursor" {
 
 test "the overlay blames the water when the hill first moves" {
   var player = Player()
-  while player.app.camp.news.is_empty() { player.app.step_one_day() }
+  while not has_moved(player.app.camp) { player.app.step_one_day() }
   expect player.press("").contains("MOVING. Pooled water took")
 }
 
@@ -136,18 +136,18 @@ test "q asks before it throws a game away" {
 test "a wreck or a warning stops the clock, and six years end in a result and the offer of another game" {
   set_time_limit(120s)
   var player = Player()
-  var pauses = List<Int>(), wrecks = List<Int>()
+  var pauses = List<Int>(), movements = List<Int>(), wrecks = List<Int>()
   while not player.app.camp.is_over() {
     lost = player.app.camp.tally.wrecks
     player.app.is_paused = false
     player.app.pass_day()
     if player.app.is_paused { pauses.push(player.app.camp.day) }
+    if has_moved(player.app.camp) { movements.push(player.app.camp.day) }
     if player.app.camp.tally.wrecks > lost { wrecks.push(player.app.camp.day) }
   }
 
   // In hindsight, a warning was due a week before each movement or wreck that ended a week with
   // none.
-  movements: List<Int> = player.app.camp.news.map(item => item.day)
   expect not wrecks.is_empty()
   for today in 1..calendar.days_per_game {
     is_warned = [movements, wrecks].any(days => days.first_where(day => day >= today) == today + 7)
@@ -557,8 +557,13 @@ test "the advice tells a drain that would hold the hill from one that wouldn't" 
 
   foretold = player.use_tool(:drain, 64)
   expect foretold.contains("Ahead: low 1.03, holds\n") and marks(foretold) == []
-  later = player.press("n".repeat(7))
-  expect player.app.camp.news.is_empty() and later.contains("safety 1.03")
+  for _ in 0..7 {
+    _ = player.press("n")
+    expect not has_moved(player.app.camp)
+  }
+
+  later = player.press("")
+  expect later.contains("safety 1.03")
   for name in ["Pool", "Risk"] {
     week = chart(name, foretold).to_come
     expect week.char_count() == 7 and chart(name, later).past.ends_with(week)
