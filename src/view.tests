@@ -1,43 +1,21 @@
-// A Session runs the view with no terminal.
+import ./players { Player, key_for }
 import ./samples { has_moved, idle_camp, pass_days }
 import ./screens { Screen, app_for }
 
-type Player { app: App, session: ui.Session }
-
-fn Player.new(size: (Int, Int) = (80, 24)) -> Player {
-  Player { app: app_for(Camp.new(1)), session: ui.Session.new(size) }
-}
-
-// Returns the text on the screen after these keys are typed.
-fn Player.press(edit self, keys: Str) -> Text {
-  @session.send_keys(keys)
-  @session.render((edit provider) => with ui.View = edit provider { show(edit @app) }).text()
-}
-
-// Lets time pass, drawing the screen as often as a terminal would.
-fn Player.wait(edit self, time: Duration) -> Text {
-  for _ in 0..time.ms() / 20 {
-    @session.advance(20ms)
-    _ = @press("")
-  }
-
-  @press("")
-}
-
 test "the hill fills the width of a standard terminal, and of one twice as large" {
   (columns, rows, last_row) = each((80, 24, 16), (160, 40, 32))
-  var player = Player((columns, rows))
+  var player = Player(Camp.new(1), (columns, rows))
   bedrock = copy player.press("").lines()[last_row]
   expect bedrock.char_count() == columns and bedrock.starts_with("█") and not bedrock.ends_with(" ")
 }
 
 test "a terminal that is too small says so, and q still quits" {
-  var player = Player(each((79, 24), (80, 23)))
+  var player = Player(Camp.new(1), each((79, 24), (80, 23)))
   expect player.press("q").contains("at least 80 by 24") and player.session.has_quit()
 }
 
 test "the game starts paused, and runs, speeds up and steps by its keys" {
-  var player = Player()
+  var player = Player(Camp.new(1))
   _ = player.use_tool(:prop, 43)  // Without it, a warning of the first storm would stop the clock.
   expect player.wait(1s).contains("Year 1, spring 1   paused")
   _ = player.press(" ")
@@ -49,7 +27,7 @@ test "the game starts paused, and runs, speeds up and steps by its keys" {
 }
 
 test "the overlay explains the weakest slab, or the one at the cursor" {
-  var player = Player()
+  var player = Player(Camp.new(1))
   weakest = player.app.camp.hill.survey().weakest() else panic("there are slabs")
   screen = player.press("")
   expect screen.contains("Weakest slab: safety {report.safety_text(weakest.safety())}, holding.")
@@ -62,15 +40,13 @@ test "the overlay explains the weakest slab, or the one at the cursor" {
 }
 
 test "the overlay blames the water when the hill first moves" {
-  var player = Player()
+  var player = Player(Camp.new(1))
   while not has_moved(player.app.camp) { player.app.step_one_day() }
   expect player.press("").contains("MOVING. Pooled water took")
 }
 
-fn key_for(tool: Tool) -> Text { "{tool_key(tool)}" }
-
 test "Enter uses the chosen tool, and the soil count follows" {
-  var player = Player()
+  var player = Player(Camp.new(1))
   cells = player.app.camp.hill.ground.cells_in_hill()
   carted = player.app.camp.hill.ground.carted.size
   screen = player.press(key_for(:dig) + "HHHHHHH\r\r")
@@ -114,7 +90,7 @@ test "a tent goes unbooked and unlit for just as long as it's waterlogged" {
 }
 
 test "the instructions come first and fit the screen, and the clock waits for them" {
-  var player = Player { ..Player(), app: App.new(1) }
+  var player = Player.at_instructions(1)
   for text in ["upkeep: flush drains at 50% silted up, $50 each", "Enter goes to the hill", "╰"] {
     expect player.press("").contains(text)
   }
@@ -126,7 +102,7 @@ test "the instructions come first and fit the screen, and the clock waits for th
 }
 
 test "q asks before it throws a game away" {
-  var player = Player()
+  var player = Player(Camp.new(1))
   expect player.press("nq").contains("won't be saved") and not player.session.has_quit()
   expect not player.press("\r").contains("won't be saved")
   _ = player.press("qq")
@@ -135,7 +111,7 @@ test "q asks before it throws a game away" {
 
 test "a wreck or a warning stops the clock, and six years end in a result and the offer of another game" {
   set_time_limit(120s)
-  var player = Player()
+  var player = Player(Camp.new(1))
   var pauses = List<Int>(), movements = List<Int>(), wrecks = List<Int>()
   while not player.app.camp.is_over() {
     lost = player.app.camp.tally.wrecks
@@ -163,7 +139,7 @@ test "a wreck or a warning stops the clock, and six years end in a result and th
 test "any keys can be drawn, and the same keys give the same game" (choices: [u8; 24]) {
   set_time_limit(120s)
   keys = ["H", "L", "h", "l", "j", "k", "\r", "\r", "o", "nnnn", "?", "f", "u"]
-  var first = Player(), second = Player((200, 60))
+  var first = Player(Camp.new(1)), second = Player(Camp.new(1), (200, 60))
   for choice in choices {
     expect first.press(keys[choice % keys.size]).contains("Year 1")
   }
@@ -172,20 +148,6 @@ test "any keys can be drawn, and the same keys give the same game" (choices: [u8
   expect first.app.camp.hill == second.app.camp.hill and first.app.camp.cash == second.app.camp.cash
   expect first.app.camp.readings == second.app.camp.readings
 }
-
-fn Player.point_at(edit self, column: Column) -> Text {
-  away = column - @app.cursor
-  (far, near) = if away < 0 { ("H", "h") } else { ("L", "l") }
-  @press(far.repeat(away.abs() / stride) + near.repeat(away.abs() % stride))
-}
-
-// Walks to the column, chooses the tool and presses Enter.
-fn Player.use_tool(edit self, tool: Tool, column: Column) -> Text {
-  _ = @point_at(column)
-  @press("{key_for(tool)}\r")
-}
-
-fn Player.make(edit self, move: samples.Move) { _ = @use_tool(move.tool, move.column) }
 
 type Pace = by_hand | by_clock
 
@@ -207,10 +169,10 @@ test "the same moves give the same six years, slides and all, however they're pl
   (opening, ending) = (unwatched[0], unwatched[unwatched.size - 1])
   expect ending.tally.wrecks > 0
 
-  var player = Player { ..Player(size), app: app_for(Camp.new(u32(seed))) }
+  var player = Player(Camp.new(u32(seed)), size)
   for move in samples.moves(u32(seed)) {
     player.reach_day(move.day, pace)
-    player.make(move)
+    _ = player.use_tool(move.tool, move.column)
     if move.tool == :pole { _ = player.press("o??") }
   }
 
@@ -219,19 +181,15 @@ test "the same moves give the same six years, slides and all, however they're pl
 
   // Nothing is left over in a replay.
   _ = player.press("r")
-  for move in samples.moves(u32(seed)).filter(move => move.day == 0) { player.make(move) }
+  for move in samples.moves(u32(seed)).filter(move => move.day == 0) {
+    _ = player.use_tool(move.tool, move.column)
+  }
+
   expect player.app.camp == opening
 }
 
-// Starts as `--seed 2` does, and closes the instructions.
-fn Player.on_hill_2() -> Player {
-  var player = Player { ..Player(), app: App.new(2) }
-  _ = player.press("\r")
-  player
-}
-
 test "Enter twice pays for one drain, which can be renewed once it reads 1% silted up" {
-  var player = Player.on_hill_2()
+  var player = Player(Camp.new(2))
   _ = player.use_tool(:drain, 64)
   screen = player.press("\r")
   expect player.app.camp.cash == 450
@@ -244,7 +202,7 @@ test "Enter twice pays for one drain, which can be renewed once it reads 1% silt
 }
 
 test "Enter twice pays for one prop" {
-  var player = Player.on_hill_2()
+  var player = Player(Camp.new(2))
   _ = player.press("n".repeat(30))
   expect player.app.camp.cash == 800
   _ = player.use_tool(:prop, 43)
@@ -254,14 +212,14 @@ test "Enter twice pays for one prop" {
 }
 
 test "a new drain can be swapped for one that lies a cell lower" {
-  var player = Player.on_hill_2()
+  var player = Player(Camp.new(2))
   for tool in [Tool.drain, :dig, :drain] { _ = player.use_tool(tool, 64) }
   expect player.app.camp.cash == 190
   expect player.app.camp.hill.works.fixtures.count(fixture => fixture.kind is :drain(_)) == 1
 }
 
 test "Clear takes a new prop from under a tent, and leaves the tent" {
-  var player = Player.on_hill_2()
+  var player = Player(Camp.new(2))
   expect player.use_tool(:prop, 31).contains("Prop, 0% rotten")
   expect player.press("").contains("Weakest slab: safety 1.45")
   screen = player.use_tool(:clear, 31)
@@ -271,7 +229,7 @@ test "Clear takes a new prop from under a tent, and leaves the tent" {
 
 test "Clear takes what the caption names, from the newest thing at a column to the oldest" {
   tools = each([Tool.drain, :prop, :tree], [Tool.tree, :drain, :prop], [Tool.prop, :tree, :drain])
-  var player = Player.on_hill_2()
+  var player = Player(Camp.new(2))
   for tool in tools { _ = player.use_tool(tool, 64) }
   for built, tool in reverse tools {
     expect player.press("").contains("{tool.title}, ")
@@ -281,7 +239,7 @@ test "Clear takes what the caption names, from the newest thing at a column to t
 }
 
 test "filling stops at a step of two cells" {
-  var player = Player.on_hill_2()
+  var player = Player(Camp.new(2))
   _ = player.use_tool(:fill, 76)
   screen = player.press("\r\r")
   expect screen.contains("The sides would be too steep to stand.") and player.app.camp.cash == 680
@@ -289,21 +247,16 @@ test "filling stops at a step of two cells" {
 }
 
 test "a tree needs a clear column between it and a tent" {
-  var player = Player.on_hill_2()
+  var player = Player(Camp.new(2))
   expect player.use_tool(:tree, 33).contains("Something is in the way.")
   expect player.app.camp.cash == 700
   expect player.use_tool(:tree, 34).contains("Tree, roots 1") and player.app.camp.cash == 660
 }
 
-fn Player.resize(edit self, size: (Int, Int)) -> Text {
-  @session.resize(size)
-  @press("")
-}
-
 const question = "Leave the campsite?"
 
 test "q asks in a window that is too small, where Enter stays and a second q quits" {
-  var player = Player.on_hill_2()
+  var player = Player(Camp.new(2))
   _ = player.press("n".repeat(30))
   _ = player.resize((70, 20))
   screen = player.press("q")
@@ -321,14 +274,14 @@ test "q asks in a window that is too small, where Enter stays and a second q qui
 
 test "q asks on the first day once a tool has been used, even a free one" {
   (tool, column) = each((Tool.drain, 64), (Tool.clear, 21))
-  var player = Player.on_hill_2()
+  var player = Player(Camp.new(2))
   _ = player.use_tool(tool, column)
   screen = player.press("q")
   expect not player.session.has_quit() and screen.contains(question)
 }
 
 test "q quits an untouched game at once, and a refusal doesn't touch it" {
-  var player = Player.on_hill_2()
+  var player = Player(Camp.new(2))
   if each(false, true) { expect player.use_tool(:tree, 33).contains("in the way") }
   _ = player.press("q")
   expect player.session.has_quit()
@@ -366,7 +319,7 @@ test "whatever came before, q only ends a game that is untouched, or that it has
   steps: [Step; 12],
 ) {
   set_time_limit(120s)
-  var player = Player { ..Player(window.size), app: App.new(2) }
+  var player = Player.at_instructions(2, window.size)
   opening = copy player.app.camp.hill
   var is_touched = false, has_asked = false, shown = window
   for step in steps {
@@ -391,7 +344,7 @@ test "whatever came before, q only ends a game that is untouched, or that it has
 
 test "in any window, q asks until the last day, and then not again until a replay is touched" {
   set_time_limit(120s)
-  var eve = Player.on_hill_2()
+  var eve = Player(Camp.new(2))
   _ = eve.use_tool(:drain, 64)
   while eve.app.camp.day < calendar.days_per_game - 2 { eve.app.pass_day() }
   for window in Window.all {
@@ -423,7 +376,7 @@ test "the keys and the captions show on any hill, and hide no soil" {
 }
 
 test "the outlook is about the days to come, and not today" {
-  var player = Player.on_hill_2()
+  var player = Player(Camp.new(2))
   expect player.press("n".repeat(9)).contains("Ahead: low 0.97, moves tomorrow\n")
   screen = player.press("nnn")
   expect screen.contains("safety 0.99, MOVING") and screen.contains("Ahead: low 1.00, holds\n")
@@ -439,7 +392,7 @@ fn chart(name: Str, screen: Str) -> Chart {
 
 test "the outlook ends with the game" {
   set_time_limit(120s)
-  var player = Player.on_hill_2()
+  var player = Player(Camp.new(2))
   eve = player.press("n".repeat(670))
   expect eve.contains("Year 6, winter 27") and eve.contains("Ahead: low 1.18, holds\n")
   for name in ["Pool", "Risk"] { expect chart(name, eve).to_come.char_count() == 1 }
@@ -466,7 +419,7 @@ fn marks(screen: Str) -> List<(Int, Char)> {
 }
 
 test "the tents that will move are marked, and their captions say when" {
-  var player = Player.on_hill_2()
+  var player = Player(Camp.new(2))
   expect marks(player.press("")) == []
   expect marks(player.press("nnn")) == [(30, '!'), (48, '!')]
   for tent in [30, 48] { expect player.point_at(tent).contains(", moves in 7 days█") }
@@ -476,7 +429,7 @@ test "the tents that will move are marked, and their captions say when" {
 
 test "a tent that will be wrecked has another mark, which a drain can take away" {
   set_time_limit(120s)
-  var player = Player.on_hill_2()
+  var player = Player(Camp.new(2))
   expect marks(player.press("n".repeat(205))) == [(48, '!')]
   expect marks(player.press("n")) == [(30, 'X'), (48, 'X')]
   for tent in [30, 48] {
@@ -540,14 +493,8 @@ test "a mark drops below news that would cover it" {
   expect frame.text().lines()[row].char_list()[18] is '!' | 'X'
 }
 
-// Returns the screen's last line.
-fn Player.advice_for(edit self, tool: Tool, column: Column) -> Text {
-  _ = @point_at(column)
-  @press(key_for(tool)).trim_end().cut_last('\n').1 else panic("there are several lines")
-}
-
 test "the advice tells a drain that would hold the hill from one that wouldn't" {
-  var player = Player.on_hill_2()
+  var player = Player(Camp.new(2))
   _ = player.press("nnn")
   expect player.advice_for(:drain, 20).ends_with("It slowly silts up.  Low 0.97 → 0.97")
   expect player.advice_for(:drain, 43).ends_with("Low 0.97 → 0.98")
@@ -571,7 +518,7 @@ test "the advice tells a drain that would hold the hill from one that wouldn't" 
 }
 
 test "a tree's advice gives the safety with every tree grown" {
-  var player = Player.on_hill_2()
+  var player = Player(Camp.new(2))
   expect player.advice_for(:tree, 70).ends_with("Low 1.21 → 1.21  Grown 1.37 → 1.37")
   expect player.advice_for(:tree, 14).ends_with("Low 1.21 → 1.21  Grown 1.37 → 1.41")
   _ = player.press("\r")
@@ -579,13 +526,13 @@ test "a tree's advice gives the safety with every tree grown" {
 }
 
 test "only trees are aged for the grown safety, so a prop still counts in full" {
-  var player = Player.on_hill_2()
+  var player = Player(Camp.new(2))
   _ = player.use_tool(:prop, 43)
   expect player.advice_for(:tree, 70).ends_with("Grown 1.45 → 1.45")
 }
 
 test "figures follow a refusal only if the price is the one reason for it" {
-  var player = Player.on_hill_2()
+  var player = Player(Camp.new(2))
   _ = player.press("nnn")
   for column in [20, 43] { _ = player.use_tool(:drain, column) }
   expect player.advice_for(:drain, 64) == "$250: You can't afford that yet.  Low 0.98 → 1.04"
@@ -609,11 +556,7 @@ test "every tool's advice fits its line, and buying brings the low that it showe
   var bought = 0
   for camp in samples.snapshots(2) {
     for cursor in [21, 44, 60] {
-      var player = Player {
-        app: app_for(camp, :weakest, tool, cursor),
-        session: ui.Session.new((80, 24)),
-      }
-
+      var player = Player(camp, tool: tool, cursor: cursor)
       said = player.advice_for(tool, cursor)
       expect said.starts_with("${tool.price}: ") != camp.is_over() and not said.contains("…")
       expect said.contains("Low")
@@ -672,7 +615,7 @@ fn Player.play_until_paused(edit self) -> Text {
 }
 
 test "the game pauses and says why when movement comes into the outlook, and Space carries on" {
-  var player = Player.on_hill_2()
+  var player = Player(Camp.new(2))
   screen = player.play_until_paused()
   expect screen.contains("Year 1, spring 4   paused     $715") and screen.contains("safety 1.37")
   expect screen.contains("Ahead: low 0.97, moves in 7 days\n")
@@ -683,7 +626,7 @@ test "the game pauses and says why when movement comes into the outlook, and Spa
 
 test "the game pauses when a wreck comes into an outlook that already had movement" {
   set_time_limit(120s)
-  var player = Player.on_hill_2()
+  var player = Player(Camp.new(2))
   expect player.press("n".repeat(205)).contains("Ahead: low 0.97, moves in 6 days\n")
   screen = player.play_until_paused()
   expect screen.contains("Year 2, winter 11  paused   $1,511")
@@ -697,7 +640,7 @@ test "the game pauses when a wreck comes into an outlook that already had moveme
 }
 
 test "the reason for a pause stays until the next day, or a tool that takes the danger away" {
-  var player = Player.on_hill_2()
+  var player = Player(Camp.new(2))
   _ = player.press("nnn")
   expect player.use_tool(:drain, 20).contains("Paused:")
   screen = if each(false, true) { player.press("n") } else { player.use_tool(:drain, 64) }
@@ -705,7 +648,7 @@ test "the reason for a pause stays until the next day, or a tool that takes the 
 }
 
 test "a tool that brings movement into the outlook doesn't pause the game, then or the next day" {
-  var player = Player.on_hill_2()
+  var player = Player(Camp.new(2))
   _ = player.use_tool(:prop, 43)
   expect player.press("nnn ").contains(", holds\n")
   expect player.use_tool(:clear, 43).contains("moves in 7 days") and player.app.is_running()
@@ -713,7 +656,7 @@ test "a tool that brings movement into the outlook doesn't pause the game, then 
 }
 
 test "? leads to a key to the colors and marks, which explains the outlook and fits the screen" {
-  var player = Player.on_hill_2()
+  var player = Player(Camp.new(2))
   expect player.press(" ?").contains("→ explains colors, marks and the outlook.")
   _ = player.press("\x1b[C")
   key = player.wait(1s)
@@ -730,7 +673,7 @@ test "? leads to a key to the colors and marks, which explains the outlook and f
 fn top_line(screen: Str) -> Text { screen.cut('\n').0 }
 
 test "u switches upkeep on and off for nothing, and doesn't put the game under way" {
-  var player = Player.on_hill_2()
+  var player = Player(Camp.new(2))
   (off, on) = (top_line(player.press("")), top_line(player.press("u")))
   expect off.starts_with("Year 1, spring 1   paused     $700") and not off.contains("Upkeep")
   expect on.contains("Upkeep") and on.replace("Upkeep", "      ") == off
@@ -741,13 +684,13 @@ test "u switches upkeep on and off for nothing, and doesn't put the game under w
 
 test "the top line has room for Upkeep beside a hill number of any length" {
   seed = u32(each(2, 99_999, 100_000, 4_294_967_295))
-  var player = Player { ..Player(), app: app_for(Camp.new(seed)) }
+  var player = Player(Camp.new(seed))
   expect top_line(player.press("u")).words().list().join(" ")
     == "Year 1, spring 1 paused $700 +$0 Reputation ★★★☆☆ Upkeep Hill {seed}"
 }
 
 fn Player.with_drains(columns: [Column]) -> Player {
-  var player = Player.on_hill_2()
+  var player = Player(Camp.new(2))
   for column in columns { _ = player.use_tool(:drain, column) }
   player
 }
@@ -814,7 +757,7 @@ test "a drain that can't be paid for waits until it can" {
 test "nothing is flushed on the last day, u then does nothing, and a replay has no upkeep" {
   set_time_limit(120s)
   (bought_on, savings, silt) = each((447, "$1,726", 50), (446, "$1,676", 0))
-  var player = Player.on_hill_2()
+  var player = Player(Camp.new(2))
   _ = player.press("n".repeat(bought_on))
   _ = player.use_tool(:drain, 20)
   eve = player.press("u" + "n".repeat(670 - bought_on))
@@ -840,7 +783,7 @@ fn Player.warned_with_silted_drain() -> Player {
   var camp = Camp.new(2)
   camp.use_tool(:drain, 64) catch _ { panic("there's depth") }
   pass_days(edit camp, 331)
-  var player = Player { ..Player(), app: app_for(camp) }
+  var player = Player(camp)
   expect player.press("n").contains("Paused: the ground will soon move.")
   player
 }
@@ -869,13 +812,8 @@ test "the advice counts a flush that the tool's price would put off, if it can b
   expect player.press("n".repeat(7)).contains("safety 1.00")
 }
 
-// The game as it is after so many presses of n.
-fn Player.on_day(day: Size, seed: u32 = 2) -> Player {
-  Player { ..Player(), app: app_for(idle_camp(seed, day)) }
-}
-
 test "the advice says when a slide would take the drain that is on offer, which can still be bought" {
-  var player = Player.on_day(206)
+  var player = Player(idle_camp(2, 206))
   expect player.advice_for(:drain, 40).ends_with("Low 0.83 → 0.97  Lost in 7 days")
   expect player.advice_for(:drain, 64).ends_with("Low 0.83 → 1.03")
   _ = player.press("n".repeat(6))
@@ -893,7 +831,7 @@ fn Player.waste(edit self, tools: [Tool]) {
 }
 
 test "a tent that can't be afforded has a shorter refusal, to make room for its loss" {
-  var player = Player.on_day(206)
+  var player = Player(idle_camp(2, 206))
   player.waste([:prop, :prop, :prop, :drain])
   expect player.app.camp.cash == 61
   expect player.advice_for(:tent, 54)
@@ -941,7 +879,7 @@ fn Player.last_news(self, count: Size) -> List<Text> {
 }
 
 test "the news counts what a slide destroyed, in red, after the slide's own news" {
-  var player = Player.on_day(212)
+  var player = Player(idle_camp(2, 212))
   expect not player.app.camp.after_day().news.any(item => item.text.contains("Lost"))
   for (tool, column) in [(Tool.drain, 64), (:drain, 40), (:tree, 62)] {
     _ = player.use_tool(tool, column)
@@ -954,7 +892,7 @@ test "the news counts what a slide destroyed, in red, after the slide's own news
 }
 
 test "the clock runs on through a slide that takes a drain and no tent" {
-  var player = Player.on_day(212)
+  var player = Player(idle_camp(2, 212))
   for tent in [30, 48] { _ = player.use_tool(:clear, tent) }
   _ = player.use_tool(:drain, 64)
   _ = player.press(" ")
@@ -962,7 +900,7 @@ test "the clock runs on through a slide that takes a drain and no tent" {
 }
 
 test "the slab at the cursor is moving anywhere from the moving slab's head to its toe" {
-  var player = Player.on_day(10)
+  var player = Player(idle_camp(2, 10))
   _ = player.press("o")
   for (column, verdict) in [
     (21, "safety 0.97, MOVING"),
@@ -978,7 +916,7 @@ test "the slab at the cursor is moving anywhere from the moving slab's head to i
 }
 
 test "there's a slab at the cursor on a toe at the foot of the hill" {
-  var player = Player.on_day(430, seed: 1)
+  var player = Player(idle_camp(1, 430))
   _ = player.press("o")
   expect player.point_at(74).contains("Slab at the cursor: safety 0.96, MOVING.")
   expect player.point_at(76).contains("Slab at the cursor: safety 1.02, close.")
@@ -991,7 +929,7 @@ fn today_columns(screen: Str) -> List<Int> {
 }
 
 test "today's bar runs straight down the charts in a game's first weeks, in any window" {
-  var player = Player.on_hill_2()
+  var player = Player(Camp.new(2))
   column = today_columns(player.resize(each((160, 40), (80, 24), (159, 61), (213, 70))))[0]
   for presses in [0, 8, 12, 1] {
     screen = player.press("n".repeat(presses))
