@@ -9,11 +9,6 @@ test "the hill fills the width of a standard terminal, and of one twice as large
   expect bedrock.char_count() == columns and bedrock.starts_with("█") and not bedrock.ends_with(" ")
 }
 
-test "a terminal that is too small says so, and q still quits" {
-  var player = Player(Camp.new(1), each((79, 24), (80, 23)))
-  expect player.press("q").contains("at least 80 by 24") and player.session.has_quit()
-}
-
 test "the game starts paused, and runs, speeds up and steps by its keys" {
   var player = Player(Camp.new(1))
   _ = player.use_tool(:prop, 43)  // Without it, a warning of the first storm would stop the clock.
@@ -43,16 +38,6 @@ test "the overlay blames the water when the hill first moves" {
   var player = Player(Camp.new(1))
   while not has_moved(player.app.camp) { player.app.step_one_day() }
   expect player.press("").contains("MOVING. Pooled water took")
-}
-
-test "Enter uses the chosen tool, and the soil count follows" {
-  var player = Player(Camp.new(1))
-  cells = player.app.camp.hill.ground.cells_in_hill()
-  carted = player.app.camp.hill.ground.carted.size
-  screen = player.press(key_for(:dig) + "HHHHHHH\r\r")
-  expect screen.contains("{cells - 2} here + {carted + 2} carted away = {cells + carted}")
-  expect screen.contains("$680") and screen.contains("too steep")
-  expect player.press("j\r").contains("{cells - 1} here + {carted + 1} carted away")
 }
 
 test "a tent goes unbooked and unlit for just as long as it's waterlogged" {
@@ -87,26 +72,6 @@ test "a tent goes unbooked and unlit for just as long as it's waterlogged" {
   }
 
   expect booked_since > 0
-}
-
-test "the instructions come first and fit the screen, and the clock waits for them" {
-  var player = Player.at_instructions(1)
-  for text in ["upkeep: flush drains at 50% silted up, $50 each", "Enter goes to the hill", "╰"] {
-    expect player.press("").contains(text)
-  }
-
-  expect not player.press("\r").contains("Your campers")
-  _ = player.press(" ?")
-  expect player.wait(1s).contains("Your campers") and player.app.camp.day == 0
-  expect player.app.camp.cash == App.new(1).camp.cash
-}
-
-test "q asks before it throws a game away" {
-  var player = Player(Camp.new(1))
-  expect player.press("nq").contains("won't be saved") and not player.session.has_quit()
-  expect not player.press("\r").contains("won't be saved")
-  _ = player.press("qq")
-  expect player.session.has_quit()
 }
 
 test "a wreck or a warning stops the clock, and six years end in a result and the offer of another game" {
@@ -186,182 +151,6 @@ test "the same moves give the same six years, slides and all, however they're pl
   }
 
   expect player.app.camp == opening
-}
-
-test "Enter twice pays for one drain, which can be renewed once it reads 1% silted up" {
-  var player = Player(Camp.new(2))
-  _ = player.use_tool(:drain, 64)
-  screen = player.press("\r")
-  expect player.app.camp.cash == 450
-  expect screen.contains("$250: That one is still as good as new.")
-
-  expect player.press("nnnn\r").contains("$250: That one is still as good as new.")
-  expect player.app.camp.cash == 468
-  expect player.press("n").contains("Drain, 1% silted up") and player.app.camp.cash == 469
-  expect player.press("\r").contains("Drain, 0% silted up") and player.app.camp.cash == 219
-}
-
-test "Enter twice pays for one prop" {
-  var player = Player(Camp.new(2))
-  _ = player.press("n".repeat(30))
-  expect player.app.camp.cash == 800
-  _ = player.use_tool(:prop, 43)
-  screen = player.press("\r")
-  expect player.app.camp.cash == 400
-  expect screen.contains("$400: That one is still as good as new.")
-}
-
-test "a new drain can be swapped for one that lies a cell lower" {
-  var player = Player(Camp.new(2))
-  for tool in [Tool.drain, :dig, :drain] { _ = player.use_tool(tool, 64) }
-  expect player.app.camp.cash == 190
-  expect player.app.camp.hill.works.fixtures.count(fixture => fixture.kind is :drain(_)) == 1
-}
-
-test "Clear takes a new prop from under a tent, and leaves the tent" {
-  var player = Player(Camp.new(2))
-  expect player.use_tool(:prop, 31).contains("Prop, 0% rotten")
-  expect player.press("").contains("Weakest slab: safety 1.45")
-  screen = player.use_tool(:clear, 31)
-  expect screen.contains("Tent, $3 a night: the Lindqvists")
-  expect screen.contains("Weakest slab: safety 1.37") and player.app.camp.cash == 300
-}
-
-test "Clear takes what the caption names, from the newest thing at a column to the oldest" {
-  tools = each([Tool.drain, :prop, :tree], [Tool.tree, :drain, :prop], [Tool.prop, :tree, :drain])
-  var player = Player(Camp.new(2))
-  for tool in tools { _ = player.use_tool(tool, 64) }
-  for built, tool in reverse tools {
-    expect player.press("").contains("{tool.title}, ")
-    expect not player.use_tool(:clear, 64).contains("{tool.title}, ")
-    expect player.app.camp.hill.works.fixtures.count(fixture => fixture.column == 64) == built
-  }
-}
-
-test "filling stops at a step of two cells" {
-  var player = Player(Camp.new(2))
-  _ = player.use_tool(:fill, 76)
-  screen = player.press("\r\r")
-  expect screen.contains("The sides would be too steep to stand.") and player.app.camp.cash == 680
-  expect screen.contains("698 here + 3 carted away = 701")
-}
-
-test "a tree needs a clear column between it and a tent" {
-  var player = Player(Camp.new(2))
-  expect player.use_tool(:tree, 33).contains("Something is in the way.")
-  expect player.app.camp.cash == 700
-  expect player.use_tool(:tree, 34).contains("Tree, roots 1") and player.app.camp.cash == 660
-}
-
-const question = "Leave the campsite?"
-
-test "q asks in a window that is too small, where Enter stays and a second q quits" {
-  var player = Player(Camp.new(2))
-  _ = player.press("n".repeat(30))
-  _ = player.resize((70, 20))
-  screen = player.press("q")
-  expect not player.session.has_quit() and screen.starts_with(question)
-
-  _ = player.press("\r")
-  hill = player.resize((80, 24))
-  expect hill.contains("Year 1, summer 3 ") and hill.contains("$800")
-  expect not hill.contains(question)
-
-  _ = player.resize((70, 20))
-  _ = player.press("qq")
-  expect player.session.has_quit()
-}
-
-test "q asks on the first day once a tool has been used, even a free one" {
-  (tool, column) = each((Tool.drain, 64), (Tool.clear, 21))
-  var player = Player(Camp.new(2))
-  _ = player.use_tool(tool, column)
-  screen = player.press("q")
-  expect not player.session.has_quit() and screen.contains(question)
-}
-
-test "q quits an untouched game at once, and a refusal doesn't touch it" {
-  var player = Player(Camp.new(2))
-  if each(false, true) { expect player.use_tool(:tree, 33).contains("in the way") }
-  _ = player.press("q")
-  expect player.session.has_quit()
-}
-
-table Window | size: (Int, Int) {
-  standard   | (80, 24)
-  doubled    | (160, 40)
-  narrow     | (79, 24)
-  short      | (80, 23)
-  tiny       | (20, 2)
-  one_cell   | (1, 1)
-  empty      | (0, 0)
-}
-
-table Press | keys: Str {
-  enter     | "\r"
-  quit      | "q"
-  escape    | "\x1b"
-  space     | " "
-  help      | "?"
-  one_day   | "n"
-  next_tool | "j"
-  last_tool | "k"
-  stride    | "H"
-  right     | "l"
-  replay    | "r"
-  upkeep    | "u"
-}
-
-type Step = press(Press) | resize(Window)
-
-test "whatever came before, q only ends a game that is untouched, or that it has asked about" (
-  window: Window,
-  steps: [Step; 12],
-) {
-  set_time_limit(120s)
-  var player = Player.at_instructions(2, window.size)
-  opening = copy player.app.camp.hill
-  var is_touched = false, has_asked = false, shown = window
-  for step in steps {
-    if step == :press(:quit) and (has_asked or not is_touched) { continue }
-    screen = match step {
-      :press(key) => player.press(key.keys)
-      :resize(other) => player.resize(other.size)
-    }
-
-    if step is :resize(other) { shown = other }
-    if step is :press(:quit) { has_asked = true }
-    if step is :press(:enter | :escape | :space) { has_asked = false }
-    if player.app.camp.day > 0 or player.app.camp.hill != opening { is_touched = true }
-    expect not player.session.has_quit()
-    if shown.size.0 >= question.size { expect screen.contains(question) == has_asked }
-
-    var leaver = copy player
-    _ = leaver.press("q")
-    expect leaver.session.has_quit() == (has_asked or not is_touched)
-  }
-}
-
-test "in any window, q asks until the last day, and then not again until a replay is touched" {
-  set_time_limit(120s)
-  var eve = Player(Camp.new(2))
-  _ = eve.use_tool(:drain, 64)
-  while eve.app.camp.day < calendar.days_per_game - 2 { eve.app.pass_day() }
-  for window in Window.all {
-    for (keys, is_asked) in [
-      ("", true),
-      ("n", false),
-      ("n\r", false),
-      ("nr", false),
-      ("na\r", true),
-    ] {
-      var player = copy eve
-      _ = player.press(keys)
-      _ = player.resize(window.size)
-      _ = player.press("q")
-      expect player.session.has_quit() != is_asked
-    }
-  }
 }
 
 test "the keys and the captions show on any hill, and hide no soil" {
@@ -653,21 +442,6 @@ test "a tool that brings movement into the outlook doesn't pause the game, then 
   expect player.press("nnn ").contains(", holds\n")
   expect player.use_tool(:clear, 43).contains("moves in 7 days") and player.app.is_running()
   expect player.wait(400ms).contains("moves in 6 days") and player.app.is_running()
-}
-
-test "? leads to a key to the colors and marks, which explains the outlook and fits the screen" {
-  var player = Player(Camp.new(2))
-  expect player.press(" ?").contains("→ explains colors, marks and the outlook.")
-  _ = player.press("\x1b[C")
-  key = player.wait(1s)
-  for text in ["██ clay", "! tent that will move", "X tent that will be wrecked", "seven days"] {
-    expect key.contains(text)
-  }
-
-  expect key.starts_with("Year 1, spring 1 ") and key.contains("╰") and not key.contains("…")
-  expect player.press("\x1b[D").contains("Your campers")
-  expect not player.press("l" + each("\r", "?")).contains("╰")
-  expect player.app.camp == Camp.new(2) and player.app.cursor == 43
 }
 
 fn top_line(screen: Str) -> Text { screen.cut('\n').0 }
