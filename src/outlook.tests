@@ -1,6 +1,8 @@
 import ./camp { Camp }
 import ./ground { width }
+import ./players { Player }
 import ./samples { bare_rock_camp, idle_camp, pass_days }
+import ./screens { chart }
 import ./tools { Tool }
 
 fn stands(camp: Camp, column: Column) -> Bool {
@@ -81,12 +83,35 @@ test "the outlook counts each flush on the day that it can be paid for" {
   expect camp.readings != neglected.readings
 }
 
+test "the outlook is about the days to come, and not today" {
+  var player = Player(Camp.new(2))
+  expect player.press("n".repeat(9)).contains("Ahead: low 0.97, moves tomorrow\n")
+  screen = player.press("nnn")
+  expect screen.contains("safety 0.99, MOVING") and screen.contains("Ahead: low 1.00, holds\n")
+}
+
 test "the outlook stops at the game's last day" {
   var camp = idle_camp(2, days_per_game - 9)
   for days in [7, 7, 6, 5, 4, 3, 2, 1, 0, 0] {
     expect check_week(camp).days.size == days and camp.is_over() == (days == 0)
     camp.pass_day()
   }
+}
+
+test "the outlook ends with the game" {
+  set_time_limit(120s)
+  var player = Player(Camp.new(2))
+  eve = player.press("n".repeat(670))
+  expect eve.contains("Year 6, winter 27") and eve.contains("Ahead: low 1.18, holds\n")
+  for name in ["Pool", "Risk"] { expect chart(name, eve).to_come.char_count() == 1 }
+  expect chart("Rain", eve).to_come.char_count() <= 1
+
+  result = player.press("n")
+  expect result.contains("Savings              $1,976") and not result.contains("Ahead")
+  behind = player.press("\r")
+  expect not behind.contains("Ahead") and not behind.contains("Low")
+  for name in ["Rain", "Pool", "Risk"] { expect chart(name, behind).to_come == "" }
+  expect player.press("r").contains("Ahead: low 1.21, holds\n")
 }
 
 test "bare rock has no low, and holds" {

@@ -61,6 +61,10 @@ pub fn Player.use_tool(edit self, tool: Tool, column: Column) -> Text {
   @press("{key_for(tool)}\r")
 }
 
+pub fn Player.buy_drains(edit self, columns: [Column]) {
+  for column in columns { _ = @use_tool(:drain, column) }
+}
+
 // Walks to the column and chooses the tool. Returns the screen's last line.
 pub fn Player.advice_for(edit self, tool: Tool, column: Column) -> Text {
   _ = @point_at(column)

@@ -1,5 +1,7 @@
+// The overlay's figures and reasons, the "Ahead" line and the charts, in that order.
 import ./app { Overlay }
-import ./samples { bare_rock_camp, idle_camp }
+import ./players { Player }
+import ./samples { bare_rock_camp, has_moved, idle_camp }
 import ./screens { Screen, app_for }
 
 // Returns the rest of the first line that has this label.
@@ -59,6 +61,42 @@ fn check_report(text: Str, slab: Slab, slickness: Int) {
   }
 }
 
+test "the overlay explains the weakest slab, or the one at the cursor" {
+  var player = Player(Camp.new(1))
+  weakest = player.app.camp.hill.survey().weakest() else panic("there are slabs")
+  screen = player.press("")
+  expect screen.contains("Weakest slab: safety {safety_text(weakest.safety())}, holding.")
+  expect screen.contains("Drive {weakest.forces.drive / 1000}.")
+
+  expect player.press("oLLLLL").contains("Slab at the cursor: safety")
+  expect player.app.slab() is some(slab) and slab.covers(73) and slab != weakest
+  expect player.press("H".repeat(13)).contains("Slab at the cursor: none.")
+  expect player.app.cursor == 0
+}
+
+test "the slab at the cursor is moving anywhere from the moving slab's head to its toe" {
+  var player = Player(idle_camp(2, 10))
+  _ = player.press("o")
+  for (column, verdict) in [
+    (21, "safety 0.97, MOVING"),
+    (10, "safety 0.97, MOVING"),
+    (61, "safety 0.97, MOVING"),
+    (66, "safety 1.04, close"),
+    (2, "safety 1.20, holding"),
+    (0, "none"),
+    (78, "none"),
+  ] {
+    expect player.point_at(column).contains("Slab at the cursor: {verdict}.")
+  }
+}
+
+test "there's a slab at the cursor on a toe at the foot of the hill" {
+  var player = Player(idle_camp(1, 430))
+  _ = player.press("o")
+  expect player.point_at(74).contains("Slab at the cursor: safety 0.96, MOVING.")
+  expect player.point_at(76).contains("Slab at the cursor: safety 1.02, close.")
+}
+
 test "the figures, the bars and the reason are those of the overlay's slab, through whole games" {
   set_time_limit(120s)
   var seen = List<Slab>()
@@ -79,31 +117,10 @@ test "the figures, the bars and the reason are those of the overlay's slab, thro
   expect seen.any(slab => slab.safety() < 1000) and seen.any(slab => 1000 <= slab.safety() < 1100)
 }
 
-test "the charts show the rain that fell and is to come, and each day's pool and risk" {
-  var camp = Camp.new(2), rain = "", pool = "", risk = "", text = ""
-  for day in 1..=28 {
-    fallen = camp.hill.water.fallen
-    camp.pass_day()
-    rain.add(spark((camp.hill.water.fallen - fallen) / (80 * 500), 50))
-    pool.add(spark(camp.hill.water.columns.sum(each => each.pool / 50) / 80, 2400))
-    risk.add(
-      spark(1320 - (camp.hill.survey().weakest()?.safety() else panic("there are slabs")), 320)
-    )
-
-    if day == 21 {
-      (rain, pool, risk) = ("{rain}│", "{pool}│", "{risk}│")
-      text = Screen(app_for(camp)).text
-    }
-  }
-
-  expect after("Rain ", text).trim_end() == rain.trim_end() and not rain.trim_end().ends_with("│")
-  expect after("Pool ", text) == pool and after("Risk ", text) == risk
-}
-
-test "days to come look different from days past, even with no colors" {
-  days = Screen(app_for(idle_camp(2, 30))).styles_from(each("Rain ", "Pool ", "Risk "))
-  expect days[5..26].all(style => not style.dim and style.background == :usual)
-  expect days[27..34].all(style => style.dim and style.background != :usual)
+test "the overlay blames the water when the hill first moves" {
+  var player = Player(Camp.new(1))
+  while not has_moved(player.app.camp) { player.app.step_one_day() }
+  expect player.press("").contains("MOVING. Pooled water took")
 }
 
 test "a slab that would stand if it were dry isn't said to move because it's too steep" {
@@ -114,6 +131,17 @@ test "a slab that would stand if it were dry isn't said to move because it's too
 test "an old slide isn't blamed when the water has taken twice as much" {
   text = Screen(app_for(idle_camp(0, 221))).text
   expect text.contains("Pooled water took 24%")
+}
+
+test "a base stops being nearly dry once water takes 5% of the soil's own grip, despite a prop" {
+  var player = Player(Camp.new(2))
+  player.buy_drains([64])
+  _ = player.use_tool(:prop, 43)
+  _ = player.point_at(5)
+  expect player.press("onnnn").contains("Its base is nearly dry.")
+  screen = player.press("nnnn")
+  expect screen.contains("safety 1.51, holding. Pooled water took 4% of its grip.")
+  expect screen.contains("soil 60.5 -water 3.0")
 }
 
 test "the reason that is given for any slab stands up when its causes are taken away" {
@@ -203,6 +231,33 @@ test "the low is none where there will be no slab" {
   expect ahead_text(Outlook.new(bare_rock_camp())) == "Ahead: low none, holds"
 }
 
+test "the charts show the rain that fell and is to come, and each day's pool and risk" {
+  var camp = Camp.new(2), rain = "", pool = "", risk = "", text = ""
+  for day in 1..=28 {
+    fallen = camp.hill.water.fallen
+    camp.pass_day()
+    rain.add(spark((camp.hill.water.fallen - fallen) / (80 * 500), 50))
+    pool.add(spark(camp.hill.water.columns.sum(each => each.pool / 50) / 80, 2400))
+    risk.add(
+      spark(1320 - (camp.hill.survey().weakest()?.safety() else panic("there are slabs")), 320)
+    )
+
+    if day == 21 {
+      (rain, pool, risk) = ("{rain}│", "{pool}│", "{risk}│")
+      text = Screen(app_for(camp)).text
+    }
+  }
+
+  expect after("Rain ", text).trim_end() == rain.trim_end() and not rain.trim_end().ends_with("│")
+  expect after("Pool ", text) == pool and after("Risk ", text) == risk
+}
+
+test "days to come look different from days past, even with no colors" {
+  days = Screen(app_for(idle_camp(2, 30))).styles_from(each("Rain ", "Pool ", "Risk "))
+  expect days[5..26].all(style => not style.dim and style.background == :usual)
+  expect days[27..34].all(style => style.dim and style.background != :usual)
+}
+
 test "at 160 by 40 the bars and the charts use the width" {
   app = app_for(idle_camp(2, 213))
   (small, large) = (Screen(app).text, Screen(app, 2).text)
@@ -244,5 +299,23 @@ test "each day has the same place in all three charts, as they fill up and as th
     }
 
     camp.pass_day()
+  }
+}
+
+// Returns where today's bar is on the screen, in each chart.
+fn today_columns(screen: Str) -> List<Int> {
+  rows = screen.lines().filter(line => line.contains("│"))
+  rows.map(line => line.cut_text("│").0.char_count())
+}
+
+test "today's bar runs straight down the charts in a game's first weeks, in any window" {
+  var player = Player(Camp.new(2))
+  column = today_columns(player.resize(each((160, 40), (80, 24), (159, 61), (213, 70))))[0]
+  for presses in [0, 8, 12, 1] {
+    screen = player.press("n".repeat(presses))
+    expect today_columns(screen) == [column, column, column]
+    if player.app.camp.day != 8 { continue }
+    (rain, pool) = (screens.chart("Rain", screen).past, screens.chart("Pool", screen).past)
+    expect rain.skip(0, " ") <= pool.skip(0, " ")
   }
 }

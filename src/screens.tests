@@ -84,3 +84,25 @@ fn to_rgb(color: tui.Color) -> Rgb? {
 pub fn distance(a: Rgb, b: Rgb) -> Int {
   max((Int(a.red) - b.red).abs(), max((Int(a.green) - b.green).abs(), (Int(a.blue) - b.blue).abs()))
 }
+
+pub fn top_line(screen: Str) -> Text { screen.cut('\n').0 }
+
+pub data Chart { past: Text, to_come: Text }
+
+pub fn chart(name: Str, screen: Str) -> Chart {
+  line = (screen.cut_text(" {name} ").1 else panic("there's no {name} chart")).cut('\n').0
+  (past, some(to_come)) = line.cut_text("│") else panic("a chart has a bar for today")
+  Chart { past, to_come }
+}
+
+// Returns the marks in the picture, by their column on the screen. A news item may end in "!" too.
+pub fn marks(screen: Str) -> List<(Int, Char)> {
+  var found = List<(Int, Char)>()
+  for line in screen.replace("e!", "e.").lines() {
+    for column, glyph in line.char_list() {
+      if glyph is '!' | 'X' { found.push((column, glyph)) }
+    }
+  }
+
+  found.sorted_by(mark => mark.0)
+}

@@ -1,6 +1,7 @@
 import ./players { Player, key_for }
 import ./samples { has_moved, idle_camp, pass_days }
-import ./screens { Screen, app_for }
+import ./upkeep { warned_with_silted_drain }
+import ./screens { Screen, app_for, chart, marks, top_line }
 
 test "the hill fills the width of a standard terminal, and of one twice as large" {
   (columns, rows, last_row) = each((80, 24, 16), (160, 40, 32))
@@ -19,25 +20,6 @@ test "the game starts paused, and runs, speeds up and steps by its keys" {
   expect player.wait(400ms).contains("spring 8 ")
   _ = player.press("n")
   expect player.wait(1s).contains("spring 9   paused")
-}
-
-test "the overlay explains the weakest slab, or the one at the cursor" {
-  var player = Player(Camp.new(1))
-  weakest = player.app.camp.hill.survey().weakest() else panic("there are slabs")
-  screen = player.press("")
-  expect screen.contains("Weakest slab: safety {report.safety_text(weakest.safety())}, holding.")
-  expect screen.contains("Drive {weakest.forces.drive / 1000}.")
-
-  expect player.press("oLLLLL").contains("Slab at the cursor: safety")
-  expect player.app.slab() is some(slab) and slab.covers(73) and slab != weakest
-  expect player.press("H".repeat(13)).contains("Slab at the cursor: none.")
-  expect player.app.cursor == 0
-}
-
-test "the overlay blames the water when the hill first moves" {
-  var player = Player(Camp.new(1))
-  while not has_moved(player.app.camp) { player.app.step_one_day() }
-  expect player.press("").contains("MOVING. Pooled water took")
 }
 
 test "a tent goes unbooked and unlit for just as long as it's waterlogged" {
@@ -162,49 +144,6 @@ test "the keys and the captions show on any hill, and hide no soil" {
   }
 
   screen.check_soil_shows(camp.hill.ground)
-}
-
-test "the outlook is about the days to come, and not today" {
-  var player = Player(Camp.new(2))
-  expect player.press("n".repeat(9)).contains("Ahead: low 0.97, moves tomorrow\n")
-  screen = player.press("nnn")
-  expect screen.contains("safety 0.99, MOVING") and screen.contains("Ahead: low 1.00, holds\n")
-}
-
-data Chart { past: Text, to_come: Text }
-
-fn chart(name: Str, screen: Str) -> Chart {
-  line = (screen.cut_text(" {name} ").1 else panic("there's no {name} chart")).cut('\n').0
-  (past, some(to_come)) = line.cut_text("│") else panic("a chart has a bar for today")
-  Chart { past, to_come }
-}
-
-test "the outlook ends with the game" {
-  set_time_limit(120s)
-  var player = Player(Camp.new(2))
-  eve = player.press("n".repeat(670))
-  expect eve.contains("Year 6, winter 27") and eve.contains("Ahead: low 1.18, holds\n")
-  for name in ["Pool", "Risk"] { expect chart(name, eve).to_come.char_count() == 1 }
-  expect chart("Rain", eve).to_come.char_count() <= 1
-
-  result = player.press("n")
-  expect result.contains("Savings              $1,976") and not result.contains("Ahead")
-  behind = player.press("\r")
-  expect not behind.contains("Ahead") and not behind.contains("Low")
-  for name in ["Rain", "Pool", "Risk"] { expect chart(name, behind).to_come == "" }
-  expect player.press("r").contains("Ahead: low 1.21, holds\n")
-}
-
-// Returns the marks in the picture, by their column on the screen. A news item may end in "!" too.
-fn marks(screen: Str) -> List<(Int, Char)> {
-  var found = List<(Int, Char)>()
-  for line in screen.replace("e!", "e.").lines() {
-    for column, glyph in line.char_list() {
-      if glyph is '!' | 'X' { found.push((column, glyph)) }
-    }
-  }
-
-  found.sorted_by(mark => mark.0)
 }
 
 test "the tents that will move are marked, and their captions say when" {
@@ -444,18 +383,6 @@ test "a tool that brings movement into the outlook doesn't pause the game, then 
   expect player.wait(400ms).contains("moves in 6 days") and player.app.is_running()
 }
 
-fn top_line(screen: Str) -> Text { screen.cut('\n').0 }
-
-test "u switches upkeep on and off for nothing, and doesn't put the game under way" {
-  var player = Player(Camp.new(2))
-  (off, on) = (top_line(player.press("")), top_line(player.press("u")))
-  expect off.starts_with("Year 1, spring 1   paused     $700") and not off.contains("Upkeep")
-  expect on.contains("Upkeep") and on.replace("Upkeep", "      ") == off
-  if each(false, true) { expect top_line(player.press("u")) == off }
-  _ = player.press("q")
-  expect player.session.has_quit()
-}
-
 test "the top line has room for Upkeep beside a hill number of any length" {
   seed = u32(each(2, 99_999, 100_000, 4_294_967_295))
   var player = Player(Camp.new(seed))
@@ -463,118 +390,8 @@ test "the top line has room for Upkeep beside a hill number of any length" {
     == "Year 1, spring 1 paused $700 +$0 Reputation ★★★☆☆ Upkeep Hill {seed}"
 }
 
-fn Player.with_drains(columns: [Column]) -> Player {
-  var player = Player(Camp.new(2))
-  for column in columns { _ = player.use_tool(:drain, column) }
-  player
-}
-
-test "upkeep flushes a drain on the day that it reads 50%" {
-  set_time_limit(120s)
-  var player = Player.with_drains([64])
-  eve = player.press("u" + "n".repeat(223))
-  expect eve.contains("$1,438") and eve.contains("Drain, 49% silted up")
-  screen = player.press("n")
-  expect screen.starts_with("Year 3, spring 1   paused   $1,391  +$3 ")
-  expect screen.contains("Flushed 1 drain for $50.") and screen.contains("Drain, 0% silted up")
-}
-
-test "two drains are flushed in one item of news" {
-  set_time_limit(120s)
-  var player = Player.with_drains([64, 43])
-  screen = player.press("u" + "n".repeat(224))
-  expect screen.contains("$1,096") and screen.contains("Flushed 2 drains for $100.")
-  for drain in [64, 43] {
-    expect player.point_at(drain).contains("Drain, 0% silted up")
-  }
-}
-
-test "u flushes nothing by itself, and upkeep leaves props alone" {
-  set_time_limit(120s)
-  var player = Player.with_drains([64])
-  _ = player.use_tool(:prop, 43)
-  _ = player.point_at(64)
-  for keys in ["n".repeat(250) + "uun", "u"] {
-    screen = player.press(keys)
-    expect screen.contains("$1,156") and screen.contains("Drain, 56% silted up")
-  }
-
-  later = player.press("n")
-  expect later.contains("$1,110") and later.contains("Drain, 0% silted up")
-  expect player.point_at(43).contains("Prop, 56% rotten")
-}
-
-// Has $63 on the eve of the day when the drains at 64 and 43 will read 50%.
-fn Player.short_of_cash() -> Player {
-  var player = Player.with_drains([64, 43])
-  _ = player.press("n".repeat(223))
-  for (tool, column) in [(Tool.prop, 70), (:prop, 72), (:drain, 20), (:tree, 14), (:tree, 10)] {
-    _ = player.use_tool(tool, column)
-  }
-
-  expect player.app.camp.cash == 63
-  player
-}
-
-test "a drain that can't be paid for waits until it can" {
-  set_time_limit(120s)
-  var player = Player.short_of_cash()
-  expect top_line(player.press("un")).contains(" $16 ")
-  expect player.point_at(43).contains("Drain, 0% silted up")
-  expect player.point_at(64).contains("Drain, 50% silted up")
-  expect player.press("n".repeat(7)).contains("Drain, 51% silted up")
-  screen = player.press("n")
-  expect screen.starts_with("Year 3, spring 9   paused       $2 ")
-  expect screen.contains("Drain, 0% silted up")
-}
-
-test "nothing is flushed on the last day, u then does nothing, and a replay has no upkeep" {
-  set_time_limit(120s)
-  (bought_on, savings, silt) = each((447, "$1,726", 50), (446, "$1,676", 0))
-  var player = Player(Camp.new(2))
-  _ = player.press("n".repeat(bought_on))
-  _ = player.use_tool(:drain, 20)
-  eve = player.press("u" + "n".repeat(670 - bought_on))
-  expect eve.contains("Year 6, winter 27") and eve.contains("Flushed 1 drain") == (silt == 0)
-  expect player.press("n").contains("Savings              {savings}")
-  ending = player.press("\r")
-  expect ending.contains("Drain, {silt}% silted up") and player.press("u") == ending
-  for key in ["r", "a"] {
-    var again = copy player
-    expect not again.press(key).contains("Upkeep") and again.app.camp.day == 0
-  }
-}
-
-test "the clock runs on through u and a flush" {
-  set_time_limit(120s)
-  var player = Player.with_drains([64])
-  _ = player.press("n".repeat(223) + " u")
-  expect player.wait(400ms).contains("Flushed 1 drain") and player.app.is_running()
-}
-
-// The drain at 64 reads 74%, and a storm that it can no longer cope with has just come into view.
-fn Player.warned_with_silted_drain() -> Player {
-  var camp = Camp.new(2)
-  camp.use_tool(:drain, 64) catch _ { panic("there's depth") }
-  pass_days(edit camp, 331)
-  var player = Player(camp)
-  expect player.press("n").contains("Paused: the ground will soon move.")
-  player
-}
-
-test "u updates the outlook, the advice and the reason for a pause at once, and never pauses" {
-  var player = Player.warned_with_silted_drain()
-  expect player.advice_for(:pole, 5).ends_with("Low 0.97 → 0.97")
-  screen = player.press("u")
-  expect screen.contains("Ahead: low 1.02, holds\n") and screen.contains("Low 1.02 → 1.02")
-  expect not screen.contains("Paused:") and marks(screen) == [] and player.app.is_paused
-
-  expect player.press(" u").contains("Ahead: low 0.97, moves in 7 days\n")
-  expect player.wait(400ms).contains("moves in 6 days") and player.app.is_running()
-}
-
 test "the advice counts a flush that the tool's price would put off, if it can be afforded" {
-  var player = Player.warned_with_silted_drain()
+  var player = warned_with_silted_drain()
   player.waste([:prop, :prop, :prop, :prop, :drain])
   expect top_line(player.press("u")).contains(" $77 ")
 
@@ -671,55 +488,4 @@ test "the clock runs on through a slide that takes a drain and no tent" {
   _ = player.use_tool(:drain, 64)
   _ = player.press(" ")
   expect player.wait(400ms).contains("Lost: 1 drain.") and player.app.is_running()
-}
-
-test "the slab at the cursor is moving anywhere from the moving slab's head to its toe" {
-  var player = Player(idle_camp(2, 10))
-  _ = player.press("o")
-  for (column, verdict) in [
-    (21, "safety 0.97, MOVING"),
-    (10, "safety 0.97, MOVING"),
-    (61, "safety 0.97, MOVING"),
-    (66, "safety 1.04, close"),
-    (2, "safety 1.20, holding"),
-    (0, "none"),
-    (78, "none"),
-  ] {
-    expect player.point_at(column).contains("Slab at the cursor: {verdict}.")
-  }
-}
-
-test "there's a slab at the cursor on a toe at the foot of the hill" {
-  var player = Player(idle_camp(1, 430))
-  _ = player.press("o")
-  expect player.point_at(74).contains("Slab at the cursor: safety 0.96, MOVING.")
-  expect player.point_at(76).contains("Slab at the cursor: safety 1.02, close.")
-}
-
-// Returns where today's bar is on the screen, in each chart.
-fn today_columns(screen: Str) -> List<Int> {
-  rows = screen.lines().filter(line => line.contains("│"))
-  rows.map(line => line.cut_text("│").0.char_count())
-}
-
-test "today's bar runs straight down the charts in a game's first weeks, in any window" {
-  var player = Player(Camp.new(2))
-  column = today_columns(player.resize(each((160, 40), (80, 24), (159, 61), (213, 70))))[0]
-  for presses in [0, 8, 12, 1] {
-    screen = player.press("n".repeat(presses))
-    expect today_columns(screen) == [column, column, column]
-    if player.app.camp.day != 8 { continue }
-    (rain, pool) = (chart("Rain", screen).past, chart("Pool", screen).past)
-    expect rain.skip(0, " ") <= pool.skip(0, " ")
-  }
-}
-
-test "a base stops being nearly dry once water takes 5% of the soil's own grip, despite a prop" {
-  var player = Player.with_drains([64])
-  _ = player.use_tool(:prop, 43)
-  _ = player.point_at(5)
-  expect player.press("onnnn").contains("Its base is nearly dry.")
-  screen = player.press("nnnn")
-  expect screen.contains("safety 1.51, holding. Pooled water took 4% of its grip.")
-  expect screen.contains("soil 60.5 -water 3.0")
 }
