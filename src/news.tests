@@ -1,5 +1,6 @@
 // What the news says, and how it's shown.
 import ./camp { Camp }
+import ./players { Player }
 import ./samples { has_moved, has_slid }
 
 test "each night of movement has one item that says so, and it's red just for a slide" {
@@ -22,4 +23,14 @@ test "each night of movement has one item that says so, and it's red just for a 
   })
 
   expect slides > 0 and creeps > 0
+}
+
+test "the screen has the last three items, oldest first, and each goes after six days" {
+  var player = Player(Camp.new(2))
+  _ = player.press("n".repeat(14))
+  items = ["3 cm.", "3 cm.", "1 cm."]
+  for gone in 0..=3 {
+    shown = player.press("n").lines().filter_map(line => line.cut_text("The ground creeps ").1)
+    expect shown.map(item => item.trim_end()) == items[gone..]
+  }
 }

@@ -10,6 +10,14 @@ import ./screens { app_for }
 import ./tools { Tool }
 import ./view
 
+// What a terminal sends for the arrow keys.
+pub const up = "\x1b[A"
+pub const down = "\x1b[B"
+pub const right = "\x1b[C"
+pub const left = "\x1b[D"
+pub const shift_right = "\x1b[1;2C"
+pub const shift_left = "\x1b[1;2D"
+
 pub data Player { app: App, session: ui.Session }
 
 // The game is paused on this camp, with the instructions closed.
@@ -41,6 +49,18 @@ pub fn Player.wait(edit self, time: Duration) -> Text {
   }
 
   @press("")
+}
+
+// Presses Space, and returns the screen once the game has paused by itself.
+pub fn Player.play_until_paused(edit self) -> Text {
+  var screen = @press(" ")
+  while @app.is_running() {
+    expect not screen.contains("Paused:")
+    @session.advance(@app.day_length())
+    screen = @press("")
+  }
+
+  screen
 }
 
 pub fn Player.resize(edit self, size: (Int, Int)) -> Text {

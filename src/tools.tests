@@ -76,3 +76,12 @@ test "Clear takes what the caption names, from the newest thing at a column to t
     expect player.app.camp.hill.works.fixtures.count(fixture => fixture.column == 64) == built
   }
 }
+
+test "digging beside a tree sends its roots deeper at once" {
+  set_time_limit(120s)
+  var player = Player(Camp.new(2))
+  _ = player.use_tool(:tree, 15)
+  screen = player.press("n".repeat(168))
+  expect screen.contains("Tree, roots 5 of 10 cells deep") and screen.contains("+roots 0.2 ")
+  expect player.use_tool(:dig, 13).contains("+roots 0.5 ")
+}

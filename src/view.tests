@@ -1,4 +1,4 @@
-import ./players { Player, key_for }
+import ./players { Player, right, shift_right }
 import ./samples { has_moved, idle_camp, pass_days }
 import ./upkeep { warned_with_silted_drain }
 import ./screens { Screen, app_for, chart, marks, top_line }
@@ -8,6 +8,40 @@ test "the hill fills the width of a standard terminal, and of one twice as large
   var player = Player(Camp.new(1), (columns, rows))
   bedrock = copy player.press("").lines()[last_row]
   expect bedrock.char_count() == columns and bedrock.starts_with("█") and not bedrock.ends_with(" ")
+}
+
+test "choosing Drain sketches its pipe in the picture, and costs nothing" {
+  var player = Player(Camp.new(2))
+  _ = player.advice_for(:clear, 64)
+  plain = Screen(player.app)
+  _ = player.advice_for(:drain, 64)
+  sketched = Screen(player.app)
+  top = player.app.camp.hill.ground.height(64) - 1
+  for column in 0..width {
+    for level in 0..32 {
+      is_changed = sketched.pixel(column, level) != plain.pixel(column, level)
+      expect is_changed == (47 <= column <= 64 and level == top)
+    }
+  }
+
+  expect top_line(sketched.text).contains(" $700 ")
+}
+
+test "the first game in README.md runs as it's shown" {
+  var player = Player.at_instructions(2)
+  expect top_line(player.press("\r")).starts_with("Year 1, spring 1   paused     $700 ")
+  warned = player.play_until_paused()
+  expect warned.starts_with("Year 1, spring 4   paused     $715 ")
+  expect warned.contains("Ahead: low 0.97, moves in 7 days\n")
+  expect warned.contains("Paused: the ground will soon move.")
+  expect marks(warned) == [(30, '!'), (48, '!')]
+
+  expect player.press("2").contains("[2 Drain]")
+  advised = player.press(shift_right.repeat(3) + right.repeat(3))
+  expect advised.contains("Column 64\n") and advised.trim_end().ends_with("Low 0.97 → 1.03")
+  drained = player.press("\r")
+  expect drained.contains("Ahead: low 1.03, holds\n") and top_line(drained).contains(" $465 ")
+  expect marks(drained) == []
 }
 
 test "the game starts paused, and runs, speeds up and steps by its keys" {
@@ -328,18 +362,6 @@ test "figures of any likely length crowd out the description or the refusal, and
   wordings =
     [" You can't afford that yet.", " Can't afford.", ""].map(why => "{price}{why}{figures}")
   expect frame.text().trim_end() == wordings.first_where(line => line.char_count() <= 80)
-}
-
-// Presses Space, and returns the screen once the game has paused by itself.
-fn Player.play_until_paused(edit self) -> Text {
-  var screen = @press(" ")
-  while @app.is_running() {
-    expect not screen.contains("Paused:")
-    @session.advance(@app.day_length())
-    screen = @press("")
-  }
-
-  screen
 }
 
 test "the game pauses and says why when movement comes into the outlook, and Space carries on" {
