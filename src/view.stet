@@ -1,20 +1,20 @@
 // What the screen shows, and what each key does.
 import extra/term_ui as ui
-import extra/tui { Frame, Run, Style }
+import extra/tui { Run, Style }
 import ./advice { Advice, Change, Effect }
 import ./app { App }
 import ./calendar
-import ./camp { Camp, News }
 import ./campers
+import ./captions
 import ./dialogs
-import ./ground { Column, Ground, width }
-import ./outlook { Danger }
-import ./picture { Picture, Rgb, rgb }
+import ./ground { Column, width }
+import ./marks
+import ./news
+import ./picture { Picture }
 import ./report { safety_or_none }
 import ./scene
 import ./sprites
 import ./tools { Refusal, Tool, short_purpose }
-import ./works { tent_reach }
 
 // The rows that aren't part of the cross section.
 const text_rows = 8
@@ -25,18 +25,9 @@ const min_rows = text_rows + min_levels / 2
 // What the top line needs ahead of the hill's name, with "Upkeep" and its usual gaps.
 const full_header_columns = 70
 
-const key_summary = [
-  "←→ move  ↑↓ tool",
-  "Enter use  Space play",
-  "n day  f fast  o overlay",
-  "u upkeep  ? help",
-]
-
 const ghost_percent = 45
 const stride = 6
 const beat_length = 100ms
-const news_rows = 3
-const news_days = 6
 
 // This runs again after every key or timer, so it changes the state only inside a handler.
 pub fn show(edit app: App) {
@@ -71,10 +62,10 @@ fn campsite(edit app: App, levels: Size, zoom: Int) {
     paint_ghost(edit canvas, app)
     scene.paint_cursor(edit canvas, app.camp.hill.ground, app.cursor)
     canvas.draw(edit frame, zoom)
-    news = recent_news(app.camp)
-    draw_marks(edit frame, app, news, zoom)
-    draw_news(edit frame, news)
-    draw_captions(edit frame, app)
+    items = news.recent(app.camp)
+    marks.draw(edit frame, app, items, zoom)
+    news.draw(edit frame, items)
+    captions.draw(edit frame, app)
   })
 
   report.show(
@@ -200,87 +191,4 @@ fn figures_text(effect: Effect) -> Text {
 
 fn change_text(name: Str, change: Change) -> Text {
   "  {name} {safety_or_none(change.without_tool)} → {safety_or_none(change.with_tool)}"
-}
-
-fn recent_news(camp: Camp) -> List<News> {
-  camp.news.last_items(news_rows).filter(item => camp.day - item.day < news_days)
-}
-
-// The news goes in the sky, which is empty above the foot of the hill.
-fn draw_news(edit frame: Frame, news: [News]) {
-  for row, item in news {
-    background = if item.is_alarming { rgb(0xa82020) } else { rgb(0x20242c) }
-    frame.put(news_start(item, frame), row, " {item.text} ", caption_style(background))
-  }
-}
-
-fn news_start(item: News, frame: Frame) -> Int { frame.columns - item.text.char_count() - 2 }
-
-// A mark goes just above its tent. On raised ground it drops below the news, but never into the
-// soil.
-fn draw_marks(edit frame: Frame, app: App, news: [News], zoom: Int) {
-  for tent in app.camp.hill.works.tent_columns() {
-    (danger, _) = app.outlook.danger_to(tent) else continue
-    (mark, floor) = (scene.mark(danger), app.camp.hill.ground.height(tent))
-    var row = max(row_above(floor + tent_reach, frame, zoom), 0)
-    while news.get(row) is some(item) and news_start(item, frame) <= tent * zoom { row += 1 }
-
-    lowest = row_above(floor - 1, frame, zoom)
-    frame.put(tent * zoom, min(row, lowest), mark.text.repeat(zoom), mark.style)
-  }
-}
-
-// Returns the lowest row of the picture that is wholly above this level.
-fn row_above(level: Int, frame: Frame, zoom: Int) -> Int {
-  frame.rows - 1 - ((level + 1) * zoom).ceil_div(2)
-}
-
-// These go on the bedrock, which narrows toward the top. From the bottom up, its rows have room for
-// 62, 48, 40, 32, 26, 21 and 16 characters on any hill.
-fn draw_captions(edit frame: Frame, app: App) {
-  (bottom, style) = (frame.rows - 1, caption_style(scene.rock_color))
-  for row, keys in key_summary {
-    frame.put(1, bottom - 6 + row, keys, Style { ..style, dim: true })
-  }
-
-  if app.warning is some(danger) {
-    frame.put(1, bottom - 2, " Paused: {pause_reason(danger)} ", scene.mark(danger).style)
-  }
-
-  frame.put(1, bottom - 1, soil_count(app.camp.hill.ground), style)
-  if description(app) is some(text) { frame.put(1, bottom, text, style) }
-}
-
-table pause_reason(danger: Danger) -> Str {
-  :movement => "the ground will soon move."
-  :wreck    => "a tent will soon be wrecked."
-}
-
-fn description(app: App) -> Text? {
-  works = app.camp.hill.works
-  fixture = works.fixtures[try works.find(app.cursor)]
-  if fixture.kind is not :tent { return fixture.description() }
-  status = tent_status(app.camp, fixture.column)
-  match app.outlook.danger_to(fixture.column) else return status {
-    (:movement, days) => "{status}, moves {calendar.in_days(days)}"
-    (:wreck, days) => "{status}, wrecked {calendar.in_days(days)}"
-  }
-}
-
-fn tent_status(camp: Camp, column: Column) -> Text {
-  tent = "Tent, ${campers.nightly_rent(camp.hill, column)} a night"
-  if camp.parties().first_where(party => party.column == column) is some(party) {
-    return "{tent}: the {party.family}"
-  }
-
-  if campers.is_waterlogged(camp.hill, column) { "{tent}: waterlogged" } else { "{tent}: vacant" }
-}
-
-fn soil_count(ground: Ground) -> Text {
-  (in_hill, carted) = (ground.cells_in_hill(), ground.carted.size)
-  "Soil cells: {in_hill} here + {carted} carted away = {in_hill + carted}"
-}
-
-fn caption_style(background: Rgb) -> Style {
-  Style { color: rgb(0xe4e4e4).color(), background: background.color() }
 }

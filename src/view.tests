@@ -1,7 +1,9 @@
+import ./camp { Camp }
 import ./players { Player, right, shift_right }
 import ./samples { has_moved, idle_camp, pass_days }
 import ./upkeep { warned_with_silted_drain }
 import ./screens { Screen, app_for, chart, marks, top_line }
+import ./works
 
 test "the hill fills the width of a standard terminal, and of one twice as large" {
   (columns, rows, last_row) = each((80, 24, 16), (160, 40, 32))
@@ -56,67 +58,6 @@ test "the game starts paused, and runs, speeds up and steps by its keys" {
   expect player.wait(1s).contains("spring 9   paused")
 }
 
-test "a tent goes unbooked and unlit for just as long as it's waterlogged" {
-  var camp = Camp.new(u32(each(1..4))), turned_away = List<Column>(), booked_since = 0
-  for column in [62, 70, 75] { camp.use_tool(:tent, column) }
-  dry_hill = copy camp.hill
-
-  // A spring lasts only a few days, and often nobody would have come then anyway.
-  for _ in 0..3 * calendar.days_per_year {
-    hopefuls = campers.parties(dry_hill, camp.reputation, camp.seed, camp.day)
-    for tent in camp.hill.works.fixtures.filter(fixture => fixture.kind is :tent) {
-      column = tent.column
-      is_full = any under in column - 2..column + 3 {
-        stack = camp.hill.ground.stacks[under]
-        camp.hill.water.pool_mm(under) >= 500 * (stack.height() - stack.clay_top())
-      }
-
-      would_come = hopefuls.any(party => party.column == column)
-      is_booked = camp.parties().any(party => party.column == column)
-      expect is_booked == (would_come and not is_full)
-      if would_come and is_full { turned_away.push(column) }
-      if is_booked and turned_away.has(column) { booked_since += 1 }
-      if not is_full and camp.day % 28 != 0 { continue }
-
-      screen = Screen(app_for(camp, cursor: column))
-      expect screen.text.contains("a night: waterlogged") == is_full
-      expect screen.text.contains("a night: the ") == is_booked
-      expect (screen.pixel(column, camp.hill.ground.height(column)) == rgb(0xfffbd0)) == is_booked
-    }
-
-    camp.pass_day()
-  }
-
-  expect booked_since > 0
-}
-
-test "a wreck or a warning stops the clock, and six years end in a result and the offer of another game" {
-  set_time_limit(120s)
-  var player = Player(Camp.new(1))
-  var pauses = List<Int>(), movements = List<Int>(), wrecks = List<Int>()
-  while not player.app.camp.is_over() {
-    lost = player.app.camp.tally.wrecks
-    player.app.is_paused = false
-    player.app.pass_day()
-    if player.app.is_paused { pauses.push(player.app.camp.day) }
-    if has_moved(player.app.camp) { movements.push(player.app.camp.day) }
-    if player.app.camp.tally.wrecks > lost { wrecks.push(player.app.camp.day) }
-  }
-
-  // In hindsight, a warning was due a week before each movement or wreck that ended a week with
-  // none.
-  expect not wrecks.is_empty()
-  for today in 1..calendar.days_per_game {
-    is_warned = [movements, wrecks].any(days => days.first_where(day => day >= today) == today + 7)
-    expect pauses.has(today) == (wrecks.has(today) or is_warned)
-  }
-
-  expect player.press("").contains(`calls it "The Creeping Campsite"`)
-  expect player.press("\r").contains("The six years are over.")
-  (key, seed) = each(("r", 1), ("a", 2))
-  expect player.press(key).contains("Year 1, spring 1 ") and player.app.camp.seed == seed
-}
-
 test "any keys can be drawn, and the same keys give the same game" (choices: [u8; 24]) {
   set_time_limit(120s)
   keys = ["H", "L", "h", "l", "j", "k", "\r", "\r", "o", "nnnn", "?", "f", "u"]
@@ -167,92 +108,6 @@ test "the same moves give the same six years, slides and all, however they're pl
   }
 
   expect player.app.camp == opening
-}
-
-test "the keys and the captions show on any hill, and hide no soil" {
-  set_time_limit(120s)
-  camp = Camp.new(u32(each(0..30)))
-  screen = Screen(app_for(camp, cursor: 48))
-  for text in ["←→ move", "Space play", "u upkeep", "? help", "Soil cells", "a night"] {
-    expect screen.text.contains(text)
-  }
-
-  screen.check_soil_shows(camp.hill.ground)
-}
-
-test "the tents that will move are marked, and their captions say when" {
-  var player = Player(Camp.new(2))
-  expect marks(player.press("")) == []
-  expect marks(player.press("nnn")) == [(30, '!'), (48, '!')]
-  for tent in [30, 48] { expect player.point_at(tent).contains(", moves in 7 days█") }
-  expect player.press("nnnnnn").contains(", moves tomorrow█")
-  expect marks(player.resize((160, 40))) == [(60, '!'), (61, '!'), (96, '!'), (97, '!')]
-}
-
-test "a tent that will be wrecked has another mark, which a drain can take away" {
-  set_time_limit(120s)
-  var player = Player(Camp.new(2))
-  expect marks(player.press("n".repeat(205))) == [(48, '!')]
-  expect marks(player.press("n")) == [(30, 'X'), (48, 'X')]
-  for tent in [30, 48] {
-    expect player.point_at(tent).contains(", wrecked in 7 days█")
-  }
-
-  expect player.advice_for(:drain, 45).contains("Low 0.83 → 0.97")
-  screen = player.press("\r")
-  expect screen.contains("Ahead: low 0.97, moves in 5 days, slides in 7 days, wrecks 1 tent\n")
-  expect marks(screen) == [(48, 'X')]
-  expect player.point_at(48).contains(", wrecked in 7 days█")
-}
-
-// Expects just the tents at risk to be marked, and the soil and the news to be in full view.
-fn check_marks(app: App, zoom: Int) -> Screen {
-  screen = Screen(app, zoom)
-  var expected = List<(Int, Char)>()
-  for column in 0..width * zoom {
-    (danger, _) = app.outlook.danger_to(column / zoom) else continue
-    expected.push((column, if danger == :wreck { 'X' } else { '!' }))
-  }
-
-  expect marks(screen.text) == expected
-  for item in recent_news(app.camp) { expect screen.text.contains(item.text) }
-  screen.check_soil_shows(app.camp.hill.ground)
-
-  screen
-}
-
-test "marks and long captions hide no soil, tent or news, from the hill's top to its foot" {
-  set_time_limit(120s)
-  (seed, zoom) = each((1, 1), (2, 2), (3, 1))
-  var camp = Camp.new(u32(seed)), vacant = 0
-  for column in [2, 11, 16, 25, 62] { camp.use_tool(:tent, column) }
-  while camp.tally.wrecks == 0 {
-    pass_days(edit camp, 5)
-    app = app_for(camp, cursor: 48)
-    screen = check_marks(app, zoom)
-    for tent in camp.hill.works.tent_columns() {
-      for up in 0..3 {
-        expect screen.pixel(tent, camp.hill.ground.height(tent) + up) is not none
-      }
-
-      is_booked = camp.parties().any(party => party.column == tent)
-      if not is_booked and app.outlook.danger_to(tent) is not none { vacant += 1 }
-    }
-  }
-
-  expect vacant > 0
-}
-
-test "a mark drops below news that would cover it" {
-  var camp = Camp.new(2)
-  camp.use_tool(:tent, 18)
-  while app_for(camp).outlook.danger_to(18) is none { camp.pass_day() }
-  (length, row) = each((59, 2), (60, 3))
-  news = List.filled(3, News { day: 0, text: ".".repeat(length), is_alarming: false })
-  var frame = Frame.new((80, 16))
-  draw_marks(edit frame, app_for(camp), news, 1)
-  draw_news(edit frame, news)
-  expect frame.text().lines()[row].char_list()[18] is '!' | 'X'
 }
 
 test "the advice tells a drain that would hold the hill from one that wouldn't" {
@@ -364,47 +219,6 @@ test "figures of any likely length crowd out the description or the refusal, and
   expect frame.text().trim_end() == wordings.first_where(line => line.char_count() <= 80)
 }
 
-test "the game pauses and says why when movement comes into the outlook, and Space carries on" {
-  var player = Player(Camp.new(2))
-  screen = player.play_until_paused()
-  expect screen.contains("Year 1, spring 4   paused     $715") and screen.contains("safety 1.37")
-  expect screen.contains("Ahead: low 0.97, moves in 7 days\n")
-  expect screen.contains("Paused: the ground will soon move.")
-  _ = check_marks(player.app, 1)
-  expect player.play_until_paused().contains("Year 1, autumn 20  paused")
-}
-
-test "the game pauses when a wreck comes into an outlook that already had movement" {
-  set_time_limit(120s)
-  var player = Player(Camp.new(2))
-  expect player.press("n".repeat(205)).contains("Ahead: low 0.97, moves in 6 days\n")
-  screen = player.play_until_paused()
-  expect screen.contains("Year 2, winter 11  paused   $1,511")
-  expect screen.contains("Ahead: low 0.83, moves in 5 days, slides in 7 days, wrecks 2 tents\n")
-  expect screen.contains("Paused: a tent will soon be wrecked.")
-  _ = check_marks(player.app, 1)
-
-  later = player.press("n".repeat(7))
-  expect later.contains("Ahead: low 0.90, moves tomorrow, slides tomorrow\n") and marks(later) == []
-  for wreck in [31, 49] { expect player.point_at(wreck).contains("Wrecked tent") }
-}
-
-test "the reason for a pause stays until the next day, or a tool that takes the danger away" {
-  var player = Player(Camp.new(2))
-  _ = player.press("nnn")
-  expect player.use_tool(:drain, 20).contains("Paused:")
-  screen = if each(false, true) { player.press("n") } else { player.use_tool(:drain, 64) }
-  expect not screen.contains("Paused:") and player.app.is_paused
-}
-
-test "a tool that brings movement into the outlook doesn't pause the game, then or the next day" {
-  var player = Player(Camp.new(2))
-  _ = player.use_tool(:prop, 43)
-  expect player.press("nnn ").contains(", holds\n")
-  expect player.use_tool(:clear, 43).contains("moves in 7 days") and player.app.is_running()
-  expect player.wait(400ms).contains("moves in 6 days") and player.app.is_running()
-}
-
 test "the top line has room for Upkeep beside a hill number of any length" {
   seed = u32(each(2, 99_999, 100_000, 4_294_967_295))
   var player = Player(Camp.new(seed))
@@ -485,29 +299,4 @@ test "a tent, a drain or a prop is lost on just the day that its advice gave, or
 
   // A prop in a slab holds it back for a day at least.
   expect seen.has(none) and seen.has(if tool == :prop { 2 } else { 1 }) and seen.size >= 5
-}
-
-fn Player.last_news(self, count: Size) -> List<Text> {
-  @app.camp.news.last_items(count).map(item => item.text)
-}
-
-test "the news counts what a slide destroyed, in red, after the slide's own news" {
-  var player = Player(idle_camp(2, 212))
-  expect not player.app.camp.after_day().news.any(item => item.text.contains("Lost"))
-  for (tool, column) in [(Tool.drain, 64), (:drain, 40), (:tree, 62)] {
-    _ = player.use_tool(tool, column)
-  }
-
-  expect top_line(player.press("n")).contains(" $978 ")
-  expect player.last_news(2) == ["Landslide! It wrecks 2 tents.", "Lost: 2 drains, 1 tree."]
-  screen = Screen(player.app)
-  expect screen.styles_from("Lost: 2 drains, 1 tree.")[0] == screen.styles_from("Landslide!")[0]
-}
-
-test "the clock runs on through a slide that takes a drain and no tent" {
-  var player = Player(idle_camp(2, 212))
-  for tent in [30, 48] { _ = player.use_tool(:clear, tent) }
-  _ = player.use_tool(:drain, 64)
-  _ = player.press(" ")
-  expect player.wait(400ms).contains("Lost: 1 drain.") and player.app.is_running()
 }
