@@ -4,10 +4,11 @@ import extra/tui { Run, Style }
 import ./advice { Advice, Change, Effect }
 import ./app { App }
 import ./calendar
-import ./campers
 import ./captions
+import ./controls
 import ./dialogs
 import ./ground { Column, width }
+import ./header
 import ./marks
 import ./news
 import ./picture { Picture }
@@ -22,12 +23,7 @@ const min_levels = 32
 const max_levels = 44
 const min_rows = text_rows + min_levels / 2
 
-// What the top line needs ahead of the hill's name, with "Upkeep" and its usual gaps.
-const full_header_columns = 70
-
 const ghost_percent = 45
-const stride = 6
-const beat_length = 100ms
 
 // This runs again after every key or timer, so it changes the state only inside a handler.
 pub fn show(edit app: App) {
@@ -55,7 +51,7 @@ pub fn show(edit app: App) {
 
 fn campsite(edit app: App, levels: Size, zoom: Int) {
   slab = app.slab()
-  header(app, width * zoom)
+  header.show(app, width * zoom)
   ui.canvas(height: :fixed(levels * zoom / 2), (edit frame) => {
     var canvas =
       scene.paint(app.camp, if app.overlay == :hidden { none } else { slab }, levels, app.beat)
@@ -77,8 +73,8 @@ fn campsite(edit app: App, levels: Size, zoom: Int) {
   )
   toolbar(app.tool, app.cursor)
   advice_line(app.tool, app.advice, width * zoom)
-  handle_keys(edit app)
-  run_clock(edit app)
+  controls.handle_keys(edit app)
+  controls.run_clock(edit app)
 }
 
 // Shows faintly what the tool would build.
@@ -92,62 +88,9 @@ fn paint_ghost(edit canvas: Picture, app: App) {
   canvas.blend(finished, ghost_percent)
 }
 
-fn handle_keys(edit app: App) {
-  if ui.is_pressed(:left) or ui.is_pressed(:char('h')) { app.move_cursor(-1) }
-  if ui.is_pressed(:right) or ui.is_pressed(:char('l')) { app.move_cursor(1) }
-  if ui.is_pressed(:left, mods: :shift) or ui.is_pressed(:char('H')) { app.move_cursor(-stride) }
-  if ui.is_pressed(:right, mods: :shift) or ui.is_pressed(:char('L')) { app.move_cursor(stride) }
-  if ui.is_pressed(:char('o')) { app.next_overlay() }
-  if ui.is_pressed(:up) or ui.is_pressed(:char('k')) { app.cycle_tool(-1) }
-  if ui.is_pressed(:down) or ui.is_pressed(:char('j')) { app.cycle_tool(1) }
-  if ui.is_pressed(:enter) { app.use_tool() }
-  if ui.is_pressed(:char('u')) { app.switch_upkeep() }
-  if ui.is_pressed(:char('?')) { app.dialog = :help }
-  if ui.is_pressed(:char('q')) { dialogs.request_quit(edit app) }
-  if app.camp.is_over() { dialogs.offer_new_game(edit app) }
-  for tool in Tool.all {
-    if ui.is_pressed(:char(tool_key(tool))) { app.choose_tool(tool) }
-  }
-}
-
-fn run_clock(edit app: App) {
-  if ui.is_pressed(:char(' ')) { app.play_or_pause() }
-  if ui.is_pressed(:char('f')) { app.is_fast = not app.is_fast }
-  if ui.is_pressed(:char('n')) { app.step_one_day() }
-  if app.is_running() and ui.every("day", app.day_length()) { app.pass_day() }
-  if app.is_running() and ui.every("beat", beat_length) { app.beat += 1 }
-}
-
-fn header(app: App, columns: Int) {
-  clock = if not app.is_running() { "paused" } else if app.is_fast { ">>>" } else { ">" }
-  hill_name = "Hill {app.camp.seed}"
-  is_crowded = app.camp.has_upkeep and full_header_columns + hill_name.size > columns
-  ui.row(gap: if is_crowded { 1 } else { 2 }, () => {
-    ui.label(calendar.date(app.camp.day).pad_end(17), style: Style { bold: true })
-    ui.label(clock.pad_end(6), style: Style { color: :yellow })
-    ui.label("${app.camp.cash.with_commas()}".pad_start(7), style: Style {
-      color: :green,
-      bold: true,
-    })
-
-    ui.label("+${app.camp.takings}".pad_end(4), style: Style { color: :green })
-    ui.label("Reputation {stars(app.camp.reputation)}")
-    if app.camp.has_upkeep { ui.label("Upkeep", style: Style { color: :cyan }) }
-    ui.spacer()
-    ui.label(hill_name, style: Style { dim: true })
-  })
-}
-
-fn stars(reputation: campers.Reputation) -> Text {
-  earned = (5 * reputation + campers.max_reputation / 2) / campers.max_reputation
-  "★".repeat(earned) + "☆".repeat(5 - earned)
-}
-
-fn tool_key(tool: Tool) -> Char { Char(u8('1' + Int(tool))) }
-
 fn toolbar(chosen: Tool, cursor: Column) {
   choices = Tool.all.map(tool => {
-    label = "{tool_key(tool)} {tool.title}"
+    label = "{controls.tool_key(tool)} {tool.title}"
     if tool == chosen {
       Run { text: "[{label}]", style: Style { reverse: true } }
     } else {

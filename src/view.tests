@@ -46,18 +46,6 @@ test "the first game in README.md runs as it's shown" {
   expect marks(drained) == []
 }
 
-test "the game starts paused, and runs, speeds up and steps by its keys" {
-  var player = Player(Camp.new(1))
-  _ = player.use_tool(:prop, 43)  // Without it, a warning of the first storm would stop the clock.
-  expect player.wait(1s).contains("Year 1, spring 1   paused")
-  _ = player.press(" ")
-  expect player.wait(800ms).contains("spring 3 ")
-  _ = player.press(" f ")
-  expect player.wait(400ms).contains("spring 8 ")
-  _ = player.press("n")
-  expect player.wait(1s).contains("spring 9   paused")
-}
-
 test "any keys can be drawn, and the same keys give the same game" (choices: [u8; 24]) {
   set_time_limit(120s)
   keys = ["H", "L", "h", "l", "j", "k", "\r", "\r", "o", "nnnn", "?", "f", "u"]
@@ -217,13 +205,6 @@ test "figures of any likely length crowd out the description or the refusal, and
   wordings =
     [" You can't afford that yet.", " Can't afford.", ""].map(why => "{price}{why}{figures}")
   expect frame.text().trim_end() == wordings.first_where(line => line.char_count() <= 80)
-}
-
-test "the top line has room for Upkeep beside a hill number of any length" {
-  seed = u32(each(2, 99_999, 100_000, 4_294_967_295))
-  var player = Player(Camp.new(seed))
-  expect top_line(player.press("u")).words().list().join(" ")
-    == "Year 1, spring 1 paused $700 +$0 Reputation ★★★☆☆ Upkeep Hill {seed}"
 }
 
 test "the advice counts a flush that the tool's price would put off, if it can be afforded" {
