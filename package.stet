@@ -8,5 +8,5 @@ limits src/main.stet
   // A flush has to be paid for, and this is the module that pays.
   only src/camp may use src/hill.Hill.flush_drains
   // A game depends only on its seed and its moves, so its rules can't reach a clock or fresh dice.
-  only src/main, src/view, src/controls, src/dialogs, src/header, src/report, test/run may use ports
+  only src/main, src/view, src/advice_line, src/controls, src/dialogs, src/header, src/report, test/run may use ports
   only src/main may use Random

@@ -68,7 +68,7 @@ pub fn Camp.new(seed: u32) -> Camp {
   var rng = random.new(seed)
   var hill = Hill.new(hillside.generate(edit rng))
   for (tool, column) in inherited {
-    hill.apply(tool, column) catch refusal { panic("a new hill has room: {refusal.message}") }
+    hill.apply(tool, column) catch refusal { panic("a new hill has room: {refusal.name}") }
   }
 
   storm_mm = opening_storm_mm(hill)

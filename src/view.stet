@@ -1,7 +1,7 @@
-// What the screen shows, and what each key does.
+// Lays out the screen. Each of its parts has a module, and the keys are in controls.stet.
 import extra/term_ui as ui
 import extra/tui { Run, Style }
-import ./advice { Advice, Change, Effect }
+import ./advice_line
 import ./app { App }
 import ./calendar
 import ./captions
@@ -12,10 +12,10 @@ import ./header
 import ./marks
 import ./news
 import ./picture { Picture }
-import ./report { safety_or_none }
+import ./report
 import ./scene
 import ./sprites
-import ./tools { Refusal, Tool, short_purpose }
+import ./tools { Tool }
 
 // The rows that aren't part of the cross section.
 const text_rows = 8
@@ -72,7 +72,7 @@ fn campsite(edit app: App, levels: Size, zoom: Int) {
     zoom,
   )
   toolbar(app.tool, app.cursor)
-  advice_line(app.tool, app.advice, width * zoom)
+  advice_line.show(app.tool, app.advice, width * zoom)
   controls.handle_keys(edit app)
   controls.run_clock(edit app)
 }
@@ -100,38 +100,4 @@ fn toolbar(chosen: Tool, cursor: Column) {
 
   place = Run { text: "  Column {cursor}", style: Style { color: scene.cursor_color.color() } }
   ui.styled_text(choices + [place], wraps: false)
-}
-
-// Says what the tool would do at the cursor, or why it can't be used there. The words give way to
-// the figures.
-fn advice_line(tool: Tool, advice: Advice, columns: Int) {
-  style = if advice.refusal is none { Style {} } else { Style { color: :yellow } }
-  wordings: List<Str> = match advice.refusal {
-    none => [tool.purpose, short_purpose(tool)]
-    some(:game_over) => return ui.label(Refusal.game_over.message, style: style)
-    some(:too_costly) => [Refusal.too_costly.message, "Can't afford."]
-    some(refusal) => [refusal.message]
-  }
-
-  (price, figures) = ("${tool.price}", advice.effect.map(figures_text) else "")
-  texts = wordings.map(words => "{price}: {words}{figures}")
-  fitting = texts.first_where(text => text.char_count() <= columns)
-  ui.label(fitting else "{price}:{figures}", style: style)
-}
-
-fn figures_text(effect: Effect) -> Text {
-  var text = ""
-  if (effect.safety.without_tool, effect.safety.with_tool) is (some(now), some(then))
-      and report.safety_text(now) != report.safety_text(then) {
-    text.add(change_text("Safety", effect.safety))
-  }
-
-  text.add(change_text("Low", effect.low))
-  if effect.grown is some(grown) { text.add(change_text("Grown", grown)) }
-  if effect.lost_in_days is some(days) { text.add("  Lost {calendar.in_days(days)}") }
-  text
-}
-
-fn change_text(name: Str, change: Change) -> Text {
-  "  {name} {safety_or_none(change.without_tool)} → {safety_or_none(change.with_tool)}"
 }
