@@ -1,6 +1,6 @@
 // The hill as a whole, and the one place where the ground moves by itself.
 import ./ground { Column, Ground, cell_mm, has_same_soil, keeps_bed, width }
-import ./stability { Slab, Slickness, Survey, never_slid, weakest_of }
+import ./stability { Slab, Slickness, Survey, balanced_safety, never_slid, weakest_of }
 import ./surfaces
 import ./tools { Refusal, Tool }
 import ./water { Outflow, Water, has_only_overflowed, ml_below, ml_per_rain_mm }
@@ -446,6 +446,6 @@ fn Hill.give_way(edit self, slab: Slab) -> Movement {
 
 // A slab that is 1% short of grip creeps under 2 cm a day, and one that is 15% short a whole cell.
 fn daily_creep_mm(slab: Slab) -> Size {
-  shortfall = 1000 - slab.safety()
+  shortfall = balanced_safety - slab.safety()
   min(10 + shortfall / 2 + shortfall * shortfall / 50, cell_mm)
 }

@@ -8,7 +8,7 @@ import ./hill { Hill }
 import ./outlook { Outlook, days_ahead }
 import ./picture { Rgb, rgb }
 import ./scene
-import ./stability { Forces, Slab, Survey }
+import ./stability { Condition, Forces, Slab, Survey, balanced_safety, condition }
 import ./water { Water }
 
 const past_days = 21
@@ -20,7 +20,7 @@ const label_columns = 22
 const full_rain_mm = 50
 const full_pool_mm = 2400
 const no_risk_safety = 1320
-const full_risk_safety = 1000
+const full_risk_safety = balanced_safety
 
 const friction_color = rgb(0xc4a06a)
 const root_color = rgb(0x5cc05a)
@@ -41,11 +41,11 @@ pub fn show(camp: Camp, outlook: Outlook, title: Str, slab: Slab?, zoom: Int) {
 }
 
 fn verdict(title: Str, slab: Slab, camp: Camp) {
-  safety = slab.safety()
-  style = Style { color: scene.danger_color(safety).color(), bold: true }
+  (safety, band) = (slab.safety(), condition(slab.safety()))
+  style = Style { color: scene.condition_color(band).color(), bold: true }
   line([
     Run { text: "{title}: " },
-    Run { text: "safety {safety_text(safety)}, {condition(safety)}. ", style },
+    Run { text: "safety {safety_text(safety)}, {condition_text(band)}. ", style },
     Run { text: reason(slab, camp.hill) },
   ])
 }
@@ -79,10 +79,15 @@ fn ahead_text(outlook: Outlook) -> Text {
 pub fn safety_or_none(safety: Int?) -> Text { safety_text(safety else return "none") }
 
 // This rounds down, so a slab that is moving never reads 1.00.
-pub fn safety_text(safety: Int) -> Text { "{safety / 1000}.{(safety % 1000 / 10).zero_pad(2)}" }
+pub fn safety_text(safety: Int) -> Text {
+  hundredths = 100 * safety / balanced_safety
+  "{hundredths / 100}.{(hundredths % 100).zero_pad(2)}"
+}
 
-fn condition(safety: Int) -> Str {
-  if safety < 1000 { "MOVING" } else if safety < scene.close_safety { "close" } else { "holding" }
+table condition_text(band: Condition) -> Str {
+  :moving  => "MOVING"
+  :close   => "close"
+  :holding => "holding"
 }
 
 // Water and sliding may go unmentioned only if both have taken less than this.
@@ -94,7 +99,7 @@ fn reason(slab: Slab, hill: Hill) -> Text {
   water_percent = 100 * forces.water / (forces.grip() + forces.water)
   slickness = hill.slickness[slab.surface]
   if max(water_percent, slickness) < notable_percent {
-    if slab.safety() >= scene.close_safety {
+    if condition(slab.safety()) == :holding {
       // Roots and props shrink the water's share of the whole grip, but they dry nothing.
       if 100 * forces.water / forces.soil() < notable_percent { return "Its base is nearly dry." }
     } else if condition(healed(slab, hill, Water.new()).safety()) == condition(slab.safety()) {
@@ -191,7 +196,7 @@ fn pool_bar(reading: Reading) -> Run {
 fn risk_bar(reading: Reading) -> Run {
   safety = reading.safety else no_risk_safety
   height = spark(no_risk_safety - safety, no_risk_safety - full_risk_safety)
-  colored(height, scene.danger_color(safety))
+  colored(height, scene.condition_color(condition(safety)))
 }
 
 fn spark(value: Int, full: Int) -> Str {

@@ -6,7 +6,7 @@ import ./ground { Column, Ground, Soil, cell_mm, width }
 import ./outlook { Danger }
 import ./picture { Picture, Rgb, rgb }
 import ./sprites
-import ./stability { Slab }
+import ./stability { Condition, Slab, condition }
 import ./water { Water, ml_per_rain_mm }
 
 pub const rock_color = rgb(0x3a3a42)
@@ -47,15 +47,14 @@ pub fn paint(camp: Camp, slab: Slab?, levels: Size, beat: Size) -> Picture {
   canvas
 }
 
-// A slab with less safety than this is called close to slipping.
-pub const close_safety = 1100
-
 pub const red = rgb(0xff4040)
 pub const amber = rgb(0xffc020)
 pub const green = rgb(0x7df0b0)
 
-pub fn danger_color(safety: Int) -> Rgb {
-  if safety < 1000 { red } else if safety < close_safety { amber } else { green }
+pub table condition_color(band: Condition) -> Rgb {
+  :moving  => red
+  :close   => amber
+  :holding => green
 }
 
 // What goes over a tent that is at risk.
@@ -70,7 +69,7 @@ pub fn mark(danger: Danger) -> Run {
 
 // Washes the slab with its color, and traces its underside.
 fn paint_slab(edit canvas: Picture, ground: Ground, slab: Slab) {
-  color = danger_color(slab.safety())
+  color = condition_color(condition(slab.safety()))
   bases = slab.bases()
   for offset, base in bases {
     column = slab.head + offset

@@ -60,11 +60,22 @@ pub data Slab { surface: Size, head: Column, toe: Column, forces: Forces }
 
 pub fn Slab.is_overloaded(self) -> Bool { @forces.drive > @forces.grip() }
 
-// The factor of safety in thousandths, rounded down.
+// Safeties are in thousandths. This one is 1.00, where the grip just matches the driving weight.
+pub const balanced_safety = 1000
+
+const close_safety = 1100
+
+pub type Condition = moving | close | holding
+
+pub fn condition(safety: Int) -> Condition {
+  if safety < balanced_safety { :moving } else if safety < close_safety { :close } else { :holding }
+}
+
+// The factor of safety, rounded down.
 pub fn Slab.safety(self) -> Int {
   claim (result < 1000) == (@forces.drive > @forces.grip())
 
-  @forces.grip() * 1000 / @forces.drive
+  @forces.grip() * balanced_safety / @forces.drive
 }
 
 pub fn Slab.covers(self, column: Int) -> Bool { @head <= column <= @toe }
@@ -244,7 +255,8 @@ proof fn weakness_is_transitive(a: Slab, b: Slab, c: Slab) {
 proof fn rounding_keeps_order(a: Slab, b: Slab) {
   about is_as_weak(a, b)
   claim if is_as_weak(a, b) {
-    grip_of(a.forces) * 1000 / a.forces.drive <= grip_of(b.forces) * 1000 / b.forces.drive
+    grip_of(a.forces) * balanced_safety / a.forces.drive
+      <= grip_of(b.forces) * balanced_safety / b.forces.drive
   }
 }
 

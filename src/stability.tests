@@ -23,6 +23,13 @@ test "a dry hill stands" (seed: u32) {
     and slab.safety() > 1150
 }
 
+test condition {
+  999  => :moving
+  1000 => :close
+  1099 => :close
+  1100 => :holding
+}
+
 test "of two slabs with the same safety to a thousandth, the weaker is the weakest" {
   survey = Survey.new(sample_ground(each(17, 25, 53)), Water.new())
   weakest = survey.weakest() else panic("there are slabs")
