@@ -4,12 +4,11 @@ import extra/tui { Run, Style }
 import ./calendar { in_days }
 import ./camp { Camp, Reading }
 import ./ground { width }
-import ./hill { Hill }
 import ./outlook { Outlook, days_ahead }
 import ./picture { Rgb, rgb }
+import ./reasons { reason }
 import ./scene
-import ./stability { Condition, Forces, Slab, Survey, balanced_safety, condition }
-import ./water { Water }
+import ./stability { Condition, Forces, Slab, balanced_safety, condition }
 
 const past_days = 21
 
@@ -88,37 +87,6 @@ table condition_text(band: Condition) -> Str {
   :moving  => "MOVING"
   :close   => "close"
   :holding => "holding"
-}
-
-// Water and sliding may go unmentioned only if both have taken less than this.
-const notable_percent = 5
-
-// Names whichever has cost the slab more grip.
-fn reason(slab: Slab, hill: Hill) -> Text {
-  forces = slab.forces
-  water_percent = 100 * forces.water / (forces.grip() + forces.water)
-  slickness = hill.slickness[slab.surface]
-  if max(water_percent, slickness) < notable_percent {
-    if condition(slab.safety()) == :holding {
-      // Roots and props shrink the water's share of the whole grip, but they dry nothing.
-      if 100 * forces.water / forces.soil() < notable_percent { return "Its base is nearly dry." }
-    } else if condition(healed(slab, hill, Water.new()).safety()) == condition(slab.safety()) {
-      return "It's too steep, even when dry."
-    }
-  }
-
-  if healed(slab, hill, hill.water).forces.grip() - forces.grip() > forces.water {
-    return "Sliding took {slickness}% of its friction."
-  }
-
-  share = if water_percent > 0 { "{water_percent}%" } else { "<1%" }
-  "Pooled water took {share} of its grip."
-}
-
-// Returns the slab as it would be with this water, if nothing had slid on its surface.
-fn healed(slab: Slab, hill: Hill, water: Water) -> Slab {
-  Survey.new(hill.ground, water, hill.works).weigh(slab.surface)
-    else panic("neither water nor sliding changes where a slab is, or what drives it")
 }
 
 // Each day of a chart takes `zoom` columns, and the bars get the rest of the picture's width.
