@@ -3,12 +3,12 @@ import ./advice { Advice }
 import ./camp { Camp }
 import ./ground { Column, width }
 import ./outlook {
-  Danger, Outlook, follows_on, foretells, is_day_of, is_lost_in, tomorrow_follows_on,
+  Danger, Outlook, follows_on, foretells, is_day_of, is_lost_between, is_lost_in,
+  tomorrow_follows_on,
 }
 import ./stability { Slab, is_as_weak }
 import ./surfaces
 import ./tools { Tool }
-import ./works { has_tent }
 
 const starting_cursor = 43
 
@@ -64,12 +64,8 @@ pub fn App.pass_day(edit self) {
   claim if (old @outlook).days.first() is some(foretold) {
     is_day_of(foretold, old @camp)
       and @camp.movements == foretold.movements
-      and @camp.hill.works == foretold.works
       and @camp.readings.last() == foretold.reading
-      and every tent: Column {
-        foretold.wrecked_tents.has(tent)
-          == (has_tent((old @camp).hill.works, tent) and not has_tent(@camp.hill.works, tent))
-      }
+      and is_lost_between(foretold.losses, (old @camp).hill.works, @camp.hill.works)
   }
 
   claim follows_on(old @outlook, @outlook) by {
@@ -79,9 +75,8 @@ pub fn App.pass_day(edit self) {
   }
 
   // It pauses for each new danger and each lost tent, and for nothing else.
-  claim (@warning is not none) == any danger in Danger.all {
-    @outlook.has(danger.event) and not (old @outlook).has(danger.event)
-  }
+  claim (@warning is not none)
+    == any danger in Danger.all { @outlook.has(danger) and not (old @outlook).has(danger) }
 
   claim @is_paused
     == (old @is_paused or @warning is not none or @camp.tally.wrecks > (old @camp).tally.wrecks)
@@ -179,5 +174,5 @@ pub fn App.switch_upkeep(edit self) {
 }
 
 fn App.drop_averted_warning(edit self) {
-  if @warning is some(danger) and not @outlook.has(danger.event) { @warning = none }
+  if @warning is some(danger) and not @outlook.has(danger) { @warning = none }
 }

@@ -192,7 +192,7 @@ pub fn Camp.pass_day(edit self) {
   (staying, before) = (@parties(), @hill.works)
   @day += 1
   movements = @hill.pass_day(@weather.rain_mm(@day))
-  wrecks = before.tent_count() - @hill.works.tent_count()
+  wrecks = @hill.works.count_lost(:tent, before)
   @settle_up(staying, movements, wrecks)
   @report_night(staying, movements, wrecks)
   @report_losses(before)
@@ -248,7 +248,7 @@ fn Camp.report_night(edit self, staying: [Party], movements: [Movement], wrecks:
 // Wrecked tents are in the slide's own news.
 fn Camp.report_losses(edit self, before: Works) {
   losses = [Tool.drain, :prop, :tree, :pole].filter_map(tool => {
-    lost = before.count_built(tool) - @hill.works.count_built(tool)
+    lost = @hill.works.count_lost(tool, before)
     if lost > 0 { lost.with_noun(tool.name, "{tool.name}s") } else { none }
   })
 

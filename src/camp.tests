@@ -97,11 +97,11 @@ test "nobody pays for a tent that is wrecked by the soil that spills from a slid
   works.add(Fixture { kind: :tent, column })
   if has_slid {
     works.slide(camp.hill.ground, slab.head, [5; 21])
-    expect (works.tent_count() == 1) == pays
+    expect (works.tent_columns().size == 1) == pays
   }
 
   party = Party { family: "Kims", column, rent: 3 }
-  camp.settle_up([party], [Movement { slab, mm: 10, has_slid }], 1 - works.tent_count())
+  camp.settle_up([party], [Movement { slab, mm: 10, has_slid }], 1 - works.tent_columns().size)
   expect camp.takings == trail_fee + if pays { 3 } else { 0 }
   expect (camp.tally.sleepers, camp.tally.disturbed) == if pays { (1, 0) } else { (0, 1) }
 }

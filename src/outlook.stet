@@ -15,31 +15,45 @@ pub data Day {
   reading: Reading,
   movements: List<Movement>,
   moved_tents: List<Column>,
-  wrecked_tents: List<Column>,
-  // What is left at the end of the day.
-  works: Works,
+  // The tents, drains and props that the day's slides take. A tent that is lost is a wreck.
+  losses: List<(Tool, Column)>,
+}
+
+// Whether these are just the tents, drains and props that were there before and aren't after.
+pub spec fn is_lost_between(losses: [(Tool, Column)], before: Works, after: Works) -> Bool {
+  every tool: Tool, column: Column {
+    losses.has((tool, column))
+      == (has_in_place(before, tool, column) and not has_in_place(after, tool, column))
+  }
 }
 
 fn Day.new(before: Works, after: Camp) -> Day {
   claim after.readings.last() == result.reading and result.movements == after.movements
-  claim result.works == after.hill.works
   claim every tent: Column {
     result.moved_tents.has(tent)
       == (has_tent(before, tent) and is_on_the_move(tent, after.movements))
   }
 
-  claim every tent: Column {
-    result.wrecked_tents.has(tent)
-      == (has_tent(before, tent) and not has_tent(after.hill.works, tent))
-  }
+  claim is_lost_between(result.losses, before, after.hill.works)
 
-  (tents, standing) = (before.tent_columns(), after.hill.works.tent_columns())
+  left = after.hill.works.in_place()
   Day {
     reading: after.readings.last() else panic("a day has passed"),
     movements: after.movements,
-    moved_tents: tents.filter(tent => drift_mm(tent, after.movements) > 0),
-    wrecked_tents: tents.filter(tent => not standing.has(tent)),
-    works: after.hill.works,
+    moved_tents: before.tent_columns().filter(tent => drift_mm(tent, after.movements) > 0),
+    losses: before.in_place().filter(built => not left.has(built)),
+  }
+}
+
+fn Day.wrecks(self) -> Int { @losses.count(((tool, _)) => tool == :tent) }
+
+// What the player is warned of, with the worse one last.
+pub type Danger = movement | wreck
+
+fn Day.brings(self, danger: Danger) -> Bool {
+  match danger {
+    :movement => not @movements.is_empty()
+    :wreck => @wrecks() > 0
   }
 }
 
@@ -103,26 +117,30 @@ pub fn Outlook.low(self) -> Int? {
   @days.filter_map(day => day.reading.safety).min()
 }
 
-pub fn Outlook.wrecks(self) -> Int { @days.sum(day => day.wrecked_tents.size) }
+pub fn Outlook.wrecks(self) -> Int { @days.sum(day => day.wrecks()) }
 
-pub type Event = movement | slide | wreck | movement_of(tent: Column) | wreck_of(tent: Column)
-
-fn Day.has(self, event: Event) -> Bool {
-  match event {
-    :movement => not @movements.is_empty()
-    :slide => @movements.any(movement => movement.has_slid)
-    :wreck => not @wrecked_tents.is_empty()
-    :movement_of(tent) => @moved_tents.has(tent)
-    :wreck_of(tent) => @wrecked_tents.has(tent)
-  }
+// Returns how many days off the first such day is. Tomorrow is 1.
+fn Outlook.days_until_first(self, matches: fn(Day) -> Bool) -> Int? {
+  1 + try @days.find_where(matches)
 }
 
-// Returns how many days off the first such event is. Tomorrow is 1.
-pub fn Outlook.days_until(self, event: Event) -> Int? {
-  1 + try @days.find_where(day => day.has(event))
+pub fn Outlook.days_until(self, danger: Danger) -> Int? {
+  @days_until_first(day => day.brings(danger))
 }
 
-pub fn Outlook.has(self, event: Event) -> Bool { @days_until(event) is not none }
+pub fn Outlook.days_until_slide(self) -> Int? {
+  @days_until_first(day => day.movements.any(movement => movement.has_slid))
+}
+
+fn Outlook.days_until_moved(self, tent: Column) -> Int? {
+  @days_until_first(day => day.moved_tents.has(tent))
+}
+
+// This is about the tent, the drain or the prop that the tool has built here. It's none for any
+// other tool.
+pub fn Outlook.days_until_lost(self, tool: Tool, column: Column) -> Int? {
+  @days_until_first(day => day.losses.has((tool, column)))
+}
 
 // Whether a camp that is left alone keeps this tent, drain or prop until that day and no longer.
 // With no day, it keeps it for a week, or for the rest of the game.
@@ -134,26 +152,15 @@ pub spec fn is_lost_in(days: Int?, camp: Camp, tool: Tool, column: Int) -> Bool 
   }
 }
 
-// Returns how many days off it is that what this tool has built here is lost. That's only for a
-// tent, a drain or a prop, since a slide can carry a tree or a pole to another column.
-pub fn Outlook.days_until_lost(self, tool: Tool, column: Column) -> Int? {
-  if tool is not :tent | :drain | :prop { return none }
-  1 + try @days.find_where(day => not day.works.has_built(tool, column))
-}
-
-pub table Danger | event: Event {
-  movement       | :movement
-  wreck          | :wreck
-}
+pub fn Outlook.has(self, danger: Danger) -> Bool { @days_until(danger) is not none }
 
 // Returns the worst danger that this outlook has and the earlier one didn't.
 pub fn Outlook.danger_since(self, earlier: Outlook) -> Danger? {
-  if @has(:wreck) and not earlier.has(:wreck) { return :wreck }
-  if @has(:movement) and not earlier.has(:movement) { :movement } else { none }
+  Danger.all.last_where(danger => @has(danger) and not earlier.has(danger))
 }
 
 // Returns the worst that will happen to the tent at this column, and how many days off that is.
 pub fn Outlook.danger_to(self, tent: Column) -> (Danger, Int)? {
-  if @days_until(:wreck_of(tent)) is some(days) { return (:wreck, days) }
-  (:movement, try @days_until(:movement_of(tent)))
+  if @days_until_lost(:tent, tent) is some(days) { return (:wreck, days) }
+  (:movement, try @days_until_moved(tent))
 }

@@ -5,6 +5,18 @@ import ./samples { bare_rock_camp, idle_camp, pass_days }
 import ./screens { chart }
 import ./tools { Tool }
 
+type Event = movement | slide | wreck | movement_of(tent: Column) | wreck_of(tent: Column)
+
+fn days_foretold(outlook: Outlook, event: Event) -> Int? {
+  match event {
+    :movement => outlook.days_until(:movement)
+    :slide => outlook.days_until_slide()
+    :wreck => outlook.days_until(:wreck)
+    :movement_of(tent) => outlook.days_until_moved(tent)
+    :wreck_of(tent) => outlook.days_until_lost(:tent, tent)
+  }
+}
+
 fn stands(camp: Camp, column: Column) -> Bool {
   camp.hill.works.fixtures.any(fixture => fixture.kind is :tent and fixture.column == column)
 }
@@ -45,7 +57,8 @@ fn check_week(start: Camp) -> Outlook {
   var events: List<Event> = [:movement, :slide, :wreck]
   for tent in 0..width { events.extend([Event.movement_of(tent), :wreck_of(tent)]) }
   for event in events {
-    expect foretold.days_until(event) == week.find_where(day => day.has(event)).map(at => at + 1)
+    first = week.find_where(day => day.has(event))
+    expect days_foretold(foretold, event) == first.map(at => at + 1)
   }
 
   foretold
@@ -57,8 +70,8 @@ test "just what was foretold happens, through whole games with works that wear a
   samples.play_moves(edit camp, today => if today.day % 6 == 0 { seen.push(check_week(today)) })
 
   expect seen.any(week => week.has(:wreck)) and seen.any(week => not week.has(:movement))
-  expect seen.any(week => week.has(:movement) and not week.has(:slide))
-  expect seen.any(week => week.days.count(day => day.has(:slide)) > 1)
+  expect seen.any(week => week.has(:movement) and week.days_until_slide() is none)
+  expect seen.any(week => week.days.count(day => day.movements.any(each => each.has_slid)) > 1)
 }
 
 test "the outlook counts each flush on the day that it can be paid for" {

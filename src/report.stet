@@ -52,7 +52,7 @@ fn verdict(title: Str, slab: Slab, camp: Camp) {
 // A finished game leaves this row blank.
 fn ahead_line(outlook: Outlook) {
   if outlook.days.is_empty() { return ui.label("") }
-  color = if outlook.has(:slide) {
+  color = if outlook.days_until_slide() is not none {
     scene.red
   } else if outlook.has(:movement) {
     scene.amber
@@ -67,7 +67,7 @@ fn ahead_text(outlook: Outlook) -> Text {
   var text = "Ahead: low {safety_or_none(outlook.low())}"
   first_movement = outlook.days_until(:movement) else return "{text}, holds"
   text.add(", moves {in_days(first_movement)}")
-  if outlook.days_until(:slide) is some(days) { text.add(", slides {in_days(days)}") }
+  if outlook.days_until_slide() is some(days) { text.add(", slides {in_days(days)}") }
   if outlook.has(:wreck) {
     text.add(", wrecks {outlook.wrecks().with_noun("tent", "tents")}")
   }

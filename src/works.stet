@@ -31,14 +31,14 @@ pub fn Fixture.reach(self) -> Int {
   }
 }
 
-fn Fixture.is_built_by(self, tool: Tool) -> Bool {
+fn Fixture.built_by(self) -> Tool? {
   match @kind {
-    :tent => tool == :tent
-    :wreck => false
-    :pole(_) => tool == :pole
-    :drain(_) => tool == :drain
-    :tree => tool == :tree
-    :prop(_) => tool == :prop
+    :tent => :tent
+    :wreck => none
+    :pole(_) => :pole
+    :drain(_) => :drain
+    :tree => :tree
+    :prop(_) => :prop
   }
 }
 
@@ -168,20 +168,35 @@ pub spec fn lacks_just_newest(column: Int, before: Works, after: Works) -> Bool 
   }
 }
 
-pub fn Works.tent_count(self) -> Size { @fixtures.count(fixture => fixture.kind is :tent) }
-
 pub fn Works.tent_columns(self) -> List<Column> {
   claim every column: Column { result.has(column) == has_tent(self, column) }
 
   @fixtures.filter(fixture => fixture.kind is :tent).map(tent => tent.column)
 }
 
-pub fn Works.has_built(self, tool: Tool, column: Column) -> Bool {
-  @fixtures.any(fixture => fixture.is_built_by(tool) and fixture.column == column)
+// Returns the tents, drains and props, each as its tool and its column. Those identify one for as
+// long as it lasts, whereas a slide can carry a tree or a pole to another column.
+pub fn Works.in_place(self) -> List<(Tool, Column)> {
+  claim every tool: Tool, column: Column {
+    result.has((tool, column)) == has_in_place(self, tool, column)
+  }
+
+  @fixtures.filter_map(fixture => {
+    if fixture.built_by() is some(tool) and tool is :tent | :drain | :prop {
+      (tool, fixture.column)
+    } else {
+      none
+    }
+  })
 }
 
-pub fn Works.count_built(self, tool: Tool) -> Size {
-  @fixtures.count(fixture => fixture.is_built_by(tool))
+// How many fewer of this tool's things there are than before. A wrecked tent counts as lost.
+pub fn Works.count_lost(self, tool: Tool, before: Works) -> Int {
+  before.count_built(tool) - @count_built(tool)
+}
+
+fn Works.count_built(self, tool: Tool) -> Size {
+  @fixtures.count(fixture => fixture.built_by() == tool)
 }
 
 pub fn Works.has_room(self, first: Int, last: Int) -> Bool {
