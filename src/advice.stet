@@ -20,8 +20,8 @@ pub fn Advice.new(camp: Camp, outlook: Outlook, tool: Tool, column: Column) -> A
   claim result.refusal == camp.refusal(tool, column)
   claim (result.effect is none) == (camp.is_over() or camp.hill.refusal(tool, column) is not none)
   claim if result.effect is some(effect) {
-    camp.hill.after_tool(tool, column) returns _
-      and camp.hill.after_tool(tool, column) == effect.hill
+    camp.hill.if_applied(tool, column) returns _
+      and camp.hill.if_applied(tool, column) == effect.hill
       and effect.low.without_tool == outlook.low()
       and camp.after_tool(tool, column) returns _
       and camp.after_tool(tool, column) is some(bought)

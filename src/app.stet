@@ -19,9 +19,6 @@ pub type App {
   pub readonly camp: Camp,
   pub readonly cursor: Column,
   pub readonly tool: Tool,
-  // These two are kept because they're too slow to work out for every frame.
-  pub readonly outlook: Outlook,
-  pub readonly advice: Advice,
   // What today brought into the outlook, if that is why the game is paused.
   pub readonly warning: Danger? = none,
   pub overlay: Overlay = :weakest,
@@ -30,17 +27,25 @@ pub type App {
   pub is_fast: Bool = false,
   // Counts the frames of the rain and the other animations.
   pub beat: Size = 0,
+  // These two are kept because they're too slow to work out for every frame.
+  pub readonly outlook: Outlook,
+  pub readonly advice: Advice,
 }
-  // Neither is ever out of date.
+  // The outlook and the advice are never out of date.
   claim foretells(@outlook, @camp)
   claim Advice.new(@camp, @outlook, @tool, @cursor) returns _
   claim @advice == Advice.new(@camp, @outlook, @tool, @cursor)
 
+// Every change to the camp needs this. A new tool or cursor only needs new advice.
+fn look_ahead(camp: Camp, tool: Tool, cursor: Column) -> (Outlook, Advice) {
+  outlook = Outlook.new(camp)
+  (outlook, Advice.new(camp, outlook, tool, cursor))
+}
+
 pub fn App.new(seed: u32) -> App { App.for_camp(Camp.new(seed), Tool.all[0], starting_cursor) }
 
 pub fn App.for_camp(take camp: Camp, tool: Tool, cursor: Column) -> App {
-  outlook = Outlook.new(camp)
-  advice = Advice.new(camp, outlook, tool, cursor)
+  (outlook, advice) = look_ahead(camp, tool, cursor)
   App { camp, cursor, tool, outlook, advice }
 }
 
@@ -83,8 +88,7 @@ pub fn App.pass_day(edit self) {
 
   (wrecks, earlier) = (@camp.tally.wrecks, @outlook)
   @camp.pass_day()
-  @outlook = Outlook.new(@camp)
-  @advice = Advice.new(@camp, @outlook, @tool, @cursor)
+  (@outlook, @advice) = look_ahead(@camp, @tool, @cursor)
   @warning = @outlook.danger_since(earlier)
   if @camp.tally.wrecks > wrecks or @warning is not none { @is_paused = true }
   if @camp.is_over() { @dialog = :result }
@@ -157,8 +161,7 @@ pub fn App.use_tool(edit self) {
 
   // The advice is already showing the reason for a refusal.
   @camp.use_tool(@tool, @cursor) catch _ { return }
-  @outlook = Outlook.new(@camp)
-  @advice = Advice.new(@camp, @outlook, @tool, @cursor)
+  (@outlook, @advice) = look_ahead(@camp, @tool, @cursor)
   @drop_averted_warning()
 }
 
@@ -168,8 +171,7 @@ pub fn App.switch_upkeep(edit self) {
   claim @is_paused == old @is_paused
 
   @camp.switch_upkeep()
-  @outlook = Outlook.new(@camp)
-  @advice = Advice.new(@camp, @outlook, @tool, @cursor)
+  (@outlook, @advice) = look_ahead(@camp, @tool, @cursor)
   @drop_averted_warning()
 }
 

@@ -113,7 +113,7 @@ pub fn Camp.use_tool(edit self, tool: Tool, column: Column) {
   claim if fails { identical(self, old self) } else { @cash == old @cash - tool.price }
   claim if succeeds { @is_under_way() }
   claim @has_upkeep == old @has_upkeep
-  claim if succeeds { (old @hill).after_tool(tool, column) == @hill }
+  claim if succeeds { (old @hill).if_applied(tool, column) == @hill }
   claim succeeds
     == (not (old self).is_over()
       and tool.price <= old @cash
@@ -140,7 +140,7 @@ pub fn Camp.after_tool(self, tool: Tool, column: Column) -> Camp? {
   }
 
   claim if result is some(trial) {
-    @hill.after_tool(tool, column) == trial.hill
+    @hill.if_applied(tool, column) == trial.hill
       and identical(trial, Camp { ..self, hill: trial.hill, cash: trial.cash, has_used_tool: true })
   }
 
@@ -163,7 +163,7 @@ pub fn Camp.pass_day(edit self) {
   claim @is_under_way() or @is_over()
   claim @has_upkeep == old @has_upkeep
   claim if not (old self).is_over() {
-    (unflushed, moved) = (old @hill).after_day(@weather.rain_mm(@day))
+    (unflushed, moved) = (old @hill).if_day_passed(@weather.rain_mm(@day))
     @day == old @day + 1
       and @movements == moved
       and has_only_flushed(unflushed, @hill)
@@ -173,7 +173,7 @@ pub fn Camp.pass_day(edit self) {
 
   // Upkeep flushes all that can be paid for once the takings are in, at $50 each.
   claim if not (old self).is_over() {
-    due = silted_count((old @hill).after_day(@weather.rain_mm(@day)).0.works)
+    due = silted_count((old @hill).if_day_passed(@weather.rain_mm(@day)).0.works)
     (flushed, funds) = (due - silted_count(@hill.works), old @cash + @takings)
     @cash == funds - 50 * flushed
       and flushed == if @has_upkeep and not @is_over() { min(due, funds / 50) } else { 0 }

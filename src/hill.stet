@@ -236,8 +236,9 @@ pub fn Hill.apply(edit self, tool: Tool, column: Column) {
   @water.overflow(@ground)
 }
 
-// Returns the hill as the tool would leave it, or none if it would be refused.
-pub fn Hill.after_tool(self, tool: Tool, column: Column) -> Hill? {
+// Returns what `apply` would leave, or none if it would refuse. The game never runs this: it's for
+// claims, which can't make an edit. A `spec fn` would have to prove that `apply` never panics.
+pub fn Hill.if_applied(self, tool: Tool, column: Column) -> Hill? {
   claim (result is none) == (@refusal(tool, column) is not none)
 
   var trial = copy self
@@ -291,8 +292,9 @@ pub fn Hill.pass_day(edit self, rain_mm: Size) -> List<Movement> {
   @settle()
 }
 
-// Returns the hill as a day would leave it, and what would move.
-pub fn Hill.after_day(self, rain_mm: Size) -> (Hill, List<Movement>) {
+// Returns what `pass_day` would leave, and what it would move. Like `if_applied`, it's only for
+// claims.
+pub fn Hill.if_day_passed(self, rain_mm: Size) -> (Hill, List<Movement>) {
   var trial = copy self
   movements = trial.pass_day(rain_mm)
   (trial, movements)
