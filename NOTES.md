@@ -25,18 +25,16 @@ These are the ones that neither SPEC.md nor README.md gives.
 - A slab creeps from 1 cm to 50 cm a day, faster the more grip it lacks. It shifts by one column once its columns have crept half a metre on average, and at most once a day. Its top cells then tumble to even out spikes, and its surface loses a fifth of its friction, which comes back over 20 days.
 - A slide carries trees and poles along, sets a tree back by half its age, and buries one that is just below its toe. It snaps the props in it and the drains that run through it.
 - A pole leans a degree for each centimetre that it creeps, rounded up, to at most 60°. The picture shows even the slightest lean.
-- Rain that is still sinking keeps its depth below the surface when a column is dug, filled or slides.
+- Rain sinks one cell a day until it meets the pool or the clay, and keeps its depth below the surface when a column is dug, filled or slides. A fixed share of each pool leaks through the clay, and water seeps out only at the foot of the hill.
 - A spring is where the pool has reached the surface. On bare clay or rock, it's wherever any water has run off that day.
 
 ### Tools and money
 - A platform is cut down to the lowest of its five columns. Digging and filling stop at a step of two cells, and can't be done under a tent, a tree or a pole. Filling brings back the cell that was carted away last.
-- A drain takes a quarter of the water above it each day when new, and less as it silts up. It's drawn flowing just when there is water that it can still take.
+- In each column that its pipe runs through, a drain takes a quarter of the water above it each day when new, and less as it silts up. It's drawn flowing just when there is water that it can still take.
 - A new drain or prop replaces one in the same column, and the new prop goes at least as deep as the old. It's refused if the old one reads 0% silted up or rotten and the new one would take up exactly the same cells. Any other reason to refuse it comes first.
 - A tree needs its own column and both neighbors clear of tents, trees and poles, and then takes up all three. Overlapping roots count once.
-- Clear takes the thing that the caption names, which is the newest at that column.
-- Rent rises with a tent's height. Bookings follow the season and the camp's reputation, which quiet nights raise, and which creep and wrecks lower. Nobody books a waterlogged tent, which is one with a spring under any part of it. Walkers pay $1 a day, so a camp can always recover.
-- The goal is to save all that you can, from $700. The game ends after six years, and the final rank depends only on the savings.
-- A tent costs $120, a drain $250, a tree $40, a prop $400 and a pole $5. Digging or filling a cell costs $10, and Clear is free.
+- The caption names the newest thing at the cursor, which is the one that Clear takes.
+- Bookings follow the season and the camp's reputation, which quiet nights raise, and which creep and wrecks lower. Nobody books a waterlogged tent, which is one with a spring under any part of it. Walkers pay $1 a day, so a camp can always recover.
 - Upkeep flushes at the end of a day, after any slide and the takings, and never at the press of u, which does nothing once the game is over. A flushed drain keeps its cells and its place in Clear's order. The "+$" figure is the takings alone, before any flush.
 
 ### The screen
